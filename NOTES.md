@@ -1,0 +1,16 @@
+# Notes
+
+## Open questions about the spec
+- **Which rate does overtime multiply in a week with two rates?** Some laws, such as the US FLSA, use the week's average. That would let a raise on Thursday change the pay for Monday's overtime, which the spec forbids. So overtime multiplies the rate of the day on which it was worked.
+- **Is an overpayment taken back?** The spec's subtraction can be negative, so it's reported as negative back pay. Whether to recover it is left to the bureau.
+- **What if a week has payments but no hours?** By the letter, all of it was overpaid. More likely the hours were left out, so that employee is rejected. Sending 0 hours for a day of that week says that it was meant.
+- **When is pay rounded?** Once for each week, to the nearest cent, and half a cent goes to the employee.
+- **Who may connect?** The spec has no sign-in. The server keeps nothing and a connection sees only what it sent, so there's none, and no TLS.
+
+## Rules that must always hold
+1. My back pay is my recalculated pay minus everything I've been paid, earlier corrections included, to the cent. Once it's been paid, asking again gives nothing.
+2. A raise changes only the hours that I worked on or after its date.
+3. Every hour that I worked is paid once, as a regular hour or as overtime.
+4. An employee comes back complete or not at all, and one bad record doesn't spoil the others.
+5. After a shutdown, each employee of an accepted batch has been either answered or named to resend: never both, and never neither.
+6. A large employer doesn't hold up a small one.
