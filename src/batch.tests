@@ -1,0 +1,41 @@
+fn with_employees(employees: Str) -> Text {
+  `{"employer":"acme","batch":"jan","employees":[` + employees + "]}"
+}
+
+test "a batch keeps each employee's record as it was sent" {
+  expect parse(with_employees(`{"id":"ann","hours": 7},{"id":"bob"}`)) == Batch {
+    employer: "acme",
+    name: "jan",
+    employees: [
+      Employee { id: "ann", record: `{"id":"ann","hours": 7}` },
+      Employee { id: "bob", record: `{"id":"bob"}` },
+    ],
+  }
+}
+
+test "every employee needs an id of their own" {
+  expect parse(with_employees(`{"id":"ann"},{"id":"ann"}`)) fails BadIds {
+    employer: "acme",
+    batch: "jan",
+    reason: "employees[1]: ann is listed twice",
+  }
+
+  expect parse(with_employees(each(`{}`, `{"id":""}`, `{"id":7}`, `7`))) fails BadIds { .. }
+}
+
+test "a mistake inside a record is left for that employee's turn" {
+  expect parse(with_employees(`{"id":"ann","hours":{"x":1,"x":2}}`)).employees.size == 1
+}
+
+test "anything else isn't a batch" {
+  line = each(
+    "",
+    "hello",
+    `{"employer":"acme","batch":"jan"}`,
+    `{"employer":"acme","batch":"jan","employees":[{"id":"ann"}],"employees":[]}`,
+  )
+  expect parse(line) fails NotABatch { .. }
+  expect parse(with_employees(`{"id":"ann","x":"?"}`).bytes.replace("?", [255])) fails NotABatch {
+    ..,
+  }
+}
