@@ -18,10 +18,13 @@ data Identity is Json { id: Name }
 
 pub fn parse(line: [u8]) -> Batch fails NotABatch | BadIds {
   // `decode_strict` would refuse the whole batch for a repeated date in one record.
-  envelope = json.decode<Envelope>(line) catch e { fail NotABatch { reason: "{e}" } }
+  envelope = json.decode<Envelope>(line) catch e { fail NotABatch { reason: e.public_message() } }
   var employees = List<Employee>(), ids = Set<Text>()
   for index, raw in envelope.employees {
-    Identity { id } = raw.decode<Identity>() catch e { fail envelope.bad_id(index, "{e}") }
+    Identity { id } = raw.decode<Identity>() catch e {
+      fail envelope.bad_id(index, e.public_message())
+    }
+
     if not ids.add(id) { fail envelope.bad_id(index, "{id} is listed twice") }
     employees.push(Employee { id, record: raw.text() })
   }

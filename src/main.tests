@@ -1,4 +1,5 @@
 // These tests run the real main on a simulated network and clock.
+import json
 import server/scenarios { checkpoint, send_sigterm, wait, write_bytes }
 
 with scenarios
@@ -22,12 +23,43 @@ fn batch_line(employer: Str, name: Str, employees: [Text]) -> Text {
     + "]}\n"
 }
 
+// An employee who worked 8 hours at 20, and was paid 150.
+fn underpaid(id: Str) -> Text {
+  `{"id":"`
+    + id
+    + `","week_starts":"monday","rates":{"2026-01-01":20},"overtime":{},`
+    + `"hours":{"2026-03-02":8},"paid":{"2026-03-02":[150]}}`
+}
+
+// Shortens a reply to its type, its batch and its employee, as in "result jan ann".
+fn summary(line: Str) -> Text {
+  reply = json.parse(line) catch _ { panic("a reply isn't JSON") }
+  ["type", "batch", "employee"].filter_map(name => reply.at(name).as_text()).join(" ")
+}
+
+test "each employee is answered, and a bad record spoils no other" {
+  with_server(() => {
+    replies =
+      send("bureau", batch_line("acme", "jan", [underpaid("ann"), `{"id":"bob"}`, underpaid("cy")]))
+    expect replies.map(summary) == [
+      "accepted jan",
+      "result jan ann",
+      "rejected jan bob",
+      "result jan cy",
+      "finished jan",
+    ]
+    expect replies[3].contains(`"back_pay":10.00`)
+  })
+}
+
 test "a batch is accepted once its whole line has arrived" {
   with_server(() => {
     line = batch_line("acme", "jan", [])
     expect send("bureau", line[..10]).is_empty()
-    expect send("bureau", line[10..])
-      == [`{"type":"accepted","employer":"acme","batch":"jan","employees":0}`]
+    expect send("bureau", line[10..]) == [
+      `{"type":"accepted","employer":"acme","batch":"jan","employees":0}`,
+      `{"type":"finished","employer":"acme","batch":"jan"}`,
+    ]
   })
 }
 
@@ -45,6 +77,7 @@ test "a batch that lists an employee twice is refused, and the next one is read"
     expect send("bureau", twice + batch_line("acme", "feb", [])) == [
       `{"type":"refused","employer":"acme","batch":"jan","reason":"employees[1]: ann is listed twice"}`,
       `{"type":"accepted","employer":"acme","batch":"feb","employees":0}`,
+      `{"type":"finished","employer":"acme","batch":"feb"}`,
     ]
   })
 }

@@ -1,14 +1,43 @@
 // The lines that the server sends. Each is one JSON object, whose "type" says which it is.
+import format
 import json { Json }
-import ./batch { Name }
+import ./batch { Employee, Name }
+import ./pay { NoRate }
+import ./replay { Record, Statement, StrayPayment }
 
-pub type Reply = accepted(Accepted) | refused(Refused) | closing(Closing)
+pub type Reply =
+  | accepted(Accepted)
+  | refused(Refused)
+  | result(Result)
+  | rejected(Rejected)
+  | finished(Finished)
+  | closing(Closing)
+
 pub Reply is Json { tag = :member("type") }
 
 pub data Accepted { employer: Name, batch: Name, employees: Int }
 pub data Refused { employer: Name? = none, batch: Name? = none, reason: Text }
+pub data Result { employer: Name, batch: Name, employee: Name, statement: format.Flat<Statement> }
+pub data Rejected { employer: Name, batch: Name, employee: Name, reason: Text }
+pub data Finished { employer: Name, batch: Name }
 pub data Closing { reason: CloseReason }
 
 pub type CloseReason = shutdown | full | idle | too_long
 
 pub fn Reply.line(self) -> Text { json.encode(self) + "\n" }
+
+// Does all of one employee's work. The answer is a single reply, so it's whole or it's nothing.
+pub fn for_employee(employer: Name, batch: Name, employee: Employee) -> Reply {
+  statement = replay.statement(json.decode_strict<Record>(employee.record)) catch e {
+    reason = match e {
+      json.Error(error) => error.public_message()
+      NoRate(missing) => "no rate is in force on {missing.day}"
+      StrayPayment(:not_a_week_start(day)) => "a payment is for {day}, which doesn't start a week"
+      StrayPayment(:no_hours(day)) => "a payment is for the week of {day}, which has no hours"
+    }
+
+    return :rejected(Rejected { employer, batch, employee: employee.id, reason })
+  }
+
+  :result(Result { employer, batch, employee: employee.id, statement: format.Flat(statement) })
+}

@@ -3,7 +3,7 @@ import net
 import tasks
 import server/listener
 import ./batch { BadIds, NotABatch }
-import ./reply { Accepted, CloseReason, Closing, Refused, Reply }
+import ./reply { Accepted, CloseReason, Closing, Finished, Refused, Reply }
 
 const max_line_size = 16 << 20
 
@@ -38,6 +38,13 @@ pub fn serve(edit connection: listener.Connection) {
     }
 
     connection.send(Reply.accepted(accepted).line())
+    for employee in received.employees {
+      connection.send(reply.for_employee(received.employer, received.name, employee).line())
+    }
+
+    connection.send(
+      Reply.finished(Finished { employer: received.employer, batch: received.name }).line()
+    )
   }
 }
 

@@ -1,0 +1,49 @@
+const ann = `{"id":"ann","week_starts":"monday","rates":{"2026-01-01":20,"2026-03-03":21.5},`
+  + `"overtime":{"2026-01-01":{"daily_after":8,"multiplier":1.5}},`
+  + `"hours":{"2026-03-02":8,"2026-03-03":10},"paid":{"2026-03-02":[380,5.25]}}`
+
+fn answer(record: Str) -> Reply { for_employee("acme", "jan", Employee { id: "ann", record }) }
+
+// Returns why Ann is rejected after a change to the text of her record.
+fn rejection(before: Str, after: Str) -> Text {
+  :rejected(rejected) = answer(ann.replace(before, after)) else return "she isn't"
+  rejected.reason
+}
+
+test "a result has the totals, and each week that differs" {
+  expect answer(ann).line()
+    == `{"type":"result","employer":"acme","batch":"jan","employee":"ann",`
+      + `"recalculated":396.50,"paid":385.25,"back_pay":11.25,"weeks":[{"week":"2026-03-02",`
+      + `"regular_hours":16.00,"overtime_hours":2.00,"recalculated":396.50,"paid":385.25,`
+      + `"difference":11.25}]}`
+      + "\n"
+}
+
+test "a record that doesn't add up is rejected, with the reason" {
+  expect rejection(`"2026-01-01":20,`, "") == "no rate is in force on 2026-03-02"
+  expect rejection(`"2026-03-02":[`, `"2026-03-06":[`)
+    == "a payment is for 2026-03-06, which doesn't start a week"
+  expect rejection(`"2026-03-02":[`, `"2026-03-09":[`)
+    == "a payment is for the week of 2026-03-09, which has no hours"
+}
+
+test "nothing in a record is guessed at, rounded or ignored" {
+  expect rejection(`,"paid":{"2026-03-02":[380,5.25]}`, "") == `"paid": is needed`
+  expect rejection("daily_after", "dayly_after").contains("dayly_after isn't allowed here")
+  expect rejection("5.25", "5.255")
+    == `"paid.2026-03-02[1]": must have at most 2 digits after the point`
+  expect rejection(`03":10`, `02":10`) == `"hours.2026-03-02": appears twice`
+  expect rejection(`03":10`, `32":10`)
+    == `"hours.2026-03-32": its name must be a date such as 2026-03-02`
+}
+
+test "a number outside its range is rejected" {
+  expect rejection("5.25", "1e30") == `"paid.2026-03-02[1]": is out of range`
+  expect rejection(":10}", each(":25.01}", ":-1}")) == `"hours.2026-03-03": must be 0 to 25`
+  expect rejection("21.5", "-21.5") == `"rates.2026-03-03": must be 0 to 1000000`
+  expect rejection(":1.5", ":0.5") == `"overtime.2026-01-01.multiplier": must be 1 to 10`
+}
+
+test "a number may be in quotes, for a client whose JSON would round it" {
+  expect answer(ann.replace("5.25", `"5.25"`)).line() == answer(ann).line()
+}
