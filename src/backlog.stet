@@ -1,0 +1,70 @@
+// The employees that one connection has yet to answer, and whose turn is next.
+//
+// Employers share effort by self-clocked fair queueing. An employee is due at the point on a clock
+// of effort where their employer will have had enough of it to finish them, and whoever is due
+// first goes next. An employer with nothing waiting starts from the clock's present time, so it's
+// neither owed for being away nor held to account for earlier work.
+import ./batch { Batch, Employee, Name }
+
+// What even the smallest record costs, in the same units as a byte of one.
+const effort_per_employee = 256
+
+// Reading the record is most of the work, and the rest grows in step with it.
+fn effort(employee: Employee) -> Int { effort_per_employee + employee.record.size }
+
+// `due` is for the first of the employees that are waiting.
+type OpenBatch { number: Int, employer: Name, name: Name, waiting: Deque<Employee>, due: Int }
+
+fn is_due_before(a: OpenBatch, b: OpenBatch) -> Bool { (a.due, a.number) < (b.due, b.number) }
+
+pub type Backlog {
+  batches: Heap<OpenBatch> = Heap(),
+  batches_added: Int = 0,
+  clock: Int = 0,
+  last_due: Map<Name, Int> = Map(),  // for each employer that has someone waiting
+  pub readonly effort_left: Int = 0,
+}
+
+pub data Turn { employer: Name, batch: Name, employee: Employee, ends_batch: Bool }
+
+pub fn Backlog.new() -> Backlog { Backlog {} }
+
+pub fn Backlog.is_empty(self) -> Bool { @batches.is_empty() }
+
+// Queues a batch behind any others from its employer.
+pub fn Backlog.add(edit self, take batch: Batch) {
+  Batch { employer, name, employees } = take batch
+  start = @last_due.get(employer) else @clock
+  due = start + effort(employees.first() else return)
+  total = employees.sum(employee => effort(employee))
+  @last_due[employer] = start + total
+  @effort_left += total
+  @batches_added += 1
+
+  var waiting = Deque<Employee>()
+  for employee in take employees { waiting.push_back(employee) }
+  @batches.push(OpenBatch { number: @batches_added, employer, name, waiting, due }, is_due_before)
+}
+
+// Removes the employee whose turn it is.
+pub fn Backlog.next(edit self) -> Turn? {
+  var open = try @batches.pop(is_due_before)
+  employee = open.waiting.pop_front() else panic("an open batch has someone waiting")
+  @clock = open.due
+  @effort_left -= effort(employee)
+  if @last_due.get(open.employer) == open.due { @last_due.swap_remove(open.employer) }
+
+  turn = Turn {
+    employer: open.employer,
+    batch: open.name,
+    employee,
+    ends_batch: open.waiting.is_empty(),
+  }
+
+  if open.waiting.first() is some(following) {
+    open.due += effort(following)
+    @batches.push(open, is_due_before)
+  }
+
+  turn
+}

@@ -1,0 +1,88 @@
+// Returns a batch whose employees have records of these sizes, and ids such as "jan0".
+fn batch_of(employer: Name, name: Name, sizes: [Int]) -> Batch {
+  employees =
+    List.filled_by(sizes.size, i => Employee { id: "{name}{i}", record: "x".repeat(sizes[i]) })
+  Batch { employer, name, employees }
+}
+
+fn Backlog.next_ids(edit self, count: Int) -> Text {
+  var ids = List<Text>()
+  for _ in 0..count { ids.push(@next()?.employee.id else "-") }
+  ids.join(" ")
+}
+
+test "employers with like employees take turns, however many batches they send" {
+  var backlog = Backlog()
+  backlog.add(batch_of("acme", "a", [10, 10]))
+  backlog.add(batch_of("acme", "b", [10, 10]))
+  backlog.add(batch_of("cafe", "c", [10, 10, 10]))
+  expect backlog.next_ids(8) == "a0 c0 a1 c1 b0 c2 b1 -"
+}
+
+test "a long history costs its employer more than a short one" {
+  var backlog = Backlog()
+  backlog.add(batch_of("acme", "a", [600, 600]))
+  backlog.add(batch_of("cafe", "c", [0; 5]))
+  expect backlog.next_ids(7) == "c0 c1 c2 a0 c3 c4 a1"
+}
+
+test "a latecomer shares from then on, and isn't owed for the time before" {
+  var backlog = Backlog()
+  backlog.add(batch_of("acme", "a", [10; 100]))
+  _ = backlog.next_ids(50)
+  backlog.add(batch_of("cafe", "c", [10; 3]))
+  expect backlog.next_ids(6) == "a50 c0 a51 c1 a52 c2"
+}
+
+type Employer = acme | cafe | dairy
+type RecordSize = Int where 0 <= it <= 2000
+type Step = add(Employer, List<RecordSize>) | next
+
+// The model is a plain queue for each employer. It also follows the difference in effort between
+// two employers, for as long as both have someone waiting.
+test "everyone is served once, in order, and no employer gets far ahead" (steps: List<Step>) {
+  var backlog = Backlog(), queues = List.filled(3, Deque<Turn>())
+  var lead = 0, lowest_lead = 0, highest_lead = 0, largest = 0
+  for number, step in steps + List.filled(200, Step.next) {
+    match step {
+      :add(employer, sizes) => {
+        added = batch_of(employer.name, "b{number}-", sizes)
+        for i, employee in added.employees {
+          ends_batch = i == sizes.size - 1
+          queues[Int(employer)].push_back(Turn {
+            employer: employer.name,
+            batch: added.name,
+            employee,
+            ends_batch,
+          })
+
+          largest = max(largest, 256 + sizes[i])
+        }
+
+        backlog.add(added)
+      }
+      :next => {
+        expect backlog.is_empty() == queues.all(queue => queue.is_empty())
+        turn = backlog.next() else continue
+        employer = Employer.from_name(turn.employer) else panic("that's an employer")
+        if queues[0].is_empty() or queues[1].is_empty() {
+          lead = 0
+          lowest_lead = 0
+          highest_lead = 0
+        } else {
+          lead += [1, -1, 0][Int(employer)] * (256 + turn.employee.record.size)
+          lowest_lead = min(lowest_lead, lead)
+          highest_lead = max(highest_lead, lead)
+        }
+
+        expect highest_lead - lowest_lead <= 2 * largest
+        expect queues[Int(employer)].pop_front() == turn
+      }
+    }
+  }
+
+  // Nothing is kept for an employer that has gone.
+  if backlog.is_empty() {
+    expect backlog.last_due.is_empty() and backlog.effort_left == 0
+  }
+}
