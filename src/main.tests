@@ -1,5 +1,7 @@
 // These tests run the real main on a simulated network and clock.
 import json
+import net
+import tasks
 import server/scenarios { checkpoint, send_sigterm, wait, write_bytes }
 
 with scenarios
@@ -98,5 +100,86 @@ test "a shutdown doesn't wait for a bureau that has nothing in progress" {
     expect since.exit_codes() == [0]
     expect checkpoint().at - since.at < 1000
     expect send("bureau", "") == [`{"type":"closing","reason":"shutdown"}`]
+  })
+}
+
+// Returns a batch of employees whose ids are "0", "1" and so on. A few hundred of them have more
+// results than a connection holds, so the server has to wait for the test to read.
+fn staff(employer: Str, name: Str, count: Int) -> Text {
+  batch_line(employer, name, List.filled_by(count, i => underpaid("{i}")))
+}
+
+// Opens a connection that reads nothing until it's passed to `read_to_end`.
+fn start_sending(text: Str) -> net.Conn {
+  socket = net.connect("127.0.0.1", 8090)
+  socket.add(text)
+  wait(1s)
+  socket
+}
+
+// Fails unless the server closes the connection cleanly.
+fn read_to_end(socket: net.Conn) -> List<Text> {
+  var received = List<u8>()
+  while socket.next() is some(bytes) { received.extend(bytes) }
+  received.utf8_lossy().lines().map(summary)
+}
+
+test "a small employer's batch overtakes a large one that was sent before it" {
+  with_server(() => {
+    replies = send("bureau", staff("acme", "big", 200) + staff("cafe", "small", 2)).map(summary)
+    expect replies[..9] == [
+      "accepted big",
+      "result big 0",
+      "accepted small",
+      "result big 1",
+      "result small 0",
+      "result big 2",
+      "result small 1",
+      "finished small",
+      "result big 3",
+    ]
+    expect replies.size == 206
+  })
+}
+
+test "a batch that arrives later joins in, and both finish after the bureau stops sending" {
+  with_server(() => {
+    socket = start_sending(staff("acme", "big", 600))
+    socket.add(staff("cafe", "small", 2))
+    Net.shutdown(socket)
+    replies = read_to_end(socket)
+    expect (replies.find("finished small") else replies.size) < 300
+    expect replies.size == 606 and replies.last() == "finished big"
+  })
+}
+
+test "a bureau that has stopped reading doesn't hold up another" {
+  with_server(() => {
+    stalled = start_sending(staff("acme", "big", 600))
+    expect send("other", staff("acme", "big", 1)).size == 3
+    Net.shutdown(stalled)
+    expect read_to_end(stalled).size == 602
+  })
+}
+
+test "what was accepted before a bad line is still answered" {
+  with_server(() => {
+    replies =
+      read_to_end(start_sending(staff("acme", "jan", 3) + "hello\n" + staff("acme", "feb", 1)))
+    expect replies
+      == ["accepted jan", "result jan 0", "refused", "result jan 1", "result jan 2", "finished jan"]
+  })
+}
+
+test "bureaus that send at once each get only their own replies" {
+  with_server(() => {
+    replies = simulate(
+      only: [],
+      () => tasks.map_index(3, i => send("bureau {i}", staff("acme", "b{i}", 2))),
+    )
+    for i, lines in replies {
+      expect lines.map(summary)
+        == ["accepted b{i}", "result b{i} 0", "result b{i} 1", "finished b{i}"]
+    }
   })
 }

@@ -1,61 +1,117 @@
-// Serves one bureau's connection.
+// Serves one bureau's connection. It alternates between reading what has arrived and answering one
+// employee, so a new employer's batch joins in while the earlier ones are still in progress.
+import cores
 import net
 import tasks
-import server/listener
-import ./batch { BadIds, NotABatch }
+import server/listener { Connection, EndReason }
+import ./backlog { Backlog, Turn }
+import ./batch { BadIds, Batch, NotABatch }
 import ./reply { Accepted, CloseReason, Closing, Finished, Refused, Reply }
 
 const max_line_size = 16 << 20
+const max_backlog_effort = 64 << 20  // Reading pauses while this much is waiting.
+const never_woken = tasks.Notify.new()
 
 pub const options: listener.Options = listener.Options {
   shutdown_timeout: 20s,
   files_per_connection: 0,
-  limits: tasks.Limits { cpu: :per_slice(10s), memory: 32 * max_line_size },
+  memory_per_connection: 256 << 20,
+  limits: tasks.Limits { cpu: :per_slice(10s), memory: 1 << 30 },
 }
 
-pub fn serve(edit connection: listener.Connection) {
+pub fn serve(edit connection: Connection) fails EndReason {
+  var backlog = Backlog()
   loop {
-    connection.mark_idle()
-    line = connection.read_line(max_line_size)
-
-    received = batch.parse(line) catch e {
-      match e {
-        // The client may be speaking some other protocol, so read no more.
-        NotABatch(bad) =>
-          return connection.send(Reply.refused(Refused { reason: bad.reason }).line())
-        BadIds(bad) => {
-          refused = Refused { employer: bad.employer, batch: bad.batch, reason: bad.reason }
-          connection.send(Reply.refused(refused).line())
-          continue
-        }
-      }
+    read_batch(edit connection, edit backlog) catch reason {
+      // However the input ended, what was accepted is still owed.
+      while not backlog.is_empty() { answer_next(edit connection, edit backlog) }
+      connection.mark_idle()  // or the listener would reset it, and the last replies could be lost
+      fail reason
     }
 
-    accepted = Accepted {
-      employer: received.employer,
-      batch: received.name,
-      employees: received.employees.size,
-    }
-
-    connection.send(Reply.accepted(accepted).line())
-    for employee in received.employees {
-      connection.send(reply.for_employee(received.employer, received.name, employee).line())
-    }
-
-    connection.send(
-      Reply.finished(Finished { employer: received.employer, batch: received.name }).line()
-    )
+    answer_next(edit connection, edit backlog)
   }
 }
 
-// The listener calls this whenever a connection ends, unless `serve` returned normally.
-pub fn send_goodbye(socket: net.Conn, end: listener.EndReason) {
+// Accepts or refuses the next batch, if it has arrived and there's room for it.
+fn read_batch(edit connection: Connection, edit backlog: Backlog) fails EndReason {
+  line = next_line(edit connection, backlog) else return
+  parsed = compute(() => batch.parse(line)) catch e {
+    match e {
+      BadIds(bad) => {
+        return send(edit connection, :refused(Refused {
+          employer: bad.employer,
+          batch: bad.batch,
+          reason: bad.reason,
+        }))
+      }
+
+      // The client may be speaking some other protocol, so read no more.
+      NotABatch(bad) => {
+        send(edit connection, :refused(Refused { reason: bad.reason }))
+        fail EndReason.closed
+      }
+      EndReason(reason) => fail reason
+    }
+  }
+
+  accept(edit connection, edit backlog, parsed)
+}
+
+// Waits for a line only if there's nothing else to do.
+fn next_line(edit connection: Connection, backlog: Backlog) -> List<u8>? fails EndReason {
+  if backlog.is_empty() {
+    connection.mark_idle()
+    return connection.read_line(max_line_size)
+  }
+
+  if backlog.effort_left >= max_backlog_effort { return none }
+  connection.read_line_or(max_line_size, never_woken, () => true)
+}
+
+fn accept(edit connection: Connection, edit backlog: Backlog, take received: Batch)
+    fails EndReason {
+  (employer, name) = (received.employer, received.name)
+  send(edit connection, :accepted(Accepted {
+    employer,
+    batch: name,
+    employees: received.employees.size,
+  }))
+
+  if received.employees.is_empty() {
+    send(edit connection, :finished(Finished { employer, batch: name }))
+  }
+
+  backlog.add(received)
+}
+
+fn answer_next(edit connection: Connection, edit backlog: Backlog) fails EndReason {
+  Turn { employer, batch: name, employee, ends_batch } = backlog.next() else return
+  send(edit connection, compute(() => reply.for_employee(employer, name, employee)))
+  if ends_batch {
+    send(edit connection, :finished(Finished { employer, batch: name }))
+  }
+}
+
+// Runs long work on another thread, so that other bureaus' connections carry on.
+fn compute<R: Copy + Owned, E: Copy>(work: pure fn() -> R fails E) -> R fails E | EndReason {
+  cores.compute(work) else fail EndReason.aborted  // The session was canceled.
+}
+
+// It keeps reading, because a bureau may finish writing a batch before it reads anything.
+fn send(edit connection: Connection, message: Reply) fails EndReason {
+  connection.send_while_reading(message.line(), max_line_size)
+}
+
+// The listener calls this when `serve` has failed, which is how every connection ends.
+pub fn send_goodbye(socket: net.Conn, end: EndReason) {
   reason: CloseReason = match end {
     :draining => :shutdown
     :full => :full
     :idle => :idle
     :too_long => :too_long
-    :stopped(_) | :closed | :aborted => return  // Nobody is listening, or a line may be half sent.
+    :closed => return                 // The bureau has had all of its replies.
+    :stopped(_) | :aborted => return  // A line may be half sent.
   }
 
   _ = Net.write(socket, Reply.closing(Closing { reason }).line())
