@@ -68,3 +68,16 @@ pub fn Backlog.next(edit self) -> Turn? {
 
   turn
 }
+
+pub data Unstarted { employer: Name, batch: Name, employees: List<Name> }
+
+// Empties the backlog, and names everyone who was waiting, in the order that they were sent.
+pub fn Backlog.hand_back(edit self) -> List<Unstarted> {
+  var batches = replace(edit self, Backlog()).batches.into_list()
+  batches.sort_by(open => open.number)
+  batches.map(open => Unstarted {
+    employer: open.employer,
+    batch: open.name,
+    employees: open.waiting.map(employee => employee.id),
+  })
+}

@@ -34,6 +34,19 @@ test "a latecomer shares from then on, and isn't owed for the time before" {
   expect backlog.next_ids(6) == "a50 c0 a51 c1 a52 c2"
 }
 
+test "handing back names exactly those who haven't had a turn" {
+  var backlog = Backlog()
+  backlog.add(batch_of("acme", "a", [10, 10, 10]))
+  backlog.add(batch_of("cafe", "c", [10]))
+  backlog.add(batch_of("dairy", "d", [10, 10]))
+  expect backlog.next_ids(2) == "a0 c0"
+  expect backlog.hand_back() == [
+    Unstarted { employer: "acme", batch: "a", employees: ["a1", "a2"] },
+    Unstarted { employer: "dairy", batch: "d", employees: ["d0", "d1"] },
+  ]
+  expect backlog.next() is none
+}
+
 type Employer = acme | cafe | dairy
 type RecordSize = Int where 0 <= it <= 2000
 type Step = add(Employer, List<RecordSize>) | next

@@ -33,10 +33,14 @@ fn underpaid(id: Str) -> Text {
     + `"hours":{"2026-03-02":8},"paid":{"2026-03-02":[150]}}`
 }
 
-// Shortens a reply to its type, its batch and its employee, as in "result jan ann".
+// Shortens a reply to its type, its batch and its employees, as in "result jan ann".
 fn summary(line: Str) -> Text {
   reply = json.parse(line) catch _ { panic("a reply isn't JSON") }
-  ["type", "batch", "employee"].filter_map(name => reply.at(name).as_text()).join(" ")
+  var words = ["type", "batch", "employee"].filter_map(
+    name => reply.at(name).as_text().map(word => Text(word))
+  )
+  words.append(reply.at("employees").decode<List<Text>>() catch _ { [] })
+  words.join(" ")
 }
 
 test "each employee is answered, and a bad record spoils no other" {
@@ -181,5 +185,76 @@ test "bureaus that send at once each get only their own replies" {
       expect lines.map(summary)
         == ["accepted b{i}", "result b{i} 0", "result b{i} 1", "finished b{i}"]
     }
+  })
+}
+
+// Sends SIGTERM, runs `meanwhile`, and returns what the socket receives after that.
+fn read_through_shutdown(socket: net.Conn, meanwhile: fn()) -> List<Text> {
+  since = checkpoint()
+  (replies, _) = tasks.all(() => {
+    _ = tasks.sleep(1s)
+    meanwhile()
+    read_to_end(socket)
+  }, send_sigterm)
+
+  expect since.exit_codes() == [0]
+  replies
+}
+
+// Lists a batch's employees as they're mentioned: those that were answered, and then those to
+// resend.
+fn accounted_for(replies: [Text], batch: Str) -> List<Text> {
+  var mentioned = List<Text>()
+  for reply in replies {
+    words = reply.words().map(word => Text(word))
+    if words is ["result" | "resend", name, ..] and name == batch { mentioned.extend(words[2..]) }
+  }
+
+  mentioned
+}
+
+fn ids(count: Int) -> List<Text> { List.filled_by(count, i => "{i}") }
+
+test "a shutdown answers or names each employee exactly once" {
+  with_server(() => {
+    socket = start_sending(
+      staff("cafe", "small", 2) + staff("acme", "big", 300) + staff("dairy", "other", 200)
+    )
+    replies = simulate(only: [], () => read_through_shutdown(socket, () => {}))
+    expect accounted_for(replies, "small") == ids(2)
+    expect accounted_for(replies, "big") == ids(300)
+    expect accounted_for(replies, "other") == ids(200)
+    expect replies.filter(reply => reply.starts_with("finished")) == ["finished small"]
+    expect replies.last_items(3).map(reply => reply.first_bytes(10))
+      == ["resend big", "resend oth", "closing"]
+  })
+}
+
+test "a batch that's still arriving at a shutdown is named too, and none of it is started" {
+  with_server(() => {
+    late = staff("cafe", "late", 2)
+    socket = start_sending(each("", staff("acme", "big", 300)) + late[..50])
+    replies =
+      read_through_shutdown(socket, () => socket.add(late[50..] + staff("cafe", "later", 1)))
+    expect replies.last_items(5)
+      == ["accepted late", "resend late 0 1", "accepted later", "resend later 0", "closing"]
+  })
+}
+
+test "a bureau that has stopped sending, even within a line, gets its list" {
+  with_server(() => {
+    socket = start_sending(staff("acme", "big", 300) + each("", `{"employer":`))
+    if each(true, false) { Net.shutdown(socket) }
+    expect accounted_for(read_through_shutdown(socket, () => {}), "big") == ids(300)
+  })
+}
+
+test "a bureau that never reads can't stop a shutdown" {
+  with_server(() => {
+    _stalled = start_sending(staff("acme", "big", 300))
+    since = checkpoint()
+    send_sigterm()
+    expect since.exit_codes() == [0]
+    expect checkpoint().at - since.at <= 20_000
   })
 }

@@ -1,6 +1,7 @@
 // The lines that the server sends. Each is one JSON object, whose "type" says which it is.
 import format
 import json { Json }
+import ./backlog { Unstarted }
 import ./batch { Employee, Name }
 import ./pay { NoRate }
 import ./replay { Record, Statement, StrayPayment }
@@ -11,6 +12,7 @@ pub type Reply =
   | result(Result)
   | rejected(Rejected)
   | finished(Finished)
+  | resend(Unstarted)
   | closing(Closing)
 
 pub Reply is Json { tag = :member("type") }

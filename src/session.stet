@@ -24,12 +24,12 @@ pub fn serve(edit connection: Connection) fails EndReason {
   loop {
     read_batch(edit connection, edit backlog) catch reason {
       // However the input ended, what was accepted is still owed.
-      while not backlog.is_empty() { answer_next(edit connection, edit backlog) }
+      while not backlog.is_empty() { work(edit connection, edit backlog) }
       connection.mark_idle()  // or the listener would reset it, and the last replies could be lost
       fail reason
     }
 
-    answer_next(edit connection, edit backlog)
+    work(edit connection, edit backlog)
   }
 }
 
@@ -85,6 +85,13 @@ fn accept(edit connection: Connection, edit backlog: Backlog, take received: Bat
   backlog.add(received)
 }
 
+// Answers one employee. Once a shutdown has begun, it names all who are waiting instead, and that
+// includes those of any batch that's read afterward.
+fn work(edit connection: Connection, edit backlog: Backlog) fails EndReason {
+  if not listener.is_draining() { return answer_next(edit connection, edit backlog) }
+  for unstarted in take backlog.hand_back() { send(edit connection, :resend(unstarted)) }
+}
+
 fn answer_next(edit connection: Connection, edit backlog: Backlog) fails EndReason {
   Turn { employer, batch: name, employee, ends_batch } = backlog.next() else return
   send(edit connection, compute(() => reply.for_employee(employer, name, employee)))
@@ -94,8 +101,8 @@ fn answer_next(edit connection: Connection, edit backlog: Backlog) fails EndReas
 }
 
 // Runs long work on another thread, so that other bureaus' connections carry on.
-fn compute<R: Copy + Owned, E: Copy>(work: pure fn() -> R fails E) -> R fails E | EndReason {
-  cores.compute(work) else fail EndReason.aborted  // The session was canceled.
+fn compute<R: Copy + Owned, E: Copy>(job: pure fn() -> R fails E) -> R fails E | EndReason {
+  cores.compute(job) else fail EndReason.aborted  // The session was canceled.
 }
 
 // It keeps reading, because a bureau may finish writing a batch before it reads anything.
