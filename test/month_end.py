@@ -1,0 +1,144 @@
+#!/usr/bin/env python3
+"""Runs the built server on real sockets: a month end, the largest lines, and a shutdown under load."""
+import contextlib
+import datetime
+import decimal
+import json
+import os
+import socket
+import subprocess
+import threading
+import time
+
+PORT = int(os.environ["PORT"])
+MAX_LINE_SIZE = 16 << 20
+
+
+@contextlib.contextmanager
+def server():
+    command = [os.environ["PROGRAM"], "--listen", f"127.0.0.1:{PORT}"]
+    process = subprocess.Popen(command, stdout=subprocess.PIPE)
+    try:
+        assert process.stdout.readline().startswith(b"listening on")
+        yield process
+        process.terminate()
+        assert process.wait(30) == 0
+    finally:
+        process.kill()
+
+
+def exchange(lines):
+    """Sends lines on one connection, and yields the replies as they arrive."""
+    with socket.create_connection(("127.0.0.1", PORT), timeout=120) as connection:
+        def send():
+            with contextlib.suppress(OSError):  # A server that's closing needn't read everything.
+                for line in lines:
+                    connection.sendall(line.encode() + b"\n")
+                connection.shutdown(socket.SHUT_WR)
+
+        sender = threading.Thread(target=send, daemon=True)
+        sender.start()
+        for line in connection.makefile("rb"):
+            assert line.endswith(b"\n")
+            yield json.loads(line, parse_float=decimal.Decimal)
+        sender.join()
+
+
+def compact(value):
+    return json.dumps(value, separators=(",", ":"))
+
+
+def batch(employer, name, history, ids):
+    records = ",".join(f'{{"id":"{each}",{history[1:]}' for each in ids)
+    return f'{{"employer":"{employer}","batch":"{name}","employees":[{records}]}}'
+
+
+def days(first, count, step=1):
+    return [str(first + datetime.timedelta(step * i)) for i in range(count)]
+
+
+# 52 weeks of five 9-hour days, paid at 20. A raise to 21 covers the last 26, at 47.50 a week.
+MONDAY = datetime.date(2026, 1, 5)
+YEAR = compact({
+    "week_starts": "monday",
+    "rates": {"2025-01-01": 20, "2026-07-06": 21},
+    "overtime": {"2025-01-01": {"weekly_after": 40, "multiplier": 1.5}},
+    "hours": {day: 9 for i, day in enumerate(days(MONDAY, 364)) if i % 7 < 5},
+    "paid": {day: [950] for day in days(MONDAY, 52, 7)},
+})
+YEAR_BACK_PAY = 1235
+
+
+def month_end():
+    lines = [batch("acme", f"part {i}", YEAR, range(2500)) for i in range(8)]
+    lines.insert(2, batch("cafe", "all", YEAR, range(10)))
+    answered = 0
+    for reply in exchange(lines):
+        if reply["type"] == "result":
+            assert reply["back_pay"] == YEAR_BACK_PAY and len(reply["weeks"]) == 26
+            answered += 1
+        if reply["type"] == "finished" and reply["employer"] == "cafe":
+            assert answered < 2500, "the small employer waited for a whole batch of the large one"
+    assert answered == 20_010
+
+
+def longest_history():
+    """Fills a line with one employee, who has the most pay in as many weeks as fit."""
+    weeks = days(datetime.date(1, 1, 1), 520_000, 7)
+    line = batch("acme", "long", compact({
+        "week_starts": "monday",
+        "rates": {day: 1_000_000 for day in weeks[:380_000]},
+        "overtime": {weeks[0]: {"daily_after": 0, "multiplier": 10}},
+        "hours": {day: 25 for day in weeks},
+        "paid": {},
+    }), ["ann"])
+    _, result, _ = exchange([line.ljust(MAX_LINE_SIZE)])
+    assert result["back_pay"] == len(weeks) * 250_000_000 and len(result["weeks"]) == len(weeks)
+
+
+def most_payments():
+    count = (MAX_LINE_SIZE - 200) // 5
+    history = '{"week_starts":"monday","rates":{},"overtime":{},"hours":{"2026-01-05":0},'
+    history += '"paid":{"2026-01-05":[' + ",".join(["1e10"] * count) + "]}}"
+    _, result, _ = exchange([batch("acme", "paid", history, ["ann"])])
+    assert result["back_pay"] == -count * 10**10
+
+
+def line_too_long():
+    replies = list(exchange([batch("acme", "jan", YEAR, range(500)), " " * (MAX_LINE_SIZE + 1)]))
+    assert len(replies) == 503 and replies[-1] == {"type": "closing", "reason": "too_long"}
+
+
+def shutdown_and_resend():
+    """Stops each server partway, and resends as README.md says until everyone has been answered."""
+    unanswered = {f"employer {i}": [str(n) for n in range(1000)] for i in range(12)}
+    while unanswered:
+        lines = [batch(employer, "jan", YEAR, ids) for employer, ids in unanswered.items()]
+        answered, accepted, named = 0, set(), {}
+        with server() as process:
+            for reply in exchange(lines):
+                if reply["type"] == "accepted":
+                    accepted.add(reply["employer"])
+                elif reply["type"] == "resend":
+                    named[reply["employer"]] = reply["employees"]
+                elif reply["type"] == "result":
+                    assert reply["back_pay"] == YEAR_BACK_PAY
+                    unanswered[reply["employer"]].remove(reply["employee"])
+                    answered += 1
+                    if answered == 2000:
+                        process.terminate()
+        unanswered = {employer: ids for employer, ids in unanswered.items() if ids}
+        assert named == {employer: ids for employer, ids in unanswered.items() if employer in accepted}
+        assert answered > 0
+
+
+def run(check):
+    started = time.monotonic()
+    check()
+    print(f"{check.__name__}: {time.monotonic() - started:.1f}s", flush=True)
+
+
+with server():
+    for each_check in [month_end, longest_history, most_payments, line_too_long]:
+        run(each_check)
+run(shutdown_and_resend)
