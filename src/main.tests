@@ -258,3 +258,40 @@ test "a bureau that never reads can't stop a shutdown" {
     expect checkpoint().at - since.at <= 20_000
   })
 }
+
+// Takes minutes over a few hundred results, and stops at the line that finishes a batch.
+fn read_slowly(socket: net.Conn) -> List<Text> {
+  var received = List<u8>()
+  while not received.contains(`"finished"`) {
+    wait(20s)
+    expect Net.read(socket, edit received, 32 << 10) is :ok(_)
+  }
+
+  received.utf8_lossy().lines().map(summary)
+}
+
+test "a bureau that's waiting for its results doesn't count as silent" {
+  with_server(() => {
+    socket = start_sending(staff("acme", "jan", 1200))
+    expect read_slowly(socket).size == 1202
+    socket.add(staff("acme", "feb", 1))
+    Net.shutdown(socket)
+    expect read_to_end(socket) == ["accepted feb", "result feb 0", "finished feb"]
+  })
+}
+
+test "a line that stalls doesn't cost the bureau what was accepted before it" {
+  with_server(() => {
+    socket = start_sending(staff("acme", "jan", 1200) + `{"employer":`)
+    expect accounted_for(read_slowly(socket), "jan") == ids(1200)
+    expect read_to_end(socket) == ["closing"]
+  })
+}
+
+test "a last line without a newline is refused, and not just dropped" {
+  with_server(() => {
+    socket = start_sending(staff("acme", "jan", 1) + staff("acme", "feb", 1).trim_end())
+    Net.shutdown(socket)
+    expect read_to_end(socket) == ["accepted jan", "result jan 0", "finished jan", "refused"]
+  })
+}

@@ -35,7 +35,15 @@ pub fn serve(edit connection: Connection) fails EndReason {
 
 // Accepts or refuses the next batch, if it has arrived and there's room for it.
 fn read_batch(edit connection: Connection, edit backlog: Backlog) fails EndReason {
-  line = next_line(edit connection, backlog) else return
+  arrived = next_line(edit connection, backlog) catch :closed {
+    if not connection.buffered().trim().is_empty() {
+      send(edit connection, :refused(Refused { reason: "a batch has to end with a newline" }))
+    }
+
+    fail EndReason.closed
+  }
+
+  line = arrived else return
   parsed = compute(() => batch.parse(line)) catch e {
     match e {
       BadIds(bad) => {
@@ -60,6 +68,8 @@ fn read_batch(edit connection: Connection, edit backlog: Backlog) fails EndReaso
 
 // Waits for a line only if there's nothing else to do.
 fn next_line(edit connection: Connection, backlog: Backlog) -> List<u8>? fails EndReason {
+  // A bureau that's still owed results has good reason to be silent.
+  connection.idle_timeout = if backlog.is_empty() { options.idle_timeout } else { forever }
   if backlog.is_empty() {
     connection.mark_idle()
     return connection.read_line(max_line_size)
