@@ -25,6 +25,9 @@ pub Weekday is Json
 
 // Returns the first day of this day's week, where weeks begin on `first`.
 pub fn Day.week_start(self, first: Weekday) -> Day {
+  claim result <= self < result + 7
+  claim (Int(result) - 4).floor_mod(7) == Int(first)  // Day 4 was a Monday.
+
   days_into_week = (Int(self) + Int(Weekday.thursday) - Int(first)).floor_mod(7)
   self - Day(days_into_week)
 }

@@ -1,6 +1,7 @@
 // What one week's work earns. The ranges here keep every product exact in 64 bits.
 import json { Json }
 import ./calendar { Day }
+import ./pay_rules { WorkWeek }
 import ./timeline { Timeline }
 
 pub type Money = Decimal(2)
@@ -31,8 +32,22 @@ pub data NoRate { day: Day }
 
 // Pays each of the seven days from `start` by the terms of that day, and rounds the total once.
 pub fn for_week(terms: Terms, hours: Map<Day, DayHours>, start: Day) -> WeekPay fails NoRate {
+  spec week = WorkWeek { rates: terms.rates.changes, rules: terms.overtime.changes, hours, start }
+  claim fails == week.lacks_rate()
+  claim if succeeds { result.amount.units == week.cents() }
+  claim if succeeds { result.regular_hours.units == week.regular_in(7) }
+
+  // Every hour is counted once.
+  claim if succeeds {
+    result.regular_hours.units + result.overtime_hours.units == week.hours_in(7)
+  }
+
   var regular_hours: Hours = 0, overtime_hours: Hours = 0, parts = 0
   for offset in 0..7 {
+    invariant regular_hours.units == week.regular_in(offset) and parts == week.pay_in(offset)
+    invariant regular_hours.units + overtime_hours.units == week.hours_in(offset)
+    invariant every earlier in 0..offset { not week.lacks_rate_on(earlier) }
+
     day = start + Day(offset)
     worked = hours.get(day) else continue
     if worked == 0 { continue }
@@ -41,10 +56,13 @@ pub fn for_week(terms: Terms, hours: Map<Day, DayHours>, start: Day) -> WeekPay 
 
     regular = rule.regular_part(worked, regular_hours)
     overtime = worked - regular
+    earned =
+      rate.units * (regular.units * plain_time.units + overtime.units * rule.multiplier.units)
+    prove overtime.units == week.overtime_on(offset, week.regular_in(offset))
+    prove earned == week.pay_on(offset)
     regular_hours += regular
     overtime_hours += overtime
-    parts += rate.units
-      * (regular.units * plain_time.units + overtime.units * rule.multiplier.units)
+    parts += earned
   }
 
   WeekPay { regular_hours, overtime_hours, amount: nearest_cent(parts) }
