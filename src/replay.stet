@@ -1,7 +1,10 @@
 // Replays an employee's past weeks, and compares them with what was paid.
+part replay_proofs
+
 import json { Json }
 import ./calendar { Day, Weekday }
 import ./pay { DayHours, Hours, Money, NoRate, Overtime, Rate, Terms }
+import ./pay_rules { WorkWeek }
 import ./timeline { Timeline }
 
 // An amount that was paid, or taken back if it's negative.
@@ -34,14 +37,60 @@ pub data Statement is Json { recalculated: Money, paid: Money, back_pay: Money, 
 pub type StrayPayment = not_a_week_start(Day) | no_hours(Day)
 
 pub fn statement(record: Record) -> Statement fails NoRate | StrayPayment {
-  starts = record.week_starts_worked()
-  for start, _ in record.paid {
-    if start.week_start(record.week_starts) != start { fail StrayPayment.not_a_week_start(start) }
-    if not starts.has(start) { fail StrayPayment.no_hours(start) }
+  spec worked = record.week_starts_worked()
+
+  // Back pay is what every week earns, less every payment in the record.
+  claim if succeeds {
+    result.recalculated.units == worked.keys().sum(start => record.cents_earned(start))
+      and result.paid.units == record.paid.values().sum(payments => cents(payments))
+      and result.back_pay.units == result.recalculated.units - result.paid.units
   }
 
-  terms = record.terms()
-  weeks = starts.keys().sorted().map(start => record.replay_week(terms, start))
+  // A week is listed if it has a difference, with the right amounts, and the list adds up.
+  claim if succeeds {
+    every week in result.weeks {
+      worked.has(week.week) and record.is_replayed_in(week) and week.difference != 0
+    }
+  }
+
+  claim if succeeds {
+    every start in worked {
+      record.cents_earned(start) == record.cents_paid(start)
+        or result.weeks.any(week => week.week == start)
+    }
+  }
+
+  claim if succeeds {
+    result.weeks.sum(week => week.difference.units) == result.back_pay.units
+  }
+
+  // A record is rejected only for a missing rate or a stray payment.
+  claim succeeds
+    == ((every start, _ in record.paid { worked.has(start) })
+      and every start in worked { not record.work_week(start).lacks_rate() })
+
+  starts = record.week_starts_worked()
+  record.check_payments(starts)
+  in_order = starts.keys().sorted()
+  weeks = record.replay_weeks(in_order)
+
+  proof permutation_sum(in_order, starts.keys(), start => record.cents_earned(start))
+  proof permutation_sum(in_order, starts.keys(), start => record.cents_paid(start))
+  proof every_payment_counts_once(record, starts)
+  summarize(weeks)
+}
+
+fn summarize(weeks: [Week]) -> Statement {
+  proved require every week in weeks {
+    week.difference.units == week.recalculated.units - week.paid.units
+  }
+
+  claim result.recalculated.units == weeks.sum(week => week.recalculated.units)
+  claim result.paid.units == weeks.sum(week => week.paid.units)
+  claim result.back_pay.units == result.recalculated.units - result.paid.units
+  claim result.weeks == weeks.filter(week => week.difference != 0)
+  claim result.weeks.sum(week => week.difference.units) == result.back_pay.units
+
   recalculated = weeks.sum(week => week.recalculated)
   paid = weeks.sum(week => week.paid)
   Statement {
@@ -52,17 +101,46 @@ pub fn statement(record: Record) -> Statement fails NoRate | StrayPayment {
   }
 }
 
+fn Record.check_payments(self, worked: Set<Day>) fails StrayPayment {
+  claim succeeds == every start, _ in @paid { worked.has(start) }
+
+  for start, _ in @paid {
+    if worked.has(start) { continue }
+    if start.week_start(@week_starts) != start { fail StrayPayment.not_a_week_start(start) }
+    fail StrayPayment.no_hours(start)
+  }
+}
+
 fn Record.week_starts_worked(self) -> Set<Day> {
+  claim every day, _ in @hours { result.has(day.week_start(@week_starts)) }
+  claim every start in result {
+    any day, _ in @hours { day.week_start(@week_starts) == start }
+  }
+
   var starts = Set<Day>()
   for day, _ in @hours { starts.add(day.week_start(@week_starts)) }
   starts
 }
 
-fn Record.terms(self) -> Terms {
-  Terms { rates: Timeline.of(@rates), overtime: Timeline.of(@overtime) }
+fn Record.replay_weeks(self, starts: [Day]) -> List<Week> fails NoRate {
+  claim succeeds == every start in starts { not @work_week(start).lacks_rate() }
+  claim if succeeds {
+    result.map(week => week.week) == starts
+      and (every week in result { @is_replayed_in(week) })
+      and result.sum(week => week.recalculated.units) == starts.sum(start => @cents_earned(start))
+      and result.sum(week => week.paid.units) == starts.sum(start => @cents_paid(start))
+  }
+
+  terms = Terms { rates: Timeline.of(@rates), overtime: Timeline.of(@overtime) }
+  starts.map(start => @replay_week(terms, start))
 }
 
 fn Record.replay_week(self, terms: Terms, start: Day) -> Week fails NoRate {
+  proved require identical(terms.rates.changes, @rates)
+    and identical(terms.overtime.changes, @overtime)
+  claim fails == @work_week(start).lacks_rate()
+  claim if succeeds { result.week == start and @is_replayed_in(result) }
+
   due = pay.for_week(terms, @hours, start)
   paid: Money = if @paid.get(start) is some(payments) { payments.sum() } else { 0 }
   Week {

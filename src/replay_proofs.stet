@@ -1,0 +1,81 @@
+// The terms that replay.stet's claims use, and its lemmas. Amounts are in cents.
+part of replay
+
+spec fn cents(payments: [Payment]) -> Int { payments.sum(payment => payment.units) }
+
+spec fn Record.work_week(self, start: Day) -> WorkWeek {
+  WorkWeek { rates: @rates, rules: @overtime, hours: @hours, start }
+}
+
+spec fn Record.cents_earned(self, start: Day) -> Int { @work_week(start).cents() }
+
+spec fn Record.cents_paid(self, start: Day) -> Int {
+  if @paid.get(start) is some(payments) { cents(payments) } else { 0 }
+}
+
+spec fn Record.is_replayed_in(self, week: Week) -> Bool {
+  week.regular_hours.units == @work_week(week.week).regular_in(7)
+    and week.regular_hours.units + week.overtime_hours.units == @work_week(week.week).hours_in(7)
+    and week.recalculated.units == @cents_earned(week.week)
+    and week.paid.units == @cents_paid(week.week)
+    and week.difference.units == @cents_earned(week.week) - @cents_paid(week.week)
+}
+
+// Once the differences in a statement have been paid, the same history has none left.
+pub proof fn nothing_is_owed_twice(before: Record, paid: Map<Day, List<Payment>>) {
+  spec after = Record { ..before, paid }
+  claim if statement(before) succeeds
+      and statement(after) succeeds
+      and settles(statement(before).weeks, before, after) {
+    statement(after).weeks.is_empty() and statement(after).back_pay == 0
+  }
+
+  prove every start: Day { after.cents_earned(start) == before.cents_earned(start) }
+  prove every start in after.week_starts_worked() { before.week_starts_worked().has(start) }
+  prove if statement(before) succeeds and settles(statement(before).weeks, before, after) {
+    every start in before.week_starts_worked() {
+      after.cents_paid(start) == before.cents_earned(start)
+    }
+  }
+
+  prove if statement(before) succeeds
+      and statement(after) succeeds
+      and settles(statement(before).weeks, before, after) {
+    every week in statement(after).weeks { week.difference == 0 }
+  }
+}
+
+// Whether each listed week's difference has been paid, and nothing else has.
+spec fn settles(listed: [Week], before: Record, after: Record) -> Bool {
+  (every week in listed {
+    after.cents_paid(week.week) == before.cents_paid(week.week) + week.difference.units
+  })
+    and every start: Day {
+      listed.any(week => week.week == start) or after.cents_paid(start) == before.cents_paid(start)
+    }
+}
+
+proof fn every_payment_counts_once(record: Record, starts: Set<Day>) {
+  require every start, _ in record.paid { starts.has(start) }
+  claim starts.keys().sum(start => record.cents_paid(start))
+    == record.paid.values().sum(payments => cents(payments))
+
+  spec entries = record.paid.entry_list()
+  spec days = starts.keys()
+  prove every start in days {
+    record.cents_paid(start)
+      == entries.sum(entry => if entry.key == start { cents(entry.value) } else { 0 })
+  }
+
+  prove every entry in entries {
+    cents(entry.value) == days.sum(start => if entry.key == start { cents(entry.value) } else { 0 })
+  }
+
+  sum_by_rows_or_columns(
+    days,
+    entries,
+    (start, entry) => if entry.key == start { cents(entry.value) } else { 0 },
+    start => record.cents_paid(start),
+    entry => cents(entry.value),
+  )
+}
