@@ -33,6 +33,12 @@ pub fn Backlog.is_empty(self) -> Bool { @batches.is_empty() }
 
 // Queues a batch behind any others from its employer.
 pub fn Backlog.add(edit self, take batch: Batch) {
+  claim every who: Ticket {
+    @count(who)
+      == (old self).count(who)
+        + who.count_in((old batch).employer, (old batch).name, (old batch).employees)
+  }
+
   Batch { employer, name, employees } = take batch
   start = @last_due.get(employer) else @clock
   due = start + effort(employees.first() else return)
@@ -48,6 +54,17 @@ pub fn Backlog.add(edit self, take batch: Batch) {
 
 // Removes the employee whose turn it is.
 pub fn Backlog.next(edit self) -> Turn? {
+  claim (result is none) == (old self).is_empty()
+  claim every who: Ticket {
+    (old self).count(who)
+      == @count(who)
+        + if result is some(turn) {
+          who.count_in(turn.employer, turn.batch, [turn.employee])
+        } else {
+          0
+        }
+  }
+
   var open = try @batches.pop(is_due_before)
   employee = open.waiting.pop_front() else panic("an open batch has someone waiting")
   @clock = open.due
@@ -73,6 +90,11 @@ pub data Unstarted { employer: Name, batch: Name, employees: List<Name> }
 
 // Empties the backlog, and names everyone who was waiting, in the order that they were sent.
 pub fn Backlog.hand_back(edit self) -> List<Unstarted> {
+  claim @is_empty()
+  claim every who: Ticket {
+    result.sum(unstarted => who.count_named(unstarted)) == (old self).count(who)
+  }
+
   var batches = replace(edit self, Backlog()).batches.into_list()
   batches.sort_by(open => open.number)
   batches.map(open => Unstarted {
@@ -80,4 +102,27 @@ pub fn Backlog.hand_back(edit self) -> List<Unstarted> {
     batch: open.name,
     employees: open.waiting.map(employee => employee.id),
   })
+}
+
+// An employee of a batch, as the bureau knows them. The claims above count each one in and out.
+data Ticket { employer: Name, batch: Name, id: Name }
+
+spec fn Ticket.count_in(self, employer: Name, batch: Name, employees: [Employee]) -> Int {
+  if employer == @employer and batch == @batch {
+    employees.count(employee => employee.id == @id)
+  } else {
+    0
+  }
+}
+
+spec fn Ticket.count_named(self, unstarted: Unstarted) -> Int {
+  if unstarted.employer == @employer and unstarted.batch == @batch {
+    unstarted.employees.count(id => id == @id)
+  } else {
+    0
+  }
+}
+
+spec fn Backlog.count(self, who: Ticket) -> Int {
+  @batches.items().sum(open => who.count_in(open.employer, open.name, open.waiting.items()))
 }
