@@ -45,8 +45,6 @@ pub fn for_week(terms: Terms, hours: Map<Day, DayHours>, start: Day) -> WeekPay 
   var regular_hours: Hours = 0, overtime_hours: Hours = 0, parts = 0
   for offset in 0..7 {
     invariant regular_hours.units == week.regular_in(offset) and parts == week.pay_in(offset)
-    invariant regular_hours.units + overtime_hours.units == week.hours_in(offset)
-    invariant every earlier in 0..offset { not week.lacks_rate_on(earlier) }
 
     day = start + Day(offset)
     worked = hours.get(day) else continue

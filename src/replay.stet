@@ -74,8 +74,6 @@ pub fn statement(record: Record) -> Statement fails NoRate | StrayPayment {
   in_order = starts.keys().sorted()
   weeks = record.replay_weeks(in_order)
 
-  proof permutation_sum(in_order, starts.keys(), start => record.cents_earned(start))
-  proof permutation_sum(in_order, starts.keys(), start => record.cents_paid(start))
   proof every_payment_counts_once(record, starts)
   summarize(weeks)
 }

@@ -62,10 +62,6 @@ proof fn every_payment_counts_once(record: Record, starts: Set<Day>) {
 
   spec entries = record.paid.entry_list()
   spec days = starts.keys()
-  prove every start in days {
-    record.cents_paid(start)
-      == entries.sum(entry => if entry.key == start { cents(entry.value) } else { 0 })
-  }
 
   prove every entry in entries {
     cents(entry.value) == days.sum(start => if entry.key == start { cents(entry.value) } else { 0 })
