@@ -37,6 +37,14 @@ test "earlier corrections count as paid" {
   expect differences(record) == ["2026-03-16 0.01"]
 }
 
+test "back pay that has been paid isn't owed again" {
+  var record = ann()
+  record.rates[day("2026-03-10")] = 21.3337
+  record.hours[day("2026-03-02")] = 7.33
+  for week in statement(record).weeks { record.paid[week.week].push(week.difference) }
+  expect statement(record).weeks.is_empty() and statement(record).back_pay == 0
+}
+
 test "hours that are corrected down give negative back pay" {
   var record = ann()
   record.hours[day("2026-03-02")] = 0
