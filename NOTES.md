@@ -14,3 +14,14 @@
 4. An employee comes back complete or not at all, and one bad record doesn't spoil the others.
 5. After a shutdown, each employee of an accepted batch has been either answered or named to resend: never both, and never neither.
 6. A large employer doesn't hold up a small one.
+
+## Other rules
+- Each week is rounded on its own, so a fraction of a cent never carries into the next.
+- An employee who is sent in two batches is answered twice, and batch names needn't be unique. It's for the bureau to pay only one answer.
+- Bureaus don't share employers: the same name on two connections is two employers.
+- A day of 0 hours needs no rate.
+- An unknown field rejects an employee, since it may be a misspelled rule. Beside `employer`, `batch` and `employees`, it's ignored.
+- Dates run from the year 1 to 9999.
+- A bureau is disconnected after 60 seconds in which it reads none of its replies, or sends nothing while it's owed nothing.
+- A bureau that closes its sending side still gets all of its replies, and needn't get a `closing`. A last line with no newline is refused.
+- The server takes as many connections as fit in half of its memory, at 256 MiB each.

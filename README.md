@@ -1,2 +1,82 @@
 # Back pay
-A TCP server that recalculates past weeks' pay after backdated changes. So far it only reads batches.
+A TCP server for a payroll bureau. The bureau sends employees' dated rates, hours, overtime rules and past payments. The server replays their weeks, and streams back what each is still owed. It keeps nothing, so sending an employee again gives the same answer.
+
+    stet build
+    tmp/main --listen 127.0.0.1:9000
+
+Then, in another bash:
+
+    exec 3<>/dev/tcp/127.0.0.1/9000
+    cat examples/march.jsonl >&3
+    head -n 3 <&3
+
+That prints:
+
+    {"type":"accepted","employer":"acme","batch":"march","employees":1}
+    {"type":"result","employer":"acme","batch":"march","employee":"ann","recalculated":396.50,"paid":385.25,"back_pay":11.25,"weeks":[{"week":"2026-03-02","regular_hours":16.00,"overtime_hours":2.00,"recalculated":396.50,"paid":385.25,"difference":11.25}]}
+    {"type":"finished","employer":"acme","batch":"march"}
+
+There's no sign-in or TLS, so listen on a private network or behind a tunnel.
+
+## Batches
+Each batch is one line of JSON, of at most 16 MiB. Split a larger employer into several. Send as many as you like without waiting, but read the replies while you send. Here is the example, spread over several lines:
+
+    {"employer": "acme", "batch": "march", "employees": [{
+      "id": "ann",
+      "week_starts": "monday",
+      "rates": {"2026-01-01": 20, "2026-03-03": 21.5},
+      "overtime": {"2026-01-01": {"daily_after": 8, "weekly_after": 40, "multiplier": 1.5}},
+      "hours": {"2026-03-02": 8, "2026-03-03": 10},
+      "paid": {"2026-03-02": [380, 5.25]}
+    }]}
+
+Names and ids have 1 to 200 bytes. Every field is required, apart from the two thresholds. Dates may come in any order, but only once in each field. Numbers are exact decimals, and may be in quotes.
+
+| Field | What it holds | Range |
+|-|-|-|
+| `rates` | The hourly rate from each date onward | 0 to 1,000,000, with 4 places |
+| `overtime` | The rule from each date onward. There's no overtime before the first, or with `{}` | 0 to 25 hours a day, 0 to 175 a week, and a multiplier of 1 to 10, with 2 places |
+| `hours` | Each day's hours as they're now known. Send whole weeks | 0 to 25, with 2 places |
+| `paid` | Every payment for each week, under its first day. Include earlier corrections, which may be negative | Up to 10,000,000,000 either way, with 2 places |
+
+Every week that has an entry in `hours` is replayed, so send only the weeks that a change may affect, or all of them. An hour is overtime if the day has already had `daily_after` hours, or the week has already had `weekly_after` regular hours. It earns that day's rate, times that day's multiplier if it's overtime. A week's total is rounded to the nearest cent.
+
+## Replies
+Each reply is a line of JSON with a `type`. Batches are accepted or refused in the order they were sent.
+
+| Type | Meaning |
+|-|-|
+| `accepted` | Each of the batch's employees will get a `result` or a `rejected`, or be named in a `resend` |
+| `refused` | Nothing in this batch will be done, for the given `reason`, such as a missing or repeated id. If the line wasn't a batch at all, the server reads no more, and closes once it has finished the earlier ones |
+| `result` | One employee's totals and `back_pay`, and the `weeks` that have a difference, oldest first |
+| `rejected` | One employee's record is wrong, for the given `reason`. Mend it and send it again |
+| `finished` | Everyone in the batch has been answered |
+| `resend` | The server is shutting down, and hasn't started on these `employees` of the batch |
+| `closing` | The server is ending the connection. The `reason` is `shutdown`, `idle`, `too_long` or `full` |
+
+The employers on a connection get equal effort, measured by the size of their records, however many batches each has. One employer's employees are answered in order. The server reads about 64 MiB ahead, and a batch that's further back in the stream has to wait to be read.
+
+## Shutting down
+On SIGTERM or Ctrl-C, each connection finishes the employee in hand, and gets a `resend` for each unfinished batch. Batches that have begun to arrive are accepted and then named in full, so start no more after the first `resend`. Resend the named employees, and any batch that wasn't accepted or refused.
+
+A bureau has about 20 seconds to read its list. If it takes longer, or the connection breaks, discard any last line that has no newline, and resend everyone who has no answer.
+
+## What's proved
+These hold for every record whose calculation returns. src/pay_rules.stet states the pay rules that they refer to.
+- Back pay is what the record's weeks earn, less every payment in it, to the cent. Each week with a difference is listed with the right hours and amounts, and those differences add up to the back pay.
+- Once those differences have been paid, the same history has no back pay.
+- Changing the rates from a date onward doesn't change what the earlier days earn, before the week is rounded. Nor does it change which hours are overtime.
+- A week's regular and overtime hours add up to the hours worked, and no day earns less than its hours at its rate.
+- A record that has been read is rejected only for hours with no rate, or a payment for no week that has hours.
+- The backlog gives up each employee that it took in exactly once, either for a turn or in the list to resend.
+
+## What's only tested
+- Reading and writing JSON and dates. Whole replies are compared with a slow model, on generated histories.
+- That each turn and each list reaches the bureau, and that no employee is started once a shutdown has begun. The tests use a simulated network, and real sockets with SIGTERM under load.
+- That employers share effort, and that a stalled bureau doesn't hold up another.
+- That nothing overflows. Arithmetic is checked as it runs, and the tests use the largest values that fit in a line.
+
+On four cores, a connection answers about 8,000 employees a second, each with a year of history. It then holds about 130 MB, and the worst input that was tried took 430 MB.
+
+## The code
+In src/, `session` serves a connection, `batch` reads a line, `backlog` decides whose turn it is, and `reply` builds the answer. `replay` compares an employee's weeks with their payments, using `pay`, `timeline` and `calendar`.
