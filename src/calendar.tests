@@ -2,10 +2,12 @@ import time
 
 pub fn day(text: Str) -> Day { Day.read(text) else panic("that isn't a date") }
 
+pub fn week_of(text: Str) -> WeekStart { WeekStart.read(text) else panic("that isn't a date") }
+
 test "a week begins on the employee's own weekday" {
-  expect day("2026-03-04").week_start(:monday) == day("2026-03-02")
-  expect day("2026-03-04").week_start(:wednesday) == day("2026-03-04")
-  expect day("2026-03-04").week_start(:thursday) == day("2026-02-26")
+  expect day("2026-03-04").week_start(:monday) == week_of("2026-03-02")
+  expect day("2026-03-04").week_start(:wednesday) == week_of("2026-03-04")
+  expect day("2026-03-04").week_start(:thursday) == week_of("2026-02-26")
 }
 
 test "weeks agree with the calendar" (date: time.Date, first: Weekday) {

@@ -2,7 +2,7 @@
 part replay_proofs
 
 import json { Json }
-import ./calendar { Day, Weekday }
+import ./calendar { Day, WeekStart, Weekday }
 import ./pay { DayHours, Hours, Money, NoRate, Overtime, Rate, Terms }
 import ./pay_rules { WorkWeek }
 import ./timeline { Timeline }
@@ -18,11 +18,11 @@ pub data Record is Json {
   rates: Map<Day, Rate>,
   overtime: Map<Day, Overtime>,
   hours: Map<Day, DayHours>,
-  paid: Map<Day, List<Payment>>,  // by the first day of the week that they were for
+  paid: Map<WeekStart, List<Payment>>,  // by the week that they were for
 }
 
 pub data Week is Json {
-  week: Day,
+  week: WeekStart,
   regular_hours: Hours,
   overtime_hours: Hours,
   recalculated: Money,
@@ -34,7 +34,7 @@ pub data Week is Json {
 pub data Statement is Json { recalculated: Money, paid: Money, back_pay: Money, weeks: List<Week> }
 
 // A payment that can't be set against any week's hours.
-pub type StrayPayment = not_a_week_start(Day) | no_hours(Day)
+pub type StrayPayment = not_a_week_start(WeekStart) | no_hours(WeekStart)
 
 pub fn statement(record: Record) -> Statement fails NoRate | StrayPayment {
   spec worked = record.week_starts_worked()
@@ -99,28 +99,28 @@ fn summarize(weeks: [Week]) -> Statement {
   }
 }
 
-fn Record.check_payments(self, worked: Set<Day>) fails StrayPayment {
+fn Record.check_payments(self, worked: Set<WeekStart>) fails StrayPayment {
   claim succeeds == every start, _ in @paid { worked.has(start) }
 
   for start, _ in @paid {
     if worked.has(start) { continue }
-    if start.week_start(@week_starts) != start { fail StrayPayment.not_a_week_start(start) }
+    if start.day().week_start(@week_starts) != start { fail StrayPayment.not_a_week_start(start) }
     fail StrayPayment.no_hours(start)
   }
 }
 
-fn Record.week_starts_worked(self) -> Set<Day> {
+fn Record.week_starts_worked(self) -> Set<WeekStart> {
   claim every day, _ in @hours { result.has(day.week_start(@week_starts)) }
   claim every start in result {
     any day, _ in @hours { day.week_start(@week_starts) == start }
   }
 
-  var starts = Set<Day>()
+  var starts = Set<WeekStart>()
   for day, _ in @hours { starts.add(day.week_start(@week_starts)) }
   starts
 }
 
-fn Record.replay_weeks(self, starts: [Day]) -> List<Week> fails NoRate {
+fn Record.replay_weeks(self, starts: [WeekStart]) -> List<Week> fails NoRate {
   claim succeeds == every start in starts { not @work_week(start).lacks_rate() }
   claim if succeeds {
     result.map(week => week.week) == starts
@@ -133,13 +133,13 @@ fn Record.replay_weeks(self, starts: [Day]) -> List<Week> fails NoRate {
   starts.map(start => @replay_week(terms, start))
 }
 
-fn Record.replay_week(self, terms: Terms, start: Day) -> Week fails NoRate {
+fn Record.replay_week(self, terms: Terms, start: WeekStart) -> Week fails NoRate {
   proved require identical(terms.rates.changes, @rates)
     and identical(terms.overtime.changes, @overtime)
   claim fails == @work_week(start).lacks_rate()
   claim if succeeds { result.week == start and @is_replayed_in(result) }
 
-  due = pay.for_week(terms, @hours, start)
+  due = pay.for_week(terms, @hours, start.day())
   paid: Money = if @paid.get(start) is some(payments) { payments.sum() } else { 0 }
   Week {
     week: start,

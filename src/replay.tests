@@ -1,4 +1,4 @@
-import ./calendar { day }
+import ./calendar { day, week_of }
 
 // Ann worked two 8-hour days in each of three weeks, and was paid 20 an hour for them.
 fn ann() -> Record {
@@ -32,8 +32,8 @@ test "a backdated raise is owed from its own day" {
 test "earlier corrections count as paid" {
   var record = ann()
   record.rates[day("2026-03-10")] = 21
-  record.paid[day("2026-03-09")] = [320, 10, -2]
-  record.paid[day("2026-03-16")] = [320, 15.99]
+  record.paid[week_of("2026-03-09")] = [320, 10, -2]
+  record.paid[week_of("2026-03-16")] = [320, 15.99]
   expect differences(record) == ["2026-03-16 0.01"]
 }
 
@@ -68,9 +68,9 @@ test "differences that cancel out are still listed" {
 
 test "a payment is never ignored, or taken back for want of hours" {
   var record = ann()
-  record.paid[day("2026-02-23")] = [320]
-  expect statement(record) fails StrayPayment.no_hours(day("2026-02-23"))
+  record.paid[week_of("2026-02-23")] = [320]
+  expect statement(record) fails StrayPayment.no_hours(week_of("2026-02-23"))
   expect statement(Record { ..ann(), week_starts: :sunday }) fails StrayPayment.not_a_week_start(
-    day("2026-03-02")
+    week_of("2026-03-02")
   )
 }

@@ -3,13 +3,13 @@ part of replay
 
 spec fn cents(payments: [Payment]) -> Int { payments.sum(payment => payment.units) }
 
-spec fn Record.work_week(self, start: Day) -> WorkWeek {
-  WorkWeek { rates: @rates, rules: @overtime, hours: @hours, start }
+spec fn Record.work_week(self, start: WeekStart) -> WorkWeek {
+  WorkWeek { rates: @rates, rules: @overtime, hours: @hours, start: start.day() }
 }
 
-spec fn Record.cents_earned(self, start: Day) -> Int { @work_week(start).cents() }
+spec fn Record.cents_earned(self, start: WeekStart) -> Int { @work_week(start).cents() }
 
-spec fn Record.cents_paid(self, start: Day) -> Int {
+spec fn Record.cents_paid(self, start: WeekStart) -> Int {
   if @paid.get(start) is some(payments) { cents(payments) } else { 0 }
 }
 
@@ -22,7 +22,7 @@ spec fn Record.is_replayed_in(self, week: Week) -> Bool {
 }
 
 // Once the differences in a statement have been paid, the same history has none left.
-pub proof fn nothing_is_owed_twice(before: Record, paid: Map<Day, List<Payment>>) {
+pub proof fn nothing_is_owed_twice(before: Record, paid: Map<WeekStart, List<Payment>>) {
   spec after = Record { ..before, paid }
   claim if statement(before) succeeds
       and statement(after) succeeds
@@ -30,7 +30,7 @@ pub proof fn nothing_is_owed_twice(before: Record, paid: Map<Day, List<Payment>>
     statement(after).weeks.is_empty() and statement(after).back_pay == 0
   }
 
-  prove every start: Day { after.cents_earned(start) == before.cents_earned(start) }
+  prove every start: WeekStart { after.cents_earned(start) == before.cents_earned(start) }
   prove every start in after.week_starts_worked() { before.week_starts_worked().has(start) }
   prove if statement(before) succeeds and settles(statement(before).weeks, before, after) {
     every start in before.week_starts_worked() {
@@ -50,12 +50,12 @@ spec fn settles(listed: [Week], before: Record, after: Record) -> Bool {
   (every week in listed {
     after.cents_paid(week.week) == before.cents_paid(week.week) + week.difference.units
   })
-    and every start: Day {
+    and every start: WeekStart {
       listed.any(week => week.week == start) or after.cents_paid(start) == before.cents_paid(start)
     }
 }
 
-proof fn every_payment_counts_once(record: Record, starts: Set<Day>) {
+proof fn every_payment_counts_once(record: Record, starts: Set<WeekStart>) {
   require every start, _ in record.paid { starts.has(start) }
   claim starts.keys().sum(start => record.cents_paid(start))
     == record.paid.values().sum(payments => cents(payments))

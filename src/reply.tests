@@ -1,3 +1,5 @@
+import ./calendar { Weekday }
+
 const ann = `{"id":"ann","week_starts":"monday","rates":{"2026-01-01":20,"2026-03-03":21.5},`
   + `"overtime":{"2026-01-01":{"daily_after":8,"multiplier":1.5}},`
   + `"hours":{"2026-03-02":8,"2026-03-03":10},"paid":{"2026-03-02":[380,5.25]}}`
@@ -46,4 +48,34 @@ test "a number outside its range is rejected" {
 
 test "a number may be in quotes, for a client whose JSON would round it" {
   expect answer(ann.replace("5.25", `"5.25"`)).line() == answer(ann).line()
+}
+
+// Ann's record, if she only ever worked 8 hours on one day, at 20.
+fn one_day(date: Str, week_starts: Weekday, paid: Str) -> Text {
+  """
+    \{"id": "ann", "week_starts": "{week_starts.name}", "rates": \{"{date}": 20}, "overtime": \{},
+      "hours": \{"{date}": 8}, "paid": \{{paid}}}
+    """
+}
+
+fn statement_for(record: Str) -> Statement {
+  reply = answer(record)
+  :result(answered) = reply else panic("that isn't a result: {reply.line()}")
+  answered.statement.value
+}
+
+test "the first and last weeks can be paid, under the names that their results give them" {
+  (date, week_starts) = (each("0001-01-01", "0001-01-06", "9999-12-31"), each(Weekday.all))
+  [owed] = statement_for(one_day(date, week_starts, "")).weeks else panic("one week is owed")
+  expect statement_for(one_day(date, week_starts, "\"{owed.week}\": [{owed.difference}]"))
+    == Statement { recalculated: 160, paid: 160, back_pay: 0, weeks: [] }
+}
+
+test "the year 0 has no hours, so it has no other week to pay" {
+  expect rejection(`"2026-03-02":8`, `"0000-12-31":8`)
+    == `"hours.0000-12-31": its name must be a date such as 2026-03-02`
+  expect rejection(`"2026-03-02":[`, `"0000-12-25":[`)
+    == "a payment is for the week of 0000-12-25, which has no hours"
+  expect rejection(`"2026-03-02":[`, `"0000-01-01":[`)
+    == "a payment is for 0000-01-01, which doesn't start a week"
 }
