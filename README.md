@@ -37,7 +37,7 @@ Names and ids have 1 to 200 bytes. Every field is required, apart from the two t
 | `rates` | The hourly rate from each date onward | 0 to 1,000,000, with 4 places |
 | `overtime` | The rule from each date onward. There's no overtime before the first, or with `{}` | 0 to 25 hours a day, 0 to 175 a week, and a multiplier of 1 to 10, with 2 places |
 | `hours` | Each day's hours as they're now known. Send whole weeks | 0 to 25, with 2 places |
-| `paid` | Every payment for each week, under its first day. Include earlier corrections, which may be negative | Up to 10,000,000,000 either way, with 2 places |
+| `paid` | Every payment for each week, under its first day. Include earlier corrections, which may be negative. Split an amount that's out of range into several | Up to 10,000,000,000 either way, with 2 places |
 
 Every week that has an entry in `hours` is replayed, so send only the weeks that a change may affect, or all of them. An hour is overtime if the day has already had `daily_after` hours, or the week has already had `weekly_after` regular hours. It earns that day's rate, times that day's multiplier if it's overtime. A week's total is rounded to the nearest cent.
 
@@ -64,7 +64,7 @@ A bureau has about 20 seconds to read its list. If it takes longer, or the conne
 ## What's proved
 These hold for every record whose calculation returns. src/pay_rules.stet states the pay rules that they refer to.
 - Back pay is what the record's weeks earn, less every payment in it, to the cent. Each week with a difference is listed with the right hours and amounts, and those differences add up to the back pay.
-- Once those differences have been paid, the same history has no back pay.
+- Once those differences have been paid, the same history is accepted, and has no back pay. The date that names any day's week reads back as that week, so it can be used in `paid`.
 - Changing the rates from a date onward doesn't change what the earlier days earn, before the week is rounded. Nor does it change which hours are overtime.
 - A week's regular and overtime hours add up to the hours worked, and no day earns less than its hours at its rate.
 - A record that has been read is rejected only for hours with no rate, or a payment for no week that has hours.

@@ -87,13 +87,15 @@ fn Rule.as_json(self) -> Text {
   ])
 }
 
-fn History.as_json(self) -> Text {
+// `corrections` has a further payment for some weeks, by their dates.
+fn History.as_json(self, corrections: Map<Text, Text> = Map()) -> Text {
   weekdays = ["monday", "tuesday", "wednesday", "thursday", "friday", "saturday", "sunday"]
   var rates = @raises.map((day, rate) => ("{date(day)}", decimal(rate, 4)))
   rates.push(("1960-01-01", decimal(@first_rate, 4)))
   var paid = List<(Text, Text)>()
   for start in -6..17 {
-    amounts = @paid_for(start).map(cents => decimal(cents))
+    var amounts = @paid_for(start).map(cents => decimal(cents))
+    if corrections.get("{date(start)}") is some(amount) { amounts.push(amount) }
     if not amounts.is_empty() { paid.push(("{date(start)}", "[{amounts.join(",")}]")) }
   }
 
@@ -138,7 +140,19 @@ fn History.expected_reply(self) -> Text {
   ])
 }
 
+fn answer(record: Str) -> Text {
+  reply.for_employee("acme", "jan", Employee { id: "ann", record }).line()
+}
+
 test "every reply agrees with the model" (history: History) {
-  answer = reply.for_employee("acme", "jan", Employee { id: "ann", record: history.as_json() })
-  expect answer.line() == history.expected_reply() + "\n"
+  expect answer(history.as_json()) == history.expected_reply() + "\n"
+}
+
+data Owed is json.Json { weeks: List<OwedWeek> }
+data OwedWeek { week: Text, difference: json.RawJson }
+
+test "a bureau that copies each difference into `paid` owes nothing more" (history: History) {
+  owed = json.decode<Owed>(answer(history.as_json()))
+  corrections = Map.of(owed.weeks, week => (week.week, Text(week.difference.text())))
+  expect answer(history.as_json(corrections)).ends_with(`"back_pay":0.00,"weeks":[]}` + "\n")
 }

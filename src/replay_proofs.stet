@@ -21,9 +21,14 @@ spec fn Record.is_replayed_in(self, week: Week) -> Bool {
     and week.difference.units == @cents_earned(week.week) - @cents_paid(week.week)
 }
 
-// Once the differences in a statement have been paid, the same history has none left.
+// Once the differences in a statement have been paid, the same history is accepted, and has none
+// left.
 pub proof fn nothing_is_owed_twice(before: Record, paid: Map<WeekStart, List<Payment>>) {
   spec after = Record { ..before, paid }
+  claim if statement(before) succeeds and adds_only(statement(before).weeks, before, after) {
+    statement(after) succeeds
+  }
+
   claim if statement(before) succeeds
       and statement(after) succeeds
       and settles(statement(before).weeks, before, after) {
@@ -31,6 +36,7 @@ pub proof fn nothing_is_owed_twice(before: Record, paid: Map<WeekStart, List<Pay
   }
 
   prove every start: WeekStart { after.cents_earned(start) == before.cents_earned(start) }
+  prove every start in before.week_starts_worked() { after.week_starts_worked().has(start) }
   prove every start in after.week_starts_worked() { before.week_starts_worked().has(start) }
   prove if statement(before) succeeds and settles(statement(before).weeks, before, after) {
     every start in before.week_starts_worked() {
@@ -42,6 +48,13 @@ pub proof fn nothing_is_owed_twice(before: Record, paid: Map<WeekStart, List<Pay
       and statement(after) succeeds
       and settles(statement(before).weeks, before, after) {
     every week in statement(after).weeks { week.difference == 0 }
+  }
+}
+
+// Whether every week that's new in `paid` is a listed one.
+spec fn adds_only(listed: [Week], before: Record, after: Record) -> Bool {
+  every start, _ in after.paid {
+    before.paid.has(start) or listed.any(week => week.week == start)
   }
 }
 

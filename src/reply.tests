@@ -79,3 +79,10 @@ test "the year 0 has no hours, so it has no other week to pay" {
   expect rejection(`"2026-03-02":[`, `"0000-01-01":[`)
     == "a payment is for 0000-01-01, which doesn't start a week"
 }
+
+test "a difference that's too large for one payment is settled by several" {
+  overpaid = `"2026-03-02": [1e10, 1e10`
+  expect statement_for(one_day("2026-03-02", :monday, overpaid + "]")).back_pay == -19_999_999_840
+  expect statement_for(one_day("2026-03-02", :monday, overpaid + ", -1e10, -9999999840]"))
+    == Statement { recalculated: 160, paid: 160, back_pay: 0, weeks: [] }
+}
