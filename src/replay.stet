@@ -64,6 +64,9 @@ pub fn statement(record: Record) -> Statement fails NoRate | StrayPayment {
     result.weeks.sum(week => week.difference.units) == result.back_pay.units
   }
 
+  // The weeks are oldest first and don't overlap, so each is listed once.
+  claim if succeeds { is_oldest_first(result.weeks) }
+
   // A record is rejected only for a missing rate or a stray payment.
   claim succeeds
     == ((every start, _ in record.paid { worked.has(start) })
@@ -74,6 +77,7 @@ pub fn statement(record: Record) -> Statement fails NoRate | StrayPayment {
   in_order = starts.keys().sorted()
   weeks = record.replay_weeks(in_order)
 
+  proof sorted_weeks_do_not_overlap(starts, record.week_starts, weeks)
   proof every_payment_counts_once(record, starts)
   summarize(weeks)
 }
@@ -88,6 +92,7 @@ fn summarize(weeks: [Week]) -> Statement {
   claim result.back_pay.units == result.recalculated.units - result.paid.units
   claim result.weeks == weeks.filter(week => week.difference != 0)
   claim result.weeks.sum(week => week.difference.units) == result.back_pay.units
+  claim if is_oldest_first(weeks) { is_oldest_first(result.weeks) }
 
   recalculated = weeks.sum(week => week.recalculated)
   paid = weeks.sum(week => week.paid)
@@ -113,6 +118,15 @@ fn Record.week_starts_worked(self) -> Set<WeekStart> {
   claim every day, _ in @hours { result.has(day.week_start(@week_starts)) }
   claim every start in result {
     any day, _ in @hours { day.week_start(@week_starts) == start }
+  }
+
+  claim every start in result { falls_on(start, @week_starts) }
+
+  // No day's hours are in a second of these weeks.
+  claim every day, _ in @hours {
+    every start in result {
+      (Int(start) <= Int(day) < Int(start) + 7) == (start == day.week_start(@week_starts))
+    }
   }
 
   var starts = Set<WeekStart>()

@@ -21,6 +21,17 @@ spec fn Record.is_replayed_in(self, week: Week) -> Bool {
     and week.difference.units == @cents_earned(week.week) - @cents_paid(week.week)
 }
 
+spec fn falls_on(start: WeekStart, weekday: Weekday) -> Bool {
+  (Int(start) - 4).floor_mod(7) == Int(weekday)  // Day 4 was a Monday.
+}
+
+spec fn is_oldest_first(weeks: [Week]) -> Bool {
+  opaque
+  every later in 0..weeks.size {
+    every earlier in 0..later { Int(weeks[earlier].week) + 7 <= Int(weeks[later].week) }
+  }
+}
+
 // Once the differences in a statement have been paid, the same history is accepted, and has none
 // left.
 pub proof fn nothing_is_owed_twice(before: Record, paid: Map<WeekStart, List<Payment>>) {
@@ -66,6 +77,22 @@ spec fn settles(listed: [Week], before: Record, after: Record) -> Bool {
     and every start: WeekStart {
       listed.any(week => week.week == start) or after.cents_paid(start) == before.cents_paid(start)
     }
+}
+
+proof fn sorted_weeks_do_not_overlap(starts: Set<WeekStart>, weekday: Weekday, weeks: [Week]) {
+  spec in_order = starts.keys().sorted()
+
+  require every start in starts { falls_on(start, weekday) }
+  require weeks.map(week => week.week) == in_order
+
+  claim is_oldest_first(weeks)
+
+  prove every start in in_order { falls_on(start, weekday) }
+  prove every later in 0..in_order.size {
+    every earlier in 0..later { in_order[earlier] < in_order[later] }
+  }
+
+  prove every at, week in weeks { week.week == in_order[at] }
 }
 
 proof fn every_payment_counts_once(record: Record, starts: Set<WeekStart>) {
