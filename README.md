@@ -65,7 +65,7 @@ A bureau has about 20 seconds to read its list. If it takes longer, or the conne
 These hold for every record whose calculation returns. src/pay_rules.stet states the pay rules that they refer to.
 - Back pay is what the record's weeks earn, less every payment in it, to the cent. Each week with a difference is listed once, oldest first, with the right hours and amounts, and those differences add up to the back pay.
 - Once those differences have been paid, the same history is accepted, and has no back pay. The date that names any day's week reads back as that week, so it can be used in `paid`.
-- Changing the rates from a date onward doesn't change what the earlier days earn, before the week is rounded. Nor does it change which hours are overtime.
+- If the rates change from a date onward, each week that ended before it comes back exactly as it did. In the week of the change, the earlier days earn what they did, before the week is rounded. Rates never change which hours are overtime, and adding or changing one never gets a record rejected.
 - Each day with hours is in exactly one of the weeks that are replayed. A week's regular and overtime hours add up to the hours worked, and no day earns less than its hours at its rate.
 - A record that has been read is rejected only for hours with no rate, or a payment for no week that has hours.
 - The backlog gives up each employee that it took in exactly once, either for a turn or in the list to resend.

@@ -29,6 +29,15 @@ test "a backdated raise is owed from its own day" {
   expect statement(record).back_pay == 24
 }
 
+test "a week that ended before a raise comes back as it did, even with a difference" {
+  var record = ann()
+  record.hours[day("2026-03-08")] = 1.01  // The first week's last day
+  earlier = statement(record).weeks
+  record.rates[day("2026-03-09")] = 21
+  expect statement(record).weeks[..1] == earlier
+  expect differences(record) == ["2026-03-02 20.20", "2026-03-09 16.00", "2026-03-16 16.00"]
+}
+
 test "earlier corrections count as paid" {
   var record = ann()
   record.rates[day("2026-03-10")] = 21

@@ -1,0 +1,95 @@
+// What a change of rates does to an employee's statement.
+part of replay
+
+// Whatever is done to the rates from `effective` onward, the weeks that ended before then come back
+// exactly as they did.
+pub proof fn raise_leaves_earlier_weeks_alone(
+  before: Record,
+  rates: Map<Day, Rate>,
+  effective: Day,
+) {
+  require every from: Day {
+    if from < effective { rates.get(from) == before.rates.get(from) }
+  }
+
+  spec after = Record { ..before, rates }
+  claim if statement(before) succeeds and statement(after) succeeds {
+    ended_before(statement(after).weeks, effective)
+      == ended_before(statement(before).weeks, effective)
+  }
+
+  prove every start: WeekStart {
+    if Int(start) + 7 <= Int(effective) { is_same_week(before, after, start) }
+  } by {
+    pay_rules.raise_does_not_reach_back(before.work_week(start), rates, effective, 7)
+    pay_rules.rates_do_not_decide_overtime(before.work_week(start), rates, 7)
+  }
+
+  if statement(before) succeeds and statement(after) succeeds {
+    spec old_weeks = ended_before(statement(before).weeks, effective)
+    spec new_weeks = ended_before(statement(after).weeks, effective)
+    prove every week in old_weeks { new_weeks.has(week) } by {
+      same_week_is_listed(before, after, week)
+    }
+
+    prove every week in new_weeks { old_weeks.has(week) } by {
+      same_week_is_listed(after, before, week)
+    }
+
+    weeks_have_one_order(new_weeks, old_weeks)
+  }
+}
+
+// Rates may be added or changed, but if one is removed, some hours may be left with none.
+pub proof fn raise_is_accepted(before: Record, rates: Map<Day, Rate>) {
+  require every from, _ in before.rates { rates.has(from) }
+
+  spec after = Record { ..before, rates }
+  claim if statement(before) succeeds { statement(after) succeeds }
+
+  prove every start in before.week_starts_worked() { after.week_starts_worked().has(start) }
+  prove every start in after.week_starts_worked() { before.week_starts_worked().has(start) }
+  prove every start: WeekStart {
+    if after.work_week(start).lacks_rate() { before.work_week(start).lacks_rate() }
+  }
+}
+
+spec fn ended_before(weeks: [Week], day: Day) -> [Week] {
+  claim if is_oldest_first(weeks) { is_oldest_first(result) }
+
+  weeks.filter(week => Int(week.week) + 7 <= Int(day))
+}
+
+spec fn is_same_week(a: Record, b: Record, start: WeekStart) -> Bool {
+  a.work_week(start).hours_in(7) == b.work_week(start).hours_in(7)
+    and a.work_week(start).regular_in(7) == b.work_week(start).regular_in(7)
+    and a.cents_earned(start) == b.cents_earned(start)
+    and a.cents_paid(start) == b.cents_paid(start)
+}
+
+proof fn same_week_is_listed(a: Record, b: Record, week: Week) {
+  require identical(a.hours, b.hours), a.week_starts == b.week_starts, is_same_week(a, b, week.week)
+  claim if statement(a) succeeds and statement(b) succeeds and statement(a).weeks.has(week) {
+    statement(b).weeks.has(week)
+  }
+
+  prove every start in a.week_starts_worked() { b.week_starts_worked().has(start) }
+
+  if statement(a) succeeds and statement(b) succeeds and statement(a).weeks.has(week) {
+    prove a.is_replayed_in(week) and week.difference != 0
+    prove b.week_starts_worked().has(week.week)
+    prove statement(b).weeks.any(other => other.week == week.week)
+    prove every other in statement(b).weeks {
+      if other.week == week.week { other == week }
+    }
+  }
+}
+
+proof fn weeks_have_one_order(a: [Week], b: [Week]) {
+  require is_oldest_first(a), is_oldest_first(b)
+  require every week in a { b.has(week) }
+  require every week in b { a.has(week) }
+  claim a == b
+
+  same_members_sorted(a, b, (x, y) => x.week < y.week)
+}
