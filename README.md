@@ -68,7 +68,7 @@ These hold for every record whose calculation returns. src/pay_rules.stet states
 - If the rates change from a date onward, each week that ended before it comes back exactly as it did. In the week of the change, the earlier days earn what they did, before the week is rounded. Rates never change which hours are overtime, and adding or changing one never gets a record rejected.
 - Each day with hours is in exactly one of the weeks that are replayed. A week's regular and overtime hours add up to the hours worked, and no day earns less than its hours at its rate.
 - A record that has been read is rejected only for hours with no rate, or a payment for no week that has hours.
-- The backlog gives up each employee that it took in exactly once, either for a turn or in the list to resend.
+- The backlog gives up each employee that it took in exactly once, either for a turn or in the list to resend. A turn carries that employee's own record, and is marked as ending the batch for its last employee and no other.
 
 ## What's only tested
 - Reading and writing JSON and dates. Whole replies are compared with a slow model, on generated histories.

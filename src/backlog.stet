@@ -24,12 +24,28 @@ pub type Backlog {
   last_due: Map<Name, Int> = Map(),  // for each employer that has someone waiting
   pub readonly effort_left: Int = 0,
 }
+  // So a backlog is empty as soon as nobody is waiting.
+  claim every open in @batches.items() { not open.waiting.is_empty() }
 
 pub data Turn { employer: Name, batch: Name, employee: Employee, ends_batch: Bool }
 
-pub fn Backlog.new() -> Backlog { Backlog {} }
+pub fn Backlog.new() -> Backlog {
+  claim result.is_empty()
 
-pub fn Backlog.is_empty(self) -> Bool { @batches.is_empty() }
+  Backlog {}
+}
+
+pub fn Backlog.is_empty(self) -> Bool {
+  claim if result {
+    every who: Ticket { @count(who) == 0 }
+  }
+
+  claim if result {
+    every turn: Turn { @turns_owed(turn) == 0 }
+  }
+
+  @batches.is_empty()
+}
 
 // Queues a batch behind any others from its employer.
 pub fn Backlog.add(edit self, take batch: Batch) {
@@ -37,6 +53,12 @@ pub fn Backlog.add(edit self, take batch: Batch) {
     @count(who)
       == (old self).count(who)
         + who.count_in((old batch).employer, (old batch).name, (old batch).employees)
+  }
+
+  claim every turn: Turn {
+    @turns_owed(turn)
+      == (old self).turns_owed(turn)
+        + turn.count_in((old batch).employer, (old batch).name, (old batch).employees)
   }
 
   Batch { employer, name, employees } = take batch
@@ -48,7 +70,13 @@ pub fn Backlog.add(edit self, take batch: Batch) {
   @batches_added += 1
 
   var waiting = Deque<Employee>()
-  for employee in take employees { waiting.push_back(employee) }
+  for at, employee in take employees {
+    invariant identical(waiting.items(), (old batch).employees[..at])
+
+    waiting.push_back(employee)
+  }
+
+  prove identical(waiting.items(), (old batch).employees)
   @batches.push(OpenBatch { number: @batches_added, employer, name, waiting, due }, is_due_before)
 }
 
@@ -65,7 +93,21 @@ pub fn Backlog.next(edit self) -> Turn? {
         }
   }
 
+  // The turn is one that was owed, with that record and that `ends_batch`, and the rest still are.
+  claim if result is some(turn) { (old self).turns_owed(turn) > 0 }
+  claim every turn: Turn {
+    (old self).turns_owed(turn) == @turns_owed(turn) + if result == turn { 1 } else { 0 }
+  }
+
   var open = try @batches.pop(is_due_before)
+  spec whole = open
+  spec others = @batches.items()
+  prove every owed: Turn {
+    (old self).turns_owed(owed)
+      == owed.count_in_all(others)
+        + owed.count_in(whole.employer, whole.name, whole.waiting.items())
+  }
+
   employee = open.waiting.pop_front() else panic("an open batch has someone waiting")
   @clock = open.due
   @effort_left -= effort(employee)
@@ -78,9 +120,16 @@ pub fn Backlog.next(edit self) -> Turn? {
     ends_batch: open.waiting.is_empty(),
   }
 
+  proof first_turn_leaves_the_rest(turn, whole.waiting.items(), open.waiting.items())
   if open.waiting.first() is some(following) {
     open.due += effort(following)
     @batches.push(open, is_due_before)
+  }
+
+  prove every owed: Turn {
+    @turns_owed(owed)
+      == owed.count_in_all(others)
+        + owed.count_in(turn.employer, turn.batch, whole.waiting.items()[1..])
   }
 
   turn
@@ -125,4 +174,38 @@ spec fn Ticket.count_named(self, unstarted: Unstarted) -> Int {
 
 spec fn Backlog.count(self, who: Ticket) -> Int {
   @batches.items().sum(open => who.count_in(open.employer, open.name, open.waiting.items()))
+}
+
+// Each of a batch's employees is owed a turn with their own record. The last one's ends the batch,
+// and no other does.
+spec fn Turn.count_in(self, employer: Name, batch: Name, employees: [Employee]) -> Int {
+  opaque
+
+  claim result >= 0
+
+  if employer != @employer or batch != @batch or employees.is_empty() { return 0 }
+  last = employees.size - 1
+  if @ends_batch {
+    if employees[last] == @employee { 1 } else { 0 }
+  } else {
+    employees[..last].count(employee => employee == @employee)
+  }
+}
+
+spec fn Turn.count_in_all(self, batches: [OpenBatch]) -> Int {
+  batches.sum(open => @count_in(open.employer, open.name, open.waiting.items()))
+}
+
+spec fn Backlog.turns_owed(self, turn: Turn) -> Int { turn.count_in_all(@batches.items()) }
+
+proof fn first_turn_leaves_the_rest(turn: Turn, employees: [Employee], rest: [Employee]) {
+  require identical(employees, [turn.employee] + rest), turn.ends_batch == rest.is_empty()
+  claim every owed: Turn {
+    owed.count_in(turn.employer, turn.batch, employees)
+      == owed.count_in(turn.employer, turn.batch, rest) + if owed == turn { 1 } else { 0 }
+  }
+
+  if not rest.is_empty() {
+    prove identical(employees[..employees.size - 1], [turn.employee] + rest[..rest.size - 1])
+  }
 }
