@@ -30,6 +30,16 @@ pub fn Reply.line(self) -> Text { json.encode(self) + "\n" }
 
 // Does all of one employee's work. The answer is a single reply, so it's whole or it's nothing.
 pub fn for_employee(employer: Name, batch: Name, employee: Employee) -> Reply {
+  claim result.answers(employer, batch, employee.id)
+
+  // A record that can be read and replayed gets its whole statement, and no other gets a result.
+  claim if json.decode_strict<Record>(employee.record) returns record
+      and replay.statement(record) returns expected {
+    result is :result(answer) and answer.statement.value == expected
+  } else {
+    result is :rejected(_)
+  }
+
   statement = replay.statement(json.decode_strict<Record>(employee.record)) catch e {
     reason = match e {
       json.Error(error) => error.public_message()
@@ -42,4 +52,12 @@ pub fn for_employee(employer: Name, batch: Name, employee: Employee) -> Reply {
   }
 
   :result(Result { employer, batch, employee: employee.id, statement: format.Flat(statement) })
+}
+
+pub spec fn Reply.answers(self, employer: Name, batch: Name, id: Name) -> Bool {
+  match self {
+    :result(answer) => (answer.employer, answer.batch, answer.employee) == (employer, batch, id)
+    :rejected(answer) => (answer.employer, answer.batch, answer.employee) == (employer, batch, id)
+    else => false
+  }
 }

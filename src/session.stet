@@ -20,6 +20,10 @@ pub const options: listener.Options = listener.Options {
 }
 
 pub fn serve(edit connection: Connection) fails EndReason {
+  // Nobody is started once a shutdown has been seen, and nobody is handed back before then.
+  claim before Backlog.next(_) { last listener.is_draining returned false }
+  claim before Backlog.hand_back(_) { last listener.is_draining returned true }
+
   var backlog = Backlog()
   loop {
     read_batch(edit connection, edit backlog) catch reason {
@@ -99,12 +103,50 @@ fn accept(edit connection: Connection, edit backlog: Backlog, take received: Bat
 // includes those of any batch that's read afterward.
 fn work(edit connection: Connection, edit backlog: Backlog) fails EndReason {
   if not listener.is_draining() { return answer_next(edit connection, edit backlog) }
+  name_unstarted(edit connection, edit backlog)
+}
+
+fn name_unstarted(edit connection: Connection, edit backlog: Backlog) fails EndReason {
+  // Each list that the backlog hands back is sent once, unchanged.
+  claim before send(_, message) {
+    last Backlog.hand_back returned lists
+      and message is :resend(named)
+      and lists.get(send.calls.size) == named
+  }
+
+  claim if succeeds {
+    send never failed and last Backlog.hand_back returned lists and send.calls.size == lists.size
+  }
+
   for unstarted in take backlog.hand_back() { send(edit connection, :resend(unstarted)) }
 }
 
 fn answer_next(edit connection: Connection, edit backlog: Backlog) fails EndReason {
+  // The employee whose turn it is gets one answer, and then `finished` if that ends the batch.
+  claim Backlog.next.calls.size == 1
+  claim before reply.for_employee(_, _, given) {
+    last Backlog.next returned some(turn) and given == turn.employee
+  }
+
+  claim before send(_, message) {
+    last Backlog.next returned some(turn)
+      and if send.calls.size == 0 {
+        message.answers(turn.employer, turn.batch, turn.employee.id)
+      } else {
+        turn.ends_batch
+          and message is :finished(done)
+          and (done.employer, done.batch) == (turn.employer, turn.batch)
+      }
+  }
+
+  claim if succeeds and last Backlog.next returned some(turn) {
+    send never failed and send.calls.size == if turn.ends_batch { 2 } else { 1 }
+  }
+
   Turn { employer, batch: name, employee, ends_batch } = backlog.next() else return
-  send(edit connection, compute(() => reply.for_employee(employer, name, employee)))
+  answer = compute(() => reply.for_employee(employer, name, employee))
+  prove answer.answers(employer, name, employee.id)
+  send(edit connection, answer)
   if ends_batch {
     send(edit connection, :finished(Finished { employer, batch: name }))
   }
