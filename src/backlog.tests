@@ -47,6 +47,14 @@ test "handing back names exactly those who haven't had a turn" {
   expect backlog.next() is none
 }
 
+test "batches are handed back in the order that they were sent, whichever is due first" {
+  var backlog = Backlog()
+  backlog.add(batch_of("dairy", "d", [900]))
+  backlog.add(batch_of("acme", "a", [500]))
+  backlog.add(batch_of("cafe", "c", [10]))
+  expect backlog.hand_back().map(unstarted => unstarted.batch) == ["d", "a", "c"]
+}
+
 type Employer = acme | cafe | dairy
 type RecordSize = Int where 0 <= it <= 2000
 type Step = add(Employer, List<RecordSize>) | next
@@ -92,6 +100,9 @@ test "everyone is served once, in order, and no employer gets far ahead" (steps:
         expect queues[Int(employer)].pop_front() == turn
       }
     }
+
+    expect backlog.effort_left
+      == queues.sum(queue => queue.map(turn => 256 + turn.employee.record.size).sum())
   }
 
   // Nothing is kept for an employer that has gone.

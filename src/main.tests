@@ -295,3 +295,82 @@ test "a last line without a newline is refused, and not just dropped" {
     expect read_to_end(socket) == ["accepted jan", "result jan 0", "finished jan", "refused"]
   })
 }
+
+test "a bureau may finish writing before it reads anything" {
+  with_server(() => {
+    socket = start_sending(staff("acme", "jan", 600))
+    socket.add(staff("acme", "feb", 1).pad_start(1 << 20))
+    Net.shutdown(socket)
+    replies = read_to_end(socket)
+    expect accounted_for(replies, "jan") == ids(600) and accounted_for(replies, "feb") == ids(1)
+  })
+}
+
+test "a bureau that takes 19 seconds to start reading still gets its list" {
+  with_server(() => {
+    socket = start_sending(staff("acme", "big", 300))
+    replies = read_through_shutdown(socket, () => { _ = tasks.sleep(18s) })
+    expect accounted_for(replies, "big") == ids(300) and replies.last() == "closing"
+  })
+}
+
+test "at a shutdown each bureau gets its own list, even if another has hung up" {
+  with_server(() => {
+    first = start_sending(staff("acme", "big", 300))
+    second = start_sending(staff("acme", "big", 400))
+    _ = start_sending(staff("acme", "big", 500))
+    replies = read_through_shutdown(first, () => {
+      expect accounted_for(read_to_end(second), "big") == ids(400)
+    })
+
+    expect accounted_for(replies, "big") == ids(300)
+  })
+}
+
+// The size of the empty batches' names decides which kind of reply is left half sent.
+test "a bureau that reads nothing for a minute is reset, so nothing follows a broken line" {
+  empty = batch_line("cafe", "x".repeat(each(1, 50, 100, 150, 200)), [])
+  text = staff("acme", "big", 300) + empty.repeat(200)
+  with_server(() => {
+    (slow, stalled) = (start_sending(text), start_sending(text))
+    Net.shutdown(slow)
+    wait(55s)
+    expect accounted_for(read_to_end(slow), "big") == ids(300)
+    wait(10s)
+    expect stalled.next() fails _
+  })
+}
+
+test "a bureau that finds the server full is told so" {
+  serve_one = listener.Options { ..session.options, max_connections: 1 }
+  scenarios.run(
+    () => {
+      _ = listener.serve(
+        "127.0.0.1",
+        8090,
+        serve_one,
+        _ => {},
+        connection => session.serve(edit connection),
+        session.send_goodbye,
+      )
+      0
+    },
+    () => {
+      expect send("first", staff("acme", "jan", 1)).size == 3
+      expect send("second", staff("cafe", "jan", 1)) == [`{"type":"closing","reason":"full"}`]
+      expect send("first", staff("acme", "feb", 1)).size == 3
+    },
+  )
+}
+
+test "an employee who is sent in two batches of one name is counted and answered in each" {
+  with_server(() => {
+    replies = send("bureau", staff("acme", "jan", 3) + staff("acme", "jan", 2))
+    expect replies.filter(line => line.contains("accepted")) == [
+      `{"type":"accepted","employer":"acme","batch":"jan","employees":3}`,
+      `{"type":"accepted","employer":"acme","batch":"jan","employees":2}`,
+    ]
+    expect accounted_for(replies.map(summary), "jan") == ids(3) + ids(2)
+    expect replies.count(line => summary(line) == "finished jan") == 2
+  })
+}

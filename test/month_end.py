@@ -109,6 +109,24 @@ def line_too_long():
     assert len(replies) == 503 and replies[-1] == {"type": "closing", "reason": "too_long"}
 
 
+def reading_ahead():
+    """A batch is read as soon as less than 64 MiB of effort is waiting, and no sooner."""
+    records = [compact({"id": f"{n:06}"}) for n in range(270_000)]
+    large = f'{{"employer":"acme","batch":"large","employees":[{",".join(records)}]}}'
+    most_waiting = ((64 << 20) - 1) // (256 + len(records[0]))
+    waiting = len(records)
+    for reply in exchange([large, batch("cafe", "small", YEAR, ["ann"])]):
+        if reply["employer"] == "cafe":
+            break
+        waiting -= reply["type"] == "rejected"
+    assert waiting == most_waiting, waiting
+
+
+def port_in_use():
+    second = subprocess.run([os.environ["PROGRAM"], "--listen", f"127.0.0.1:{PORT}"], timeout=60)
+    assert second.returncode == 1
+
+
 def shutdown_and_resend():
     """Stops each server partway, and resends as README.md says until everyone has been answered."""
     unanswered = {f"employer {i}": [str(n) for n in range(1000)] for i in range(12)}
@@ -139,6 +157,6 @@ def run(check):
 
 
 with server():
-    for each_check in [month_end, longest_history, most_payments, line_too_long]:
+    for each_check in [month_end, reading_ahead, longest_history, most_payments, line_too_long, port_in_use]:
         run(each_check)
 run(shutdown_and_resend)
