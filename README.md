@@ -35,9 +35,11 @@ Names and ids have 1 to 200 bytes. Every field is required, apart from the two t
 | Field | What it holds | Range |
 |-|-|-|
 | `rates` | The hourly rate from each date onward | 0 to 1,000,000, with 4 places |
-| `overtime` | The rule from each date onward. There's no overtime before the first, or with `{}` | 0 to 25 hours a day, 0 to 175 a week, and a multiplier of 1 to 10, with 2 places |
+| `overtime` | The rule from each date onward. There's no overtime before the first | 0 to 25 hours a day, 0 to 175 a week, and a multiplier of 1 to 10, with 2 places |
 | `hours` | Each day's hours as they're now known. Send whole weeks | 0 to 25, with 2 places |
 | `paid` | Every payment for each week, under its first day. Include earlier corrections, which may be negative. Split an amount that's out of range into several | Up to 10,000,000,000 either way, with 2 places |
+
+For an employee who never gets overtime, send `"overtime": {}`. To end it from a date, send a rule with no threshold, as in `"2026-07-01": {"multiplier": 1}`. Every dated rule needs its `multiplier`, so `"2026-07-01": {}` is rejected.
 
 Every week that has an entry in `hours` is replayed, so send only the weeks that a change may affect, or all of them. An hour is overtime if the day has already had `daily_after` hours, or the week has already had `weekly_after` regular hours. It earns that day's rate, times that day's multiplier if it's overtime. A week's total is rounded to the nearest cent.
 

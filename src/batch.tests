@@ -23,6 +23,17 @@ test "every employee needs an id of their own" {
   expect parse(with_employees(each(`{}`, `{"id":""}`, `{"id":7}`, `7`))) fails BadIds { .. }
 }
 
+test "an id may have 200 bytes, and no more" {
+  longest = "é".repeat(100)
+  expect parse(with_employees(`{"id":"` + longest + `"}`)).employees[0].id == longest
+  expect parse(with_employees(`{"id":"` + longest + `x"}`)) fails BadIds { .. }
+}
+
+test "an unknown field beside the employees is ignored" {
+  expect parse(`{"employer":"acme","batch":"jan","sent_by":"pat","employees":[]}`)
+    == parse(with_employees(""))
+}
+
 test "a mistake inside a record is left for that employee's turn" {
   expect parse(with_employees(`{"id":"ann","hours":{"x":1,"x":2}}`)).employees.size == 1
 }

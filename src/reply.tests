@@ -46,6 +46,41 @@ test "a number outside its range is rejected" {
   expect rejection(":1.5", ":0.5") == `"overtime.2026-01-01.multiplier": must be 1 to 10`
 }
 
+test "each range ends exactly where README.md says" {
+  (field, inside, outside) = each(
+    ("5.25", "10000000000", "10000000000.01"),
+    ("5.25", "-10000000000", "-10000000000.01"),
+    ("21.5", "0", "-0.0001"),
+    ("21.5", "1000000", "1000000.0001"),
+    (":1.5", ":1", ":0.99"),
+    (":1.5", ":10", ":10.01"),
+    (`"daily_after":8`, `"daily_after":25`, `"daily_after":25.01`),
+    (`"daily_after":8`, `"weekly_after":0`, `"weekly_after":-0.01`),
+    (`"daily_after":8`, `"weekly_after":175`, `"weekly_after":175.01`),
+  )
+  expect answer(ann.replace(field, inside)) is :result(_)
+  expect answer(ann.replace(field, outside)) is :rejected(_)
+}
+
+const ann_overtime = `{"2026-01-01":{"daily_after":8,"multiplier":1.5}}`
+
+test "there's no overtime without a rule, or from the date of one that has no threshold" {
+  overtime = each(
+    `{}`,
+    `{"2026-03-04":{"daily_after":8,"multiplier":1.5}}`,
+    `{"2026-01-01":{"daily_after":8,"multiplier":1.5},"2026-03-03":{"multiplier":1}}`,
+  )
+  [week] = statement_for(ann.replace(ann_overtime, overtime)).weeks else panic("one week differs")
+  expect week.overtime_hours == 0 and week.recalculated == 375
+}
+
+test "an empty rule is rejected, and so is a record that doesn't mention overtime or its week" {
+  expect rejection(ann_overtime, `{"2026-01-01":{}}`)
+    == `"overtime.2026-01-01.multiplier": is needed`
+  expect rejection(`"overtime":` + ann_overtime + ",", "") == `"overtime": is needed`
+  expect rejection(`"week_starts":"monday",`, "") == `"week_starts": is needed`
+}
+
 test "a number may be in quotes, for a client whose JSON would round it" {
   expect answer(ann.replace("5.25", `"5.25"`)).line() == answer(ann).line()
 }
