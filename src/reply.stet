@@ -31,14 +31,7 @@ pub fn Reply.line(self) -> Text { json.encode(self) + "\n" }
 // Does all of one employee's work. The answer is a single reply, so it's whole or it's nothing.
 pub fn for_employee(employer: Name, batch: Name, employee: Employee) -> Reply {
   claim result.answers(employer, batch, employee.id)
-
-  // A record that can be read and replayed gets its whole statement, and no other gets a result.
-  claim if json.decode_strict<Record>(employee.record) returns record
-      and replay.statement(record) returns expected {
-    result is :result(answer) and answer.statement.value == expected
-  } else {
-    result is :rejected(_)
-  }
+  claim result.follows_from(employee.record)
 
   statement = replay.statement(json.decode_strict<Record>(employee.record)) catch e {
     reason = match e {
@@ -59,5 +52,14 @@ pub spec fn Reply.answers(self, employer: Name, batch: Name, id: Name) -> Bool {
     :result(answer) => (answer.employer, answer.batch, answer.employee) == (employer, batch, id)
     :rejected(answer) => (answer.employer, answer.batch, answer.employee) == (employer, batch, id)
     else => false
+  }
+}
+
+// A record that can be read and replayed gets its whole statement, and any other is rejected.
+pub spec fn Reply.follows_from(self, text: Str) -> Bool {
+  if json.decode_strict<Record>(text) returns record and replay.statement(record) returns expected {
+    self is :result(answer) and answer.statement.value == expected
+  } else {
+    self is :rejected(_)
   }
 }

@@ -132,6 +132,7 @@ fn answer_next(edit connection: Connection, edit backlog: Backlog) fails EndReas
     last Backlog.next returned some(turn)
       and if send.calls.size == 0 {
         message.answers(turn.employer, turn.batch, turn.employee.id)
+          and message.follows_from(turn.employee.record)
       } else {
         turn.ends_batch
           and message is :finished(done)
@@ -145,7 +146,7 @@ fn answer_next(edit connection: Connection, edit backlog: Backlog) fails EndReas
 
   Turn { employer, batch: name, employee, ends_batch } = backlog.next() else return
   answer = compute(() => reply.for_employee(employer, name, employee))
-  prove answer.answers(employer, name, employee.id)
+  prove answer.answers(employer, name, employee.id) and answer.follows_from(employee.record)
   send(edit connection, answer)
   if ends_batch {
     send(edit connection, :finished(Finished { employer, batch: name }))
@@ -164,6 +165,8 @@ fn send(edit connection: Connection, message: Reply) fails EndReason {
 
 // The listener calls this when `serve` has failed, which is how every connection ends.
 pub fn send_goodbye(socket: net.Conn, end: EndReason) {
+  claim if end is :stopped(_) | :aborted { Net.write never called }
+
   reason: CloseReason = match end {
     :draining => :shutdown
     :full => :full
