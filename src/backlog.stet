@@ -76,7 +76,6 @@ pub fn Backlog.add(edit self, take batch: Batch) {
     waiting.push_back(employee)
   }
 
-  prove identical(waiting.items(), (old batch).employees)
   @batches.push(OpenBatch { number: @batches_added, employer, name, waiting, due }, is_due_before)
 }
 
@@ -203,9 +202,5 @@ proof fn first_turn_leaves_the_rest(turn: Turn, employees: [Employee], rest: [Em
   claim every owed: Turn {
     owed.count_in(turn.employer, turn.batch, employees)
       == owed.count_in(turn.employer, turn.batch, rest) + if owed == turn { 1 } else { 0 }
-  }
-
-  if not rest.is_empty() {
-    prove identical(employees[..employees.size - 1], [turn.employee] + rest[..rest.size - 1])
   }
 }

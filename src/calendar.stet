@@ -56,10 +56,4 @@ pub proof fn every_week_reads_back(text: Str, first: Weekday) {
   claim if Day.read(text) is some(day) {
     WeekStart.read(day.week_start(first).text()) == day.week_start(first)
   }
-
-  if Day.read(text) is some(day) {
-    spec start = Int(day.week_start(first))
-    time.date_round_trip_from_day(start)
-    time.date_text_round_trip(time.date_of_epoch_day(start), text)
-  }
 }

@@ -77,6 +77,8 @@ pub fn statement(record: Record) -> Statement fails NoRate | StrayPayment {
   in_order = starts.keys().sorted()
   weeks = record.replay_weeks(in_order)
 
+  // Sorting and replaying add no week.
+  prove every week in weeks { worked.has(week.week) }
   proof sorted_weeks_do_not_overlap(starts, record.week_starts, weeks)
   proof every_payment_counts_once(record, starts)
   summarize(weeks)

@@ -48,7 +48,6 @@ pub proof fn nothing_is_owed_twice(before: Record, paid: Map<WeekStart, List<Pay
 
   prove every start: WeekStart { after.cents_earned(start) == before.cents_earned(start) }
   prove every start in before.week_starts_worked() { after.week_starts_worked().has(start) }
-  prove every start in after.week_starts_worked() { before.week_starts_worked().has(start) }
   prove if statement(before) succeeds and settles(statement(before).weeks, before, after) {
     every start in before.week_starts_worked() {
       after.cents_paid(start) == before.cents_earned(start)
@@ -86,13 +85,6 @@ proof fn sorted_weeks_do_not_overlap(starts: Set<WeekStart>, weekday: Weekday, w
   require weeks.map(week => week.week) == in_order
 
   claim is_oldest_first(weeks)
-
-  prove every start in in_order { falls_on(start, weekday) }
-  prove every later in 0..in_order.size {
-    every earlier in 0..later { in_order[earlier] < in_order[later] }
-  }
-
-  prove every at, week in weeks { week.week == in_order[at] }
 }
 
 proof fn every_payment_counts_once(record: Record, starts: Set<WeekStart>) {
@@ -103,6 +95,7 @@ proof fn every_payment_counts_once(record: Record, starts: Set<WeekStart>) {
   spec entries = record.paid.entry_list()
   spec days = starts.keys()
 
+  // Each entry of `paid` belongs to exactly one of the weeks.
   prove every entry in entries {
     cents(entry.value) == days.sum(start => if entry.key == start { cents(entry.value) } else { 0 })
   }

@@ -22,7 +22,6 @@ pub proof fn raise_leaves_earlier_weeks_alone(
     if Int(start) + 7 <= Int(effective) { is_same_week(before, after, start) }
   } by {
     pay_rules.raise_does_not_reach_back(before.work_week(start), rates, effective, 7)
-    pay_rules.rates_do_not_decide_overtime(before.work_week(start), rates, 7)
   }
 
   if statement(before) succeeds and statement(after) succeeds {
@@ -73,15 +72,9 @@ proof fn same_week_is_listed(a: Record, b: Record, week: Week) {
     statement(b).weeks.has(week)
   }
 
-  prove every start in a.week_starts_worked() { b.week_starts_worked().has(start) }
-
   if statement(a) succeeds and statement(b) succeeds and statement(a).weeks.has(week) {
-    prove a.is_replayed_in(week) and week.difference != 0
     prove b.week_starts_worked().has(week.week)
     prove statement(b).weeks.any(other => other.week == week.week)
-    prove every other in statement(b).weeks {
-      if other.week == week.week { other == week }
-    }
   }
 }
 
@@ -90,6 +83,4 @@ proof fn weeks_have_one_order(a: [Week], b: [Week]) {
   require every week in a { b.has(week) }
   require every week in b { a.has(week) }
   claim a == b
-
-  same_members_sorted(a, b, (x, y) => x.week < y.week)
 }
