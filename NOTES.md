@@ -8,7 +8,7 @@
 - **Who may connect?** The spec has no sign-in. The server keeps nothing and a connection sees only what it sent, so there's none, and no TLS.
 
 ## Rules that must always hold
-1. My back pay is my recalculated pay minus everything I've been paid, earlier corrections included, to the cent. Once it's been paid, asking again gives nothing.
+1. My back pay is my recalculated pay minus everything I've been paid, earlier corrections included, to the cent. Once it's been paid, my record is still accepted, and asking again gives nothing.
 2. A raise changes only the hours that I worked on or after its date.
 3. Every hour that I worked is paid once, as a regular hour or as overtime.
 4. An employee comes back complete or not at all, and one bad record doesn't spoil the others.

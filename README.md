@@ -71,11 +71,16 @@ These hold for every record whose calculation returns. src/pay_rules.stet states
 - Each day with hours is in exactly one of the weeks that are replayed. A week's regular and overtime hours add up to the hours worked, and no day earns less than its hours at its rate.
 - A record that has been read is rejected only for hours with no rate, or a payment for no week that has hours.
 - The backlog gives up each employee that it took in exactly once, either for a turn or in the list to resend. A turn carries that employee's own record, and is marked as ending the batch for its last employee and no other.
+- For each turn, the session sends one answer under that employer, batch and id: the record's whole statement if it can be read and replayed, and otherwise a rejection. `finished` follows just when the turn ends the batch. Each list to resend is sent once, unchanged. A connection that fails may cut those replies short, and these proofs stop before a reply is written as JSON.
+- Nobody is started if the session's latest check found a shutdown, and nobody is named to resend unless it did.
+- No `closing` is sent after a session was aborted or stopped, when a line may be half sent.
 
 ## What's only tested
-- Reading and writing JSON and dates. Whole replies are compared with a slow model, on generated histories.
-- That each turn and each list reaches the bureau, and that no employee is started once a shutdown has begun. The tests use a simulated network, and real sockets with SIGTERM under load.
-- That employers share effort, and that a stalled bureau doesn't hold up another.
+- Reading and writing JSON, and dates apart from the above. Whole replies are compared with a slow model, on generated histories, and their differences are sent back as payments.
+- Splitting a line into employees, and refusing a batch whose ids repeat.
+- That each reply reaches the bureau, that the session checks for a shutdown before each employee, and that it empties its backlog before it closes. The tests use a simulated network, and real sockets with SIGTERM under load.
+- That employers share effort, that one employer's batches are answered in order, and that a stalled bureau doesn't hold up another.
+- The limits on time, connections, lines and reading ahead.
 - That nothing overflows. Arithmetic is checked as it runs, and the tests use the largest values that fit in a line.
 
 On four cores, a connection answers about 8,000 employees a second, each with a year of history. It then holds about 130 MB, and the worst input that was tried took 430 MB.
