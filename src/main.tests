@@ -374,3 +374,16 @@ test "an employee who is sent in two batches of one name is counted and answered
     expect replies.count(line => summary(line) == "finished jan") == 2
   })
 }
+
+// The replies all fit in the connection, so the server has finished writing long before the bureau
+// learns that it should stop sending.
+test "a bureau that sends again before it has seen a bad line's reply still gets the others" {
+  line = if each(true, false) { "hello" } else { " ".repeat((16 << 20) + 1) }
+  with_server(() => {
+    socket = start_sending(staff("acme", "jan", 100) + line + "\n")
+    wait(55s)
+    socket.add(staff("cafe", "late", 1))
+    wait(1s)
+    expect accounted_for(read_to_end(socket), "jan") == ids(100)
+  })
+}

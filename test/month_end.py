@@ -150,6 +150,45 @@ def shutdown_and_resend():
         assert answered > 0
 
 
+def behind_with_reading():
+    """Returns a connection whose 30 results have been written, but mostly not delivered."""
+    connection = socket.socket()
+    connection.settimeout(120)
+    connection.setsockopt(socket.SOL_SOCKET, socket.SO_RCVBUF, 4096)
+    connection.connect(("127.0.0.1", PORT))
+    connection.sendall(batch("acme", "jan", YEAR, range(30)).encode() + b"\n")
+    connection.recv(1, socket.MSG_PEEK)
+    return connection
+
+
+def accounted_for(connection):
+    """Reads to a clean end, and lists the employees who were answered or named."""
+    mentioned = []
+    with connection:
+        for reply in map(json.loads, connection.makefile("rb")):
+            if reply["type"] == "result":
+                mentioned.append(reply["employee"])
+            elif reply["type"] == "resend":
+                mentioned += reply["employees"]
+    return sorted(mentioned)
+
+
+def sending_after_shutdown():
+    """A bureau that hasn't yet seen its list sends again. Only a real socket holds replies back."""
+    line = batch("cafe", "feb", YEAR, ["ann"]).encode() + b"\n"
+    with server() as process:
+        connection = behind_with_reading()
+        connection.sendall(line[:50])
+        time.sleep(1)
+        process.terminate()
+        time.sleep(0.5)
+        connection.sendall(line[50:])
+        time.sleep(4)
+        connection.sendall(line)
+        time.sleep(0.5)
+        assert accounted_for(connection) == sorted([*map(str, range(30)), "ann"])
+
+
 def run(check):
     started = time.monotonic()
     check()
@@ -160,3 +199,4 @@ with server():
     for each_check in [month_end, reading_ahead, longest_history, most_payments, line_too_long, port_in_use]:
         run(each_check)
 run(shutdown_and_resend)
+run(sending_after_shutdown)
