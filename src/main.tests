@@ -387,3 +387,32 @@ test "a bureau that sends again before it has seen a bad line's reply still gets
     expect accounted_for(read_to_end(socket), "jan") == ids(100)
   })
 }
+
+type StaffSize = Int where 0 <= it <= 150
+type Seconds = Int where 0 <= it <= 9
+
+// A bureau pauses, and then sends a batch, or a bad line if there's no size.
+data Move { pause: Seconds, staff_size: StaffSize? }
+
+test "whatever a bureau sends before it reads, each accepted employee is answered once" (
+  drawn: List<Move>,
+) {
+  moves = drawn.first_items(6)  // These take less than the minute that it has to start reading.
+  with_server(() => {
+    socket = start_sending("")
+    for number, move in moves {
+      wait(Duration.from_seconds(move.pause))
+      socket.add(move.staff_size.map(size => staff("e{number}", "b{number}", size)) else "hello\n")
+    }
+
+    wait(1s)
+    Net.shutdown(socket)
+    replies = read_to_end(socket)
+    bad_line = moves.find_where(move => move.staff_size is none) else moves.size
+    for number, move in moves {
+      expected = if number < bad_line { move.staff_size else 0 } else { 0 }
+      expect accounted_for(replies, "b{number}") == ids(expected)
+      expect replies.has("finished b{number}") == (number < bad_line)
+    }
+  })
+}

@@ -189,6 +189,23 @@ def sending_after_shutdown():
         assert accounted_for(connection) == sorted([*map(str, range(30)), "ann"])
 
 
+def every_ending():
+    """However its input ended, a bureau that reads in time hears of everyone who was accepted."""
+    endings = [b"", b'{"employer":', b"hello\n", b" " * (MAX_LINE_SIZE + 2)]
+    with server() as process:
+        connections = [behind_with_reading() for _ in endings]
+        for connection, ending in zip(connections, endings):
+            connection.sendall(ending)
+        time.sleep(3)
+        process.terminate()
+        for _ in range(5):
+            time.sleep(2.2)
+            for connection in connections:
+                connection.sendall(b"hello\n")
+        for connection in connections:
+            assert accounted_for(connection) == sorted(map(str, range(30)))
+
+
 def run(check):
     started = time.monotonic()
     check()
@@ -200,3 +217,4 @@ with server():
         run(each_check)
 run(shutdown_and_resend)
 run(sending_after_shutdown)
+run(every_ending)
