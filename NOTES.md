@@ -23,5 +23,6 @@
 - An unknown field rejects an employee, since it may be a misspelled rule. Beside `employer`, `batch` and `employees`, it's ignored.
 - Dates run from the year 1 to 9999. The first week may begin in the last days of the year 0, and is listed and paid under that date.
 - A bureau is disconnected after 60 seconds in which it reads none of its replies, or sends nothing while it's owed nothing.
+- When the server ends a connection for a bad or overlong line, the bureau has 60 seconds to read what's left, and anything more that it sends is discarded.
 - A bureau that closes its sending side still gets all of its replies, and needn't get a `closing`. A last line with no newline is refused.
 - The server takes as many connections as fit in half of its memory, at 256 MiB each.

@@ -14,6 +14,9 @@ const never_woken = tasks.Notify.new()
 
 pub const options: listener.Options = listener.Options {
   shutdown_timeout: 20s,
+  // A bureau that's behind with its reading may still be sending. Once the socket has closed, that
+  // would reset the connection and lose the last replies.
+  close_wait: 60s,
   files_per_connection: 0,
   memory_per_connection: 256 << 20,
   limits: tasks.Limits { cpu: :per_slice(10s), memory: 1 << 30 },
@@ -26,11 +29,14 @@ pub fn serve(edit connection: Connection) fails EndReason {
 
   var backlog = Backlog()
   loop {
-    read_batch(edit connection, edit backlog) catch reason {
+    read_batch(edit connection, edit backlog) catch end {
       // However the input ended, what was accepted is still owed.
       while not backlog.is_empty() { work(edit connection, edit backlog) }
       connection.mark_idle()  // or the listener would reset it, and the last replies could be lost
-      fail reason
+      match end {
+        NotABatch(_) => return  // Failing with `:closed` would skip `close_wait`.
+        EndReason(reason) => fail reason
+      }
     }
 
     work(edit connection, edit backlog)
@@ -38,7 +44,7 @@ pub fn serve(edit connection: Connection) fails EndReason {
 }
 
 // Accepts or refuses the next batch, if it has arrived and there's room for it.
-fn read_batch(edit connection: Connection, edit backlog: Backlog) fails EndReason {
+fn read_batch(edit connection: Connection, edit backlog: Backlog) fails EndReason | NotABatch {
   arrived = next_line(edit connection, backlog) catch :closed {
     if not connection.buffered().trim().is_empty() {
       send(edit connection, :refused(Refused { reason: "a batch has to end with a newline" }))
@@ -61,7 +67,7 @@ fn read_batch(edit connection: Connection, edit backlog: Backlog) fails EndReaso
       // The client may be speaking some other protocol, so read no more.
       NotABatch(bad) => {
         send(edit connection, :refused(Refused { reason: bad.reason }))
-        fail EndReason.closed
+        fail bad
       }
       EndReason(reason) => fail reason
     }
@@ -163,7 +169,7 @@ fn send(edit connection: Connection, message: Reply) fails EndReason {
   connection.send_while_reading(message.line(), max_line_size)
 }
 
-// The listener calls this when `serve` has failed, which is how every connection ends.
+// The listener calls this when `serve` has failed, or if it has no room for the connection.
 pub fn send_goodbye(socket: net.Conn, end: EndReason) {
   claim if end is :stopped(_) | :aborted { Net.write never called }
 
