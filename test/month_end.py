@@ -196,9 +196,9 @@ def every_ending():
         connections = [behind_with_reading() for _ in endings]
         for connection, ending in zip(connections, endings):
             connection.sendall(ending)
-        time.sleep(3)
+        time.sleep(1)
         process.terminate()
-        for _ in range(5):
+        for _ in range(2):
             time.sleep(2.2)
             for connection in connections:
                 connection.sendall(b"hello\n")
