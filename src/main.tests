@@ -146,6 +146,20 @@ test "a small employer's batch overtakes a large one that was sent before it" {
   })
 }
 
+test "a small employer overtakes a large one that sends a batch for each employee" {
+  with_server(() => {
+    socket = start_sending(staff("acme", "big", 1).repeat(300) + staff("cafe", "small", 1))
+    Net.shutdown(socket)
+    expect answered_before(read_to_end(socket), "big", "finished small") < 10
+  })
+}
+
+// Counts a batch's results that came before some other reply.
+fn answered_before(replies: [Text], batch: Str, other: Str) -> Int {
+  position = replies.find(other) else panic("there's no {other}")
+  accounted_for(replies[..position], batch).size
+}
+
 test "a batch that arrives later joins in, and both finish after the bureau stops sending" {
   with_server(() => {
     socket = start_sending(staff("acme", "big", 600))
