@@ -154,6 +154,33 @@ test "a small employer overtakes a large one that sends a batch for each employe
   })
 }
 
+type SmallStaff = Int where 1 <= it <= 8
+
+// A large employer's people, and how it splits them, with perhaps an empty batch after each part.
+data Split {
+  parts: Int where 0 <= it <= 100,
+  per_part: Int where 1 <= it <= 4,
+  has_empty_batches: Bool,
+}
+
+test "however a large employer splits its people, a small one waits for about as many as its own" (
+  split: Split,
+  small: SmallStaff,
+) {
+  empty = if split.has_empty_batches { staff("acme", "empty", 0) } else { "" }
+  large = (staff("acme", "big", split.per_part) + empty).repeat(split.parts)
+  with_server(() => {
+    socket = start_sending(large + staff("cafe", "small", small))
+    Net.shutdown(socket)
+    replies = read_to_end(socket)
+    expect replies.count(reply => reply.starts_with("result"))
+      == split.parts * split.per_part + small
+
+    // README.md allows one more for every 64 lines that have to be read first.
+    expect answered_before(replies, "big", "finished small") <= small + 1 + large.count("\n") / 64
+  })
+}
+
 // Counts a batch's results that came before some other reply.
 fn answered_before(replies: [Text], batch: Str, other: Str) -> Int {
   position = replies.find(other) else panic("there's no {other}")
