@@ -133,13 +133,13 @@ test "a small employer's batch overtakes a large one that was sent before it" {
     replies = send("bureau", staff("acme", "big", 200) + staff("cafe", "small", 2)).map(summary)
     expect replies[..9] == [
       "accepted big",
-      "result big 0",
       "accepted small",
-      "result big 1",
+      "result big 0",
       "result small 0",
-      "result big 2",
+      "result big 1",
       "result small 1",
       "finished small",
+      "result big 2",
       "result big 3",
     ]
     expect replies.size == 206
@@ -181,6 +181,16 @@ test "however a large employer splits its people, a small one waits for about as
   })
 }
 
+test "a run of batches that add nobody doesn't stop the answers" {
+  with_server(() => {
+    socket = start_sending(staff("cafe", "small", 2) + staff("acme", "empty", 0).repeat(300))
+    Net.shutdown(socket)
+    replies = read_to_end(socket)
+    finished = replies.find("finished small") else panic("the small batch wasn't finished")
+    expect replies[..finished].count(reply => reply == "accepted empty") < 2 * 64
+  })
+}
+
 // Counts a batch's results that came before some other reply.
 fn answered_before(replies: [Text], batch: Str, other: Str) -> Int {
   position = replies.find(other) else panic("there's no {other}")
@@ -212,7 +222,7 @@ test "what was accepted before a bad line is still answered" {
     replies =
       read_to_end(start_sending(staff("acme", "jan", 3) + "hello\n" + staff("acme", "feb", 1)))
     expect replies
-      == ["accepted jan", "result jan 0", "refused", "result jan 1", "result jan 2", "finished jan"]
+      == ["accepted jan", "refused", "result jan 0", "result jan 1", "result jan 2", "finished jan"]
   })
 }
 

@@ -10,6 +10,7 @@ import ./reply { Accepted, CloseReason, Closing, Finished, Refused, Reply }
 
 const max_line_size = 16 << 20
 const max_backlog_effort = 64 << 20  // Reading pauses while this much is waiting.
+const max_lines_per_turn = 64        // Reading gives way to answering after this many.
 const never_woken = tasks.Notify.new()
 
 pub const options: listener.Options = listener.Options {
@@ -29,7 +30,7 @@ pub fn serve(edit connection: Connection) fails EndReason {
 
   var backlog = Backlog()
   loop {
-    read_batch(edit connection, edit backlog) catch end {
+    read_batches(edit connection, edit backlog) catch end {
       // However the input ended, what was accepted is still owed.
       while not backlog.is_empty() { work(edit connection, edit backlog) }
       connection.mark_idle()  // or the listener would reset it, and the last replies could be lost
@@ -43,17 +44,25 @@ pub fn serve(edit connection: Connection) fails EndReason {
   }
 }
 
-// Accepts or refuses the next batch, if it has arrived and there's room for it.
-fn read_batch(edit connection: Connection, edit backlog: Backlog) fails EndReason | NotABatch {
-  arrived = next_line(edit connection, backlog) catch :closed {
-    if not connection.buffered().trim().is_empty() {
-      send(edit connection, :refused(Refused { reason: "a batch has to end with a newline" }))
+// Accepts or refuses the batches that have arrived, while there's room for them. Employers only
+// share effort once they're in the backlog, so reading has to run well ahead of answering.
+fn read_batches(edit connection: Connection, edit backlog: Backlog) fails EndReason | NotABatch {
+  for _ in 0..max_lines_per_turn {
+    arrived = next_line(edit connection, backlog) catch :closed {
+      if not connection.buffered().trim().is_empty() {
+        send(edit connection, :refused(Refused { reason: "a batch has to end with a newline" }))
+      }
+
+      fail EndReason.closed
     }
 
-    fail EndReason.closed
+    accept_or_refuse(edit connection, edit backlog, arrived else return)
+    if listener.is_draining() { return }  // The lists to resend shouldn't wait for more reading.
   }
+}
 
-  line = arrived else return
+fn accept_or_refuse(edit connection: Connection, edit backlog: Backlog, line: [u8])
+    fails EndReason | NotABatch {
   parsed = compute(() => batch.parse(line)) catch e {
     match e {
       BadIds(bad) => {
