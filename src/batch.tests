@@ -50,3 +50,9 @@ test "anything else isn't a batch" {
     ..,
   }
 }
+
+// A client writes one when it cuts a name short in the middle of an emoji.
+test "a name with half of a surrogate pair is refused, and not changed" {
+  expect parse(with_employees(`{"id":"ann\ud83d"}`)) fails BadIds { .. }
+  expect parse(with_employees("").replace(each("acme", "jan"), `x\ud83d`)) fails NotABatch { .. }
+}
