@@ -19,6 +19,7 @@
 - Each week is rounded on its own, so a fraction of a cent never carries into the next.
 - An employee who is sent in two batches is answered twice, and batch names needn't be unique. It's for the bureau to pay only one answer.
 - Bureaus don't share employers: the same name on two connections is two employers.
+- A name or an id with half of a surrogate pair, such as `\ud83d` alone, is refused as an empty one is.
 - A day of 0 hours needs no rate.
 - An unknown field rejects an employee, since it may be a misspelled rule. Beside `employer`, `batch` and `employees`, it's ignored.
 - Dates run from the year 1 to 9999. The first week may begin in the last days of the year 0, and is listed and paid under that date.

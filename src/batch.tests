@@ -56,3 +56,40 @@ test "a name with half of a surrogate pair is refused, and not changed" {
   expect parse(with_employees(`{"id":"ann\ud83d"}`)) fails BadIds { .. }
   expect parse(with_employees("").replace(each("acme", "jan"), `x\ud83d`)) fails NotABatch { .. }
 }
+
+test "a refusal says which name is wrong" {
+  expect parse(with_employees("").replace("acme", "")) fails NotABatch {
+    reason: `"employer": must have 1 to 200 bytes`,
+  }
+
+  expect parse(with_employees(`{"id":"ann"},{"id":""}`)) fails BadIds {
+    reason: `employees[1]: "id": must have 1 to 200 bytes`,
+    ..,
+  }
+}
+
+test "any names are read as they were sent, each with its own record" (
+  employer: Name,
+  name: Name,
+  notes: Map<Name, Text>,
+) {
+  employees = notes.map((id, note) => Employee {
+    id,
+    record: json.object().put("note", note).put("id", id).finish(),
+  })
+
+  records = employees.map(employee => employee.record).join(" , ")
+  line = `{"employees":[`
+    + records
+    + `],"batch":`
+    + json.quote(name)
+    + `,"employer":`
+    + json.quote(employer)
+    + "}"
+  expect parse(line) == Batch { employer, name, employees }
+}
+
+test "a name is the same however it's escaped" {
+  expect parse(with_employees(`{"id":"\ud83d\ude00\ufffd"}`)).employees[0].id == "😀�"
+  expect parse(with_employees(`{"id":"ann"},{"id":"\u0061nn"}`)) fails BadIds { .. }
+}
