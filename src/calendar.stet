@@ -26,7 +26,11 @@ pub Day is FromText {
 // 0, where the first week of the year 1 can begin.
 pub type WeekStart = distinct Int
 
-pub fn WeekStart.day(self) -> Day { Day(Int(self)) }
+pub fn WeekStart.day(self) -> Day {
+  claim Int(result) == Int(self)
+
+  Day(Int(self))
+}
 
 pub WeekStart is Shown {
   fn text(self) -> Text { @day().text() }

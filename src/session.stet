@@ -27,6 +27,7 @@ pub fn serve(edit connection: Connection) fails EndReason {
   // Nobody is started once a shutdown has been seen, and nobody is handed back before then.
   claim before Backlog.next(_) { last listener.is_draining returned false }
   claim before Backlog.hand_back(_) { last listener.is_draining returned true }
+  claim never uses Backlog.next except [work]
 
   var backlog = Backlog()
   loop {
@@ -117,6 +118,10 @@ fn accept(edit connection: Connection, edit backlog: Backlog, take received: Bat
 // Answers one employee. Once a shutdown has begun, it names all who are waiting instead, and that
 // includes those of any batch that's read afterward.
 fn work(edit connection: Connection, edit backlog: Backlog) fails EndReason {
+  // Each employee has a check of their own, so an old one can't let a second be started.
+  claim Backlog.next.calls.size <= 1
+  claim before Backlog.next(_) { last listener.is_draining returned false }
+
   if not listener.is_draining() { return answer_next(edit connection, edit backlog) }
   name_unstarted(edit connection, edit backlog)
 }
