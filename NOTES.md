@@ -5,15 +5,19 @@
 - **Is an overpayment taken back?** The spec's subtraction can be negative, so it's reported as negative back pay. Whether to recover it is left to the bureau.
 - **What if a week has payments but no hours?** By the letter, all of it was overpaid. More likely the hours were left out, so that employee is rejected. Sending 0 hours for a day of that week says that it was meant.
 - **When is pay rounded?** Once for each week, to the nearest cent, and half a cent goes to the employee.
-- **Who may connect?** The spec has no sign-in. The server keeps nothing and a connection sees only what it sent, so there's none, and no TLS.
+- **Who may connect?** The spec has no sign-in. The server keeps nothing and a connection sees only what it sent, so there's none, and no TLS. So anyone who can reach it can take all of its connections.
+- **How far back in the stream should a small employer still overtake?** The server reads about 64 MiB ahead, so one that was sent after 129 MiB of another's batches waited 5 of the 7 seconds that they all took. Reading further would take more memory, or a disk. For now, a bureau can send its small employers first, or on a second connection.
+- **Should one bad id refuse a whole batch?** It does, since no answer could say whom it's for. The alternative is to reject that record by its position, and answer the rest.
+- **Should a blank line, or a bad employer or batch name, end the connection?** It does, like any line that isn't a batch, so the batches after it have to be sent again. The alternative is to refuse that line and read on.
+- **Should a shutdown wait for each bureau to hang up?** It waits only until a bureau's machine has received its replies, so an idle bureau doesn't delay it. A bureau that sends again without having read them may lose them, on a system that discards unread data at a reset. Waiting would prevent that, but any bureau that stayed connected would make a shutdown take 20 seconds.
 
 ## Rules that must always hold
 1. My back pay is my recalculated pay minus everything I've been paid, earlier corrections included, to the cent. Once it's been paid, my record is still accepted, and asking again gives nothing.
 2. A raise changes only the hours that I worked on or after its date.
 3. Every hour that I worked is paid once, as a regular hour or as overtime.
-4. An employee comes back complete or not at all, and one bad record doesn't spoil the others.
+4. An employee comes back complete or not at all, and one bad record doesn't spoil the others, as long as it's JSON and has an id of its own.
 5. After a shutdown, each employee of an accepted batch has been either answered or named to resend: never both, and never neither.
-6. A large employer doesn't hold up a small one.
+6. A large employer doesn't hold up a small one that's within the 64 MiB that's read ahead, however it splits its batches.
 
 ## Other rules
 - Each week is rounded on its own, so a fraction of a cent never carries into the next.
@@ -23,7 +27,7 @@
 - A day of 0 hours needs no rate.
 - An unknown field rejects an employee, since it may be a misspelled rule. Beside `employer`, `batch` and `employees`, it's ignored.
 - Dates run from the year 1 to 9999. The first week may begin in the last days of the year 0, and is listed and paid under that date.
-- A bureau is disconnected after 60 seconds in which it reads none of its replies, or sends nothing while it's owed nothing.
+- A bureau is disconnected after 60 seconds in which it reads none of its replies, or sends nothing while it's owed nothing. TCP only shows reading in large steps, so under a few KB a second may count as none.
 - When the server ends a connection for a bad or overlong line, the bureau has 60 seconds to read what's left, and anything more that it sends is discarded.
 - A bureau that closes its sending side still gets all of its replies, and needn't get a `closing`. A last line with no newline is refused.
 - The server takes as many connections as fit in half of its memory, at 256 MiB each.

@@ -61,7 +61,7 @@ The employers on a connection get equal effort, measured by the size of their re
 ## Shutting down
 On SIGTERM or Ctrl-C, each connection finishes the employee in hand, and gets a `resend` for each unfinished batch. Batches that have begun to arrive are accepted and then named in full, so start no more after the first `resend`. Resend the named employees, and any batch that wasn't accepted or refused.
 
-A bureau has about 20 seconds to read its list. If it takes longer, or the connection breaks, discard any last line that has no newline, and resend everyone who has no answer.
+A bureau has about 20 seconds to read its list. The server stops waiting once the bureau's machine has received everything, and a batch that's sent after that breaks the connection. Linux keeps the unread replies then, but some systems discard them. If the bureau takes longer, or the connection breaks, discard any last line that has no newline, and resend everyone who has no answer.
 
 ## What's proved
 These hold for every record whose calculation returns. src/pay_rules.stet states the pay rules that they refer to.
@@ -72,18 +72,18 @@ These hold for every record whose calculation returns. src/pay_rules.stet states
 - A record that has been read is rejected only for hours with no rate, or a payment for no week that has hours.
 - The backlog gives up each employee that it took in exactly once, either for a turn or in the list to resend. A turn carries that employee's own record, and is marked as ending the batch for its last employee and no other.
 - For each turn, the session sends one answer under that employer, batch and id: the record's whole statement if it can be read and replayed, and otherwise a rejection. `finished` follows just when the turn ends the batch. Each list to resend is sent once, unchanged. A connection that fails may cut those replies short, and these proofs stop before a reply is written as JSON.
-- Nobody is started if the session's latest check found a shutdown, and nobody is named to resend unless it did.
+- The session checks for a shutdown before each employee, and starts nobody if it finds one. Nobody is named to resend unless it did.
 - No `closing` is sent after a session was aborted or stopped, when a line may be half sent.
 
 ## What's only tested
 - Reading and writing JSON, and dates apart from the above. Whole replies are compared with a slow model, on generated histories, and their differences are sent back as payments.
 - Splitting a line into employees, and refusing a batch whose ids repeat.
-- That each reply reaches the bureau, that the session checks for a shutdown before each employee, and that it empties its backlog before it closes. The tests use a simulated network, and real sockets with SIGTERM under load.
+- That each reply reaches the bureau, that each accepted batch goes into the backlog, and that the session empties its backlog before it closes. The tests use a simulated network, and real sockets with SIGTERM under load.
 - That employers share effort, that one employer's batches are answered in order, and that a stalled bureau doesn't hold up another.
 - The limits on time, connections, lines and reading ahead.
 - That nothing overflows. Arithmetic is checked as it runs, and the tests use the largest values that fit in a line.
 
-On four cores, a connection answers about 8,000 employees a second, each with a year of history. It then holds about 130 MB, and the worst input that was tried took 430 MB.
+On four cores, a connection answers about 8,000 employees a second, each with a year of history. It then holds about 130 MB, and the worst input that was tried took 470 MB.
 
 ## The code
 In src/, `session` serves a connection, `batch` reads a line, `backlog` decides whose turn it is, and `reply` builds the answer. `replay` compares an employee's weeks with their payments, using `pay`, `timeline` and `calendar`.
