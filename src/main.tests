@@ -33,13 +33,19 @@ fn underpaid(id: Str) -> Text {
     + `"hours":{"2026-03-02":8},"paid":{"2026-03-02":[150]}}`
 }
 
-// Shortens a reply to its type, its batch and its employees, as in "result jan ann".
+// Shortens a reply to its type, its batch and its employees, as in "result jan ann". A position is
+// written as "#1".
 fn summary(line: Str) -> Text {
   reply = json.parse(line) catch _ { panic("a reply isn't JSON") }
   var words = ["type", "batch", "employee"].filter_map(
     name => reply.at(name).as_text().map(word => Text(word))
   )
   words.append(reply.at("employees").decode<List<Text>>() catch _ { [] })
+  if reply.at("position").as_int() is some(position) { words.push("#{position}") }
+  for position in (reply.at("positions").decode<List<Int>>() catch _ { [] }) {
+    words.push("#{position}")
+  }
+
   words.join(" ")
 }
 
@@ -55,6 +61,56 @@ test "each employee is answered, and a bad record spoils no other" {
       "finished jan",
     ]
     expect replies[3].contains(`"back_pay":10.00`)
+  })
+}
+
+test "a record with a bad id is rejected by its position, and spoils no other" {
+  with_server(() => {
+    numbered = underpaid("?").replace(`"?"`, "1042")
+    replies =
+      send("bureau", batch_line("acme", "march", [underpaid("ann"), numbered, underpaid("cy")]))
+    expect replies.map(summary) == [
+      "accepted march",
+      "result march ann",
+      "rejected march #1",
+      "result march cy",
+      "finished march",
+    ]
+    expect replies[0] == `{"type":"accepted","employer":"acme","batch":"march","employees":3}`
+    expect replies[2]
+      == `{"type":"rejected","employer":"acme","batch":"march","position":1,`
+        + `"reason":"\"id\": must be a string"}`
+    expect replies[3].contains(`"recalculated":160.00,"paid":150.00,"back_pay":10.00`)
+  })
+}
+
+test "records that share an id are all rejected, and the id can be used in the next batch" {
+  with_server(() => {
+    records = [underpaid("ann"), underpaid("bob"), underpaid("ann"), "null", "\{}"]
+    replies = send("bureau", batch_line("acme", "jan", records))
+    expect replies.map(summary) == [
+      "accepted jan",
+      "rejected jan #0",
+      "result jan bob",
+      "rejected jan #2",
+      "rejected jan #3",
+      "rejected jan #4",
+      "finished jan",
+    ]
+    expect replies[0].contains(`"employees":5`)
+    expect replies[1].contains("ann") and replies[3].contains("ann")
+    expect send("bureau", batch_line("acme", "feb", [underpaid("ann")])).map(summary)
+      == ["accepted feb", "result feb ann", "finished feb"]
+  })
+}
+
+test "a rejection has an id or a position, and never both" {
+  with_server(() => {
+    records = [underpaid("dee").replace("monday", "someday"), underpaid(`ann\ud83d`)]
+    replies = send("bureau", batch_line("acme", "jan", records))
+    expect replies.map(summary)
+      == ["accepted jan", "rejected jan dee", "rejected jan #1", "finished jan"]
+    expect not replies[1].contains(`"position"`) and not replies[2].contains(`"employee"`)
   })
 }
 
