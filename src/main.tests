@@ -523,3 +523,93 @@ test "whatever a bureau sends before it reads, each accepted employee is answere
     }
   })
 }
+
+// There are few people, so that records often share an id.
+type Person = ann | bob | cy
+type BadId = null | number | list | empty | too_long | half_a_pair
+
+type Entry =
+  | complete(Person)
+  | incomplete(Person)
+  | id_twice(Person)
+  | bad_id(BadId)
+  | no_id
+  | not_an_object(BadId)
+  | colleague(u16)  // A complete record, with a number for its id.
+
+fn BadId.json(self) -> Text {
+  match self {
+    :null => "null"
+    :number => "1042"
+    :list => `["ann"]`
+    :empty => `""`
+    :too_long => json.quote("x".repeat(201))
+    :half_a_pair => `"ann\ud83d"`
+  }
+}
+
+fn Entry.json(self) -> Text {
+  match self {
+    :complete(person) => underpaid(person.name)
+    :incomplete(person) => `{"id":"` + person.name + `"}`
+    :id_twice(person) => underpaid(person.name + `","id":"` + person.name)
+    :bad_id(id) => underpaid("?").replace(`"?"`, id.json())
+    :no_id => underpaid("?").replace(`"id":"?",`, "")
+    :not_an_object(value) => value.json()
+    :colleague(number) => underpaid("{number}")
+  }
+}
+
+fn Entry.id(self) -> Text? {
+  match self {
+    :complete(person) | :incomplete(person) => Text(person.name)
+    :colleague(number) => "{number}"
+    else => none
+  }
+}
+
+// Returns what replies should call each record: its id if no other has that, or else its position.
+fn labels_of(entries: [Entry]) -> List<Text> {
+  given = entries.map(entry => entry.id())
+  List.filled_by(entries.size, at => match given[at] {
+    some(id) if given.count(other => other == id) == 1 => Text(id)
+    else => "#{at}"
+  })
+}
+
+fn answers_to(entries: [Entry]) -> List<Text> {
+  labels = labels_of(entries)
+  List.filled_by(entries.size, at => {
+    is_good = entries[at] is :complete(_) | :colleague(_) and not labels[at].starts_with("#")
+    if is_good { "result jan {labels[at]}" } else { "rejected jan {labels[at]}" }
+  })
+}
+
+test "whatever else is in its batch, each record gets its own answer, in order" (
+  entries: List<Entry>,
+) {
+  with_server(() => {
+    socket = start_sending(batch_line("acme", "jan", entries.map(entry => entry.json())))
+    Net.shutdown(socket)
+    expect read_to_end(socket) == ["accepted jan"] + answers_to(entries) + ["finished jan"]
+  })
+}
+
+// The colleagues' results fill the connection, so the shutdown comes among the drawn records.
+test "whatever is in a batch, a shutdown names just the records that weren't answered" (
+  before: List<Entry>,
+  after: List<Entry>,
+) {
+  entries =
+    before.first_items(8) + List.filled_by(300, i => Entry.colleague(u16(i))) + after.first_items(8)
+  with_server(() => {
+    socket = start_sending(batch_line("acme", "jan", entries.map(entry => entry.json())))
+    replies = read_through_shutdown(socket, () => {})
+    answered = replies.count(reply => reply.starts_with("result") or reply.starts_with("rejected"))
+    ids_first = labels_of(entries)[answered..].sorted_by(label => label.starts_with("#"))
+    expect replies
+      == ["accepted jan"]
+        + answers_to(entries)[..answered]
+        + ["resend jan " + ids_first.join(" "), "closing"]
+  })
+}
