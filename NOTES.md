@@ -7,7 +7,6 @@
 - **When is pay rounded?** Once for each week, to the nearest cent, and half a cent goes to the employee.
 - **Who may connect?** The spec has no sign-in. The server keeps nothing and a connection sees only what it sent, so there's none, and no TLS. So anyone who can reach it can take all of its connections.
 - **How far back in the stream should a small employer still overtake?** The server reads about 64 MiB ahead, so one that was sent after 129 MiB of another's batches waited 5 of the 7 seconds that they all took. Reading further would take more memory, or a disk. For now, a bureau can send its small employers first, or on a second connection.
-- **Should one bad id refuse a whole batch?** It does, since no answer could say whom it's for. The alternative is to reject that record by its position, and answer the rest.
 - **Should a blank line, or a bad employer or batch name, end the connection?** It does, like any line that isn't a batch, so the batches after it have to be sent again. The alternative is to refuse that line and read on.
 - **Should a shutdown wait for each bureau to hang up?** It waits only until a bureau's machine has received its replies, so an idle bureau doesn't delay it. A bureau that sends again without having read them may lose them, on a system that discards unread data at a reset. Waiting would prevent that, but any bureau that stayed connected would make a shutdown take 20 seconds.
 
@@ -15,15 +14,16 @@
 1. My back pay is my recalculated pay minus everything I've been paid, earlier corrections included, to the cent. Once it's been paid, my record is still accepted, and asking again gives nothing.
 2. A raise changes only the hours that I worked on or after its date.
 3. Every hour that I worked is paid once, as a regular hour or as overtime.
-4. An employee comes back complete or not at all, and one bad record doesn't spoil the others, as long as it's JSON and has an id of its own.
-5. After a shutdown, each employee of an accepted batch has been either answered or named to resend: never both, and never neither.
+4. An employee comes back complete or not at all, and one bad record doesn't spoil the others. That covers every record in an accepted batch, whatever its id.
+5. After a shutdown, each record of an accepted batch has been either answered or named to resend, by id or by position: never both, and never neither.
 6. A large employer doesn't hold up a small one that's within the 64 MiB that's read ahead, however it splits its batches.
 
 ## Other rules
 - Each week is rounded on its own, so a fraction of a cent never carries into the next.
 - An employee who is sent in two batches is answered twice, and batch names needn't be unique. It's for the bureau to pay only one answer.
 - Bureaus don't share employers: the same name on two connections is two employers.
-- A name or an id with half of a surrogate pair, such as `\ud83d` alone, is refused as an empty one is.
+- A name or an id with half of a surrogate pair, such as `\ud83d` alone, is no more valid than an empty one.
+- A record that gives its id twice has none, so it doesn't spoil another record that has that id.
 - A day of 0 hours needs no rate.
 - An unknown field rejects an employee, since it may be a misspelled rule. Beside `employer`, `batch` and `employees`, it's ignored.
 - Dates run from the year 1 to 9999. The first week may begin in the last days of the year 0, and is listed and paid under that date.

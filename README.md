@@ -19,7 +19,7 @@ That prints:
 There's no sign-in or TLS, so listen on a private network or behind a tunnel.
 
 ## Batches
-Each batch is one line of JSON, of at most 16 MiB. Split a larger employer into several. Send as many as you like without waiting, but read the replies while you send. Here is the example, spread over several lines:
+Each batch is one line of JSON, of at most 16 MiB and 250,000 records. Split a larger employer into several. Send as many as you like without waiting, but read the replies while you send. Here is the example, spread over several lines:
 
     {"employer": "acme", "batch": "march", "employees": [{
       "id": "ann",
@@ -31,6 +31,8 @@ Each batch is one line of JSON, of at most 16 MiB. Split a larger employer into 
     }]}
 
 Names and ids have 1 to 200 bytes. Every field is required, apart from the two thresholds. Dates may come in any order, but only once in each field. Numbers are exact decimals, and may be in quotes.
+
+A record has no usable id if it isn't an object, or its id is missing, given twice, not a valid name, or shared with another record in the batch. It's rejected in its turn, and replies name it by its position in `employees`, counted from 0.
 
 | Field | What it holds | Range |
 |-|-|-|
@@ -48,18 +50,18 @@ Each reply is a line of JSON with a `type`. Batches are accepted or refused in t
 
 | Type | Meaning |
 |-|-|
-| `accepted` | Each of the batch's employees will get a `result` or a `rejected`, or be named in a `resend` |
-| `refused` | Nothing in this batch will be done, for the given `reason`, such as a missing or repeated id. If the line wasn't a batch at all, the server reads no more, and closes once it has finished the earlier ones |
+| `accepted` | Each of the batch's records, which `employees` counts, will get a `result` or a `rejected`, or be named in a `resend` |
+| `refused` | Nothing in this batch will be done, for the given `reason`, such as too many records. If the line wasn't a batch at all, the server reads no more, and closes once it has finished the earlier ones |
 | `result` | One employee's totals and `back_pay`, and the `weeks` that have a difference, oldest first |
-| `rejected` | One employee's record is wrong, for the given `reason`. Mend it and send it again |
+| `rejected` | One employee's record is wrong, for the given `reason`. Mend it and send it again. If it has no usable id, there's a `position` in place of `employee` |
 | `finished` | Everyone in the batch has been answered |
-| `resend` | The server is shutting down, and hasn't started on these `employees` of the batch |
+| `resend` | The server is shutting down, and hasn't started on these `employees` of the batch, or on the records at these `positions`, which have no usable id. `positions` is ascending, and left out if it's empty |
 | `closing` | The server is ending the connection. The `reason` is `shutdown`, `idle`, `too_long` or `full` |
 
 The employers on a connection get equal effort, measured by the size of their records, however many batches each has. One employer's employees are answered in order. The server reads up to 64 lines for each employee that it answers, and about 64 MiB ahead, so a batch that's further back in the stream has to wait to be read.
 
 ## Shutting down
-On SIGTERM or Ctrl-C, each connection finishes the employee in hand, and gets a `resend` for each unfinished batch. Batches that have begun to arrive are accepted and then named in full, so start no more after the first `resend`. Resend the named employees, and any batch that wasn't accepted or refused.
+On SIGTERM or Ctrl-C, each connection finishes the employee in hand, and gets a `resend` for each unfinished batch. Batches that have begun to arrive are accepted and then named in full, so start no more after the first `resend`. Resend the named employees and positions, and any batch that wasn't accepted or refused.
 
 A bureau has about 20 seconds to read its list. The server stops waiting once the bureau's machine has received everything, and a batch that's sent after that breaks the connection. Linux keeps the unread replies then, but some systems discard them. If the bureau takes longer, or the connection breaks, discard any last line that has no newline, and resend everyone who has no answer.
 
@@ -71,13 +73,13 @@ These hold for every record whose calculation returns. src/pay_rules.stet states
 - Each day with hours is in exactly one of the weeks that are replayed. A week's regular and overtime hours add up to the hours worked, and no day earns less than its hours at its rate.
 - A record that has been read is rejected only for hours with no rate, or a payment for no week that has hours.
 - The backlog gives up each employee that it took in exactly once, either for a turn or in the list to resend. A turn carries that employee's own record, and is marked as ending the batch for its last employee and no other.
-- For each turn, the session sends one answer under that employer, batch and id: the record's whole statement if it can be read and replayed, and otherwise a rejection. `finished` follows just when the turn ends the batch. Each list to resend is sent once, unchanged. A connection that fails may cut those replies short, and these proofs stop before a reply is written as JSON.
+- For each turn, the session sends one answer under that employer, batch and id or position: the record's whole statement if it has a usable id and can be read and replayed, and otherwise a rejection. `finished` follows just when the turn ends the batch. Each list to resend is sent once, unchanged. A connection that fails may cut those replies short, and these proofs stop before a reply is written as JSON.
 - The session checks for a shutdown before each employee, and starts nobody if it finds one. Nobody is named to resend unless it did.
 - No `closing` is sent after a session was aborted or stopped, when a line may be half sent.
 
 ## What's only tested
 - Reading and writing JSON, and dates apart from the above. Whole replies are compared with a slow model, on generated histories, and their differences are sent back as payments.
-- Splitting a line into employees, and refusing a batch whose ids repeat.
+- Splitting a line into employees, and finding those with no usable id.
 - That each reply reaches the bureau, that each accepted batch goes into the backlog, and that the session empties its backlog before it closes. The tests use a simulated network, and real sockets with SIGTERM under load.
 - That employers share effort, that one employer's batches are answered in order, and that a stalled bureau doesn't hold up another.
 - The limits on time, connections, lines and reading ahead.

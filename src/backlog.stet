@@ -4,6 +4,7 @@
 // of effort where their employer will have had enough of it to finish them, and whoever is due
 // first goes next. An employer with nothing waiting starts from the clock's present time, so it's
 // neither owed for being away nor held to account for earlier work.
+import json { Json }
 import ./batch { Batch, Employee, Name }
 
 // What even the smallest record costs, in the same units as a byte of one.
@@ -134,7 +135,10 @@ pub fn Backlog.next(edit self) -> Turn? {
   turn
 }
 
-pub data Unstarted { employer: Name, batch: Name, employees: List<Name> }
+// `positions` has the records with no usable id.
+pub data Unstarted { employer: Name, batch: Name, employees: List<Name>, positions: List<Int> = [] }
+
+pub Unstarted is Json { omits_defaults = true }
 
 // Empties the backlog, and names everyone who was waiting, in the order that they were sent.
 pub fn Backlog.hand_back(edit self) -> List<Unstarted> {
@@ -148,16 +152,25 @@ pub fn Backlog.hand_back(edit self) -> List<Unstarted> {
   batches.map(open => Unstarted {
     employer: open.employer,
     batch: open.name,
-    employees: open.waiting.map(employee => employee.id),
+    employees: open.waiting.filter_map(employee => employee.id.name()),
+    positions: open.waiting.filter_map(employee => employee.id.position()),
   })
 }
 
 // An employee of a batch, as the bureau knows them. The claims above count each one in and out.
-data Ticket { employer: Name, batch: Name, id: Name }
+data Ticket { employer: Name, batch: Name, label: Label }
+type Label = id(Name) | position(Int)
+
+spec fn label_of(employee: Employee) -> Label {
+  match employee.id {
+    :usable(name) => :id(name)
+    :unusable(position, _) => :position(position)
+  }
+}
 
 spec fn Ticket.count_in(self, employer: Name, batch: Name, employees: [Employee]) -> Int {
   if employer == @employer and batch == @batch {
-    employees.count(employee => employee.id == @id)
+    employees.count(employee => label_of(employee) == @label)
   } else {
     0
   }
@@ -165,7 +178,10 @@ spec fn Ticket.count_in(self, employer: Name, batch: Name, employees: [Employee]
 
 spec fn Ticket.count_named(self, unstarted: Unstarted) -> Int {
   if unstarted.employer == @employer and unstarted.batch == @batch {
-    unstarted.employees.count(id => id == @id)
+    match @label {
+      :id(name) => unstarted.employees.count(each => each == name)
+      :position(position) => unstarted.positions.count(each => each == position)
+    }
   } else {
     0
   }

@@ -1,13 +1,19 @@
+import ./batch
+import ./reply { Reply }
+
 // Returns a batch whose employees have records of these sizes, and ids such as "jan0".
 fn batch_of(employer: Name, name: Name, sizes: [Int]) -> Batch {
-  employees =
-    List.filled_by(sizes.size, i => Employee { id: "{name}{i}", record: "x".repeat(sizes[i]) })
+  employees = List.filled_by(sizes.size, i => Employee {
+    id: :usable("{name}{i}"),
+    record: "x".repeat(sizes[i]),
+  })
+
   Batch { employer, name, employees }
 }
 
 fn Backlog.next_ids(edit self, count: Int) -> Text {
   var ids = List<Text>()
-  for _ in 0..count { ids.push(@next()?.employee.id else "-") }
+  for _ in 0..count { ids.push(@next()?.employee.id.name() else "-") }
   ids.join(" ")
 }
 
@@ -53,6 +59,23 @@ test "batches are handed back in the order that they were sent, whichever is due
   backlog.add(batch_of("acme", "a", [500]))
   backlog.add(batch_of("cafe", "c", [10]))
   expect backlog.hand_back().map(unstarted => unstarted.batch) == ["d", "a", "c"]
+}
+
+// Returns the lines to resend, if a shutdown comes after that many of these records' turns.
+fn resend_after(turns: Int, records: Str) -> List<Text> {
+  var backlog = Backlog()
+  backlog.add(batch.parse(`{"employer":"acme","batch":"jan","employees":` + records + "}"))
+  _ = backlog.next_ids(turns)
+  backlog.hand_back().map(unstarted => Reply.resend(unstarted).line())
+}
+
+test "records with no usable id are handed back by position, if there are any" {
+  resend = `{"type":"resend","employer":"acme","batch":"jan",`
+  mixed = `[{"id":"ann"},{},{"id":"cy"},null]`
+  expect resend_after(0, mixed) == [resend + `"employees":["ann","cy"],"positions":[1,3]}` + "\n"]
+  expect resend_after(3, mixed) == [resend + `"employees":[],"positions":[3]}` + "\n"]
+  expect resend_after(0, `[{"id":"ann"},{"id":"cy"}]`)
+    == [resend + `"employees":["ann","cy"]}` + "\n"]
 }
 
 type Employer = acme | cafe | dairy

@@ -2,23 +2,36 @@
 // text until its turn comes, so a bad one spoils nothing else.
 import json { Json, RawJson }
 
+// No line has room for this many complete records.
+const max_records = 250_000
+
 pub type Name = Text where 1 <= it.size <= 200
 
-pub data Employee { id: Name, record: Text }
+// A record with no usable id goes by its place in the batch, counted from 0.
+pub type Id = usable(Name) | unusable(position: Int, reason: Text)
+
+pub fn Id.name(self) -> Name? {
+  if self is :usable(name) { name } else { none }
+}
+
+pub fn Id.position(self) -> Int? {
+  if self is :unusable(position, _) { position } else { none }
+}
+
+pub data Employee { id: Id, record: Text }
 pub data Batch { employer: Name, name: Name, employees: List<Employee> }
 
 // The line doesn't have a batch's shape.
 pub data NotABatch { reason: Text }
 
-// The employees can't be told apart, so no answer could say whom it's for.
-pub data BadIds { employer: Name, batch: Name, reason: Text }
+pub data TooManyRecords { employer: Name, batch: Name, reason: Text }
 
 // `decode_strict` would refuse the whole batch for a repeated date in one record, but `decode`
 // would alter a name that has half of a surrogate pair. So these leave the names to `read_name`.
 data Envelope is Json { employer: RawJson, batch: RawJson, employees: List<RawJson> }
 data Identity is Json { id: RawJson }
 
-pub fn parse(line: [u8]) -> Batch fails NotABatch | BadIds {
+pub fn parse(line: [u8]) -> Batch fails NotABatch | TooManyRecords {
   (employer, name, records) = {
     envelope = json.decode<Envelope>(line)
     (
@@ -30,23 +43,40 @@ pub fn parse(line: [u8]) -> Batch fails NotABatch | BadIds {
     fail NotABatch { reason: e.public_message() }
   }
 
-  var employees = List<Employee>(), ids = Set<Text>()
-  for index, record in records {
-    id = read_name("id", record.decode<Identity>().id) catch e {
-      fail bad_id(employer, name, index, e.public_message())
-    }
+  if records.size > max_records {
+    reason = "a batch may have at most {max_records} records"
+    fail TooManyRecords { employer, batch: name, reason }
+  }
 
-    if not ids.add(id) { fail bad_id(employer, name, index, "{id} is listed twice") }
+  Batch { employer, name, employees: identify(records) }
+}
+
+fn identify(records: [RawJson]) -> List<Employee> {
+  var employees = List<Employee>(), uses = Map<Name, Int>()
+  for position, record in records {
+    id = read_id(position, record)
+    if id is :usable(name) { uses.increment(name) }
     employees.push(Employee { id, record: record.text() })
   }
 
-  Batch { employer, name, employees }
+  // There's no knowing which of the records that share an id is right.
+  for position, edit employee in employees {
+    if employee.id is :usable(name) and uses.get(name) != 1 {
+      employee.id = :unusable(position, "the id {name} is shared with another record")
+    }
+  }
+
+  employees
+}
+
+fn read_id(position: Int, record: RawJson) -> Id {
+  name = read_name("id", record.decode<Identity>().id) catch e {
+    return :unusable(position, e.public_message())
+  }
+
+  :usable(name)
 }
 
 fn read_name(field: Str, value: RawJson) -> Name fails json.Error {
   json.decode_strict<Name>(value.text()) catch e { fail json.Error { ..e, path: field } }
-}
-
-fn bad_id(employer: Name, batch: Name, index: Int, problem: Str) -> BadIds {
-  BadIds { employer, batch, reason: "employees[{index}]: {problem}" }
 }

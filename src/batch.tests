@@ -2,31 +2,48 @@ fn with_employees(employees: Str) -> Text {
   `{"employer":"acme","batch":"jan","employees":[` + employees + "]}"
 }
 
+fn ids_of(employees: Str) -> List<Id> {
+  parse(with_employees(employees)).employees.map(employee => employee.id)
+}
+
 test "a batch keeps each employee's record as it was sent" {
   expect parse(with_employees(`{"id":"ann","hours": 7},{"id":"bob"}`)) == Batch {
     employer: "acme",
     name: "jan",
     employees: [
-      Employee { id: "ann", record: `{"id":"ann","hours": 7}` },
-      Employee { id: "bob", record: `{"id":"bob"}` },
+      Employee { id: :usable("ann"), record: `{"id":"ann","hours": 7}` },
+      Employee { id: :usable("bob"), record: `{"id":"bob"}` },
     ],
   }
 }
 
-test "every employee needs an id of their own" {
-  expect parse(with_employees(`{"id":"ann"},{"id":"ann"}`)) fails BadIds {
-    employer: "acme",
-    batch: "jan",
-    reason: "employees[1]: ann is listed twice",
-  }
+test "a record with no id of its own goes by its position, with the reason" {
+  shared = "the id ann is shared with another record"
+  expect ids_of(`{"id":"ann"},{"id":"bob"},{"id":"ann"},{"id":"ann"}`)
+    == [:unusable(0, shared), :usable("bob"), :unusable(2, shared), :unusable(3, shared)]
 
-  expect parse(with_employees(each(`{}`, `{"id":""}`, `{"id":7}`, `7`))) fails BadIds { .. }
+  (record, reason) = each(
+    (`{}`, `"id": is needed`),
+    (`{"id":""}`, `"id": must have 1 to 200 bytes`),
+    (`{"id":7}`, `"id": must be a string`),
+    (`{"id":null}`, `"id": is null`),
+    (`{"id":"ann","id":"ann"}`, `"id": appears twice`),
+    (`7`, "must be an object"),
+    (`null`, "is null"),
+  )
+  expect ids_of(`{"id":"ann"},` + record) == [:usable("ann"), :unusable(1, reason)]
+}
+
+test "a batch may have 250,000 records, and no more" {
+  most = "0,".repeat(249_999) + "0"
+  expect ids_of(most).size == 250_000
+  expect ids_of(most + ",0") fails TooManyRecords { employer: "acme", batch: "jan", .. }
 }
 
 test "an id may have 200 bytes, and no more" {
   longest = "é".repeat(100)
-  expect parse(with_employees(`{"id":"` + longest + `"}`)).employees[0].id == longest
-  expect parse(with_employees(`{"id":"` + longest + `x"}`)) fails BadIds { .. }
+  expect ids_of(`{"id":"` + longest + `"}`) == [:usable(longest)]
+  expect ids_of(`{"id":"` + longest + `x"}`) is [:unusable(0, _)]
 }
 
 test "an unknown field beside the employees is ignored" {
@@ -53,18 +70,13 @@ test "anything else isn't a batch" {
 
 // A client writes one when it cuts a name short in the middle of an emoji.
 test "a name with half of a surrogate pair is refused, and not changed" {
-  expect parse(with_employees(`{"id":"ann\ud83d"}`)) fails BadIds { .. }
+  expect ids_of(`{"id":"ann\ud83d"}`) == [:unusable(0, `"id": has half of a surrogate pair`)]
   expect parse(with_employees("").replace(each("acme", "jan"), `x\ud83d`)) fails NotABatch { .. }
 }
 
 test "a refusal says which name is wrong" {
   expect parse(with_employees("").replace("acme", "")) fails NotABatch {
     reason: `"employer": must have 1 to 200 bytes`,
-  }
-
-  expect parse(with_employees(`{"id":"ann"},{"id":""}`)) fails BadIds {
-    reason: `employees[1]: "id": must have 1 to 200 bytes`,
-    ..,
   }
 }
 
@@ -74,7 +86,7 @@ test "any names are read as they were sent, each with its own record" (
   notes: Map<Name, Text>,
 ) {
   employees = notes.map((id, note) => Employee {
-    id,
+    id: :usable(id),
     record: json.object().put("note", note).put("id", id).finish(),
   })
 
@@ -90,6 +102,6 @@ test "any names are read as they were sent, each with its own record" (
 }
 
 test "a name is the same however it's escaped" {
-  expect parse(with_employees(`{"id":"\ud83d\ude00\ufffd"}`)).employees[0].id == "😀�"
-  expect parse(with_employees(`{"id":"ann"},{"id":"\u0061nn"}`)) fails BadIds { .. }
+  expect ids_of(`{"id":"\ud83d\ude00\ufffd"}`) == [:usable("😀�")]
+  expect ids_of(`{"id":"ann"},{"id":"\u0061nn"}`) is [:unusable(0, _), :unusable(1, _)]
 }

@@ -133,11 +133,11 @@ test "a line that isn't a batch is refused, and ends the connection" {
   })
 }
 
-test "a batch that lists an employee twice is refused, and the next one is read" {
+test "a batch with too many records is refused, and the next one is read" {
   with_server(() => {
-    twice = batch_line("acme", "jan", [`{"id":"ann"}`, `{"id":"ann"}`])
-    expect send("bureau", twice + batch_line("acme", "feb", [])) == [
-      `{"type":"refused","employer":"acme","batch":"jan","reason":"employees[1]: ann is listed twice"}`,
+    too_many = batch_line("acme", "jan", List.filled(250_001, "0"))
+    expect send("bureau", too_many + batch_line("acme", "feb", [])) == [
+      `{"type":"refused","employer":"acme","batch":"jan","reason":"a batch may have at most 250000 records"}`,
       `{"type":"accepted","employer":"acme","batch":"feb","employees":0}`,
       `{"type":"finished","employer":"acme","batch":"feb"}`,
     ]

@@ -141,7 +141,7 @@ fn History.expected_reply(self) -> Text {
 }
 
 fn answer(record: Str) -> Text {
-  reply.for_employee("acme", "jan", Employee { id: "ann", record }).line()
+  reply.for_employee("acme", "jan", Employee { id: :usable("ann"), record }).line()
 }
 
 test "every reply agrees with the model" (history: History) {

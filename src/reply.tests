@@ -4,7 +4,9 @@ const ann = `{"id":"ann","week_starts":"monday","rates":{"2026-01-01":20,"2026-0
   + `"overtime":{"2026-01-01":{"daily_after":8,"multiplier":1.5}},`
   + `"hours":{"2026-03-02":8,"2026-03-03":10},"paid":{"2026-03-02":[380,5.25]}}`
 
-fn answer(record: Str) -> Reply { for_employee("acme", "jan", Employee { id: "ann", record }) }
+fn answer(record: Str) -> Reply {
+  for_employee("acme", "jan", Employee { id: :usable("ann"), record })
+}
 
 // Returns why Ann is rejected after a change to the text of her record.
 fn rejection(before: Str, after: Str) -> Text {

@@ -5,7 +5,7 @@ import net
 import tasks
 import server/listener { Connection, EndReason }
 import ./backlog { Backlog, Turn }
-import ./batch { BadIds, Batch, NotABatch }
+import ./batch { Batch, NotABatch, TooManyRecords }
 import ./reply { Accepted, CloseReason, Closing, Finished, Refused, Reply }
 
 const max_line_size = 16 << 20
@@ -66,7 +66,7 @@ fn accept_or_refuse(edit connection: Connection, edit backlog: Backlog, line: [u
     fails EndReason | NotABatch {
   parsed = compute(() => batch.parse(line)) catch e {
     match e {
-      BadIds(bad) => {
+      TooManyRecords(bad) => {
         return send(edit connection, :refused(Refused {
           employer: bad.employer,
           batch: bad.batch,
@@ -152,7 +152,7 @@ fn answer_next(edit connection: Connection, edit backlog: Backlog) fails EndReas
     last Backlog.next returned some(turn)
       and if send.calls.size == 0 {
         message.answers(turn.employer, turn.batch, turn.employee.id)
-          and message.follows_from(turn.employee.record)
+          and message.follows_from(turn.employee)
       } else {
         turn.ends_batch
           and message is :finished(done)
@@ -166,7 +166,7 @@ fn answer_next(edit connection: Connection, edit backlog: Backlog) fails EndReas
 
   Turn { employer, batch: name, employee, ends_batch } = backlog.next() else return
   answer = compute(() => reply.for_employee(employer, name, employee))
-  prove answer.answers(employer, name, employee.id) and answer.follows_from(employee.record)
+  prove answer.answers(employer, name, employee.id) and answer.follows_from(employee)
   send(edit connection, answer)
   if ends_batch {
     send(edit connection, :finished(Finished { employer, batch: name }))

@@ -12,6 +12,7 @@ import time
 
 PORT = int(os.environ["PORT"])
 MAX_LINE_SIZE = 16 << 20
+MAX_RECORDS = 250_000
 
 
 @contextlib.contextmanager
@@ -104,6 +105,26 @@ def most_payments():
     assert result["back_pay"] == -count * 10**10
 
 
+def zeros(count):
+    return f'{{"employer":"acme","batch":"zeros","employees":[{",".join("0" * count)}]}}'
+
+
+def most_records():
+    """Each record of the largest batch is rejected in turn, and a small employer goes first."""
+    replies = list(exchange([zeros(MAX_RECORDS), batch("bolt", "jan", YEAR, ["bob"])]))
+    accepted, *rejected, finished = [reply for reply in replies if reply["employer"] == "acme"]
+    assert accepted["employees"] == MAX_RECORDS and finished["type"] == "finished"
+    assert [reply["position"] for reply in rejected] == list(range(MAX_RECORDS))
+    assert {"type": "finished", "employer": "bolt", "batch": "jan"} in replies[:MAX_RECORDS // 10]
+
+
+def too_many_records():
+    for count in [MAX_RECORDS + 1, MAX_LINE_SIZE // 2 - 50]:
+        refused, _, result, _ = exchange([zeros(count), batch("bolt", "jan", YEAR, ["bob"])])
+        assert (refused["type"], refused["employer"], refused["batch"]) == ("refused", "acme", "zeros")
+        assert result["back_pay"] == YEAR_BACK_PAY
+
+
 def line_too_long():
     replies = list(exchange([batch("acme", "jan", YEAR, range(500)), " " * (MAX_LINE_SIZE + 1)]))
     assert len(replies) == 503 and replies[-1] == {"type": "closing", "reason": "too_long"}
@@ -111,7 +132,7 @@ def line_too_long():
 
 def reading_ahead():
     """A batch is read as soon as less than 64 MiB of effort is waiting, and no sooner."""
-    records = [compact({"id": f"{n:06}"}) for n in range(270_000)]
+    records = [compact({"id": f"{n:06}"}) for n in range(MAX_RECORDS)]
     large = f'{{"employer":"acme","batch":"large","employees":[{",".join(records)}]}}'
     most_waiting = ((64 << 20) - 1) // (256 + len(records[0]))
     waiting = len(records)
@@ -213,7 +234,8 @@ def run(check):
 
 
 with server():
-    for each_check in [month_end, reading_ahead, longest_history, most_payments, line_too_long, port_in_use]:
+    for each_check in [month_end, reading_ahead, longest_history, most_payments, most_records,
+                       too_many_records, line_too_long, port_in_use]:
         run(each_check)
 run(shutdown_and_resend)
 run(sending_after_shutdown)
