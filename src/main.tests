@@ -133,6 +133,40 @@ test "a line that isn't a batch is refused, and ends the connection" {
   })
 }
 
+fn bolt() -> Text { batch_line("bolt", "feb", [underpaid("bob")]) }
+
+test "blank lines are skipped" {
+  with_server(() => {
+    acme = batch_line("acme", "jan", [underpaid("ann")])
+    expect send("bureau", acme + "\n \r\n" + bolt()).map(summary) == [
+      "accepted jan",
+      "accepted feb",
+      "result jan ann",
+      "finished jan",
+      "result feb bob",
+      "finished feb",
+    ]
+  })
+}
+
+test "each line that isn't a batch is refused, and the connection stays open" {
+  acme = batch_line("acme", "jan", [underpaid("ann")])
+  lines = concat([
+    acme.replace("acme", ""),
+    `{"employer":"acme","batch":"jan","employees":null}` + "\n",
+    acme[..60] + "\n",
+    acme.bytes.replace("ann", [0xE9]),
+    bolt(),
+  ])
+  with_server(() => {
+    reply = write_bytes("bureau", lines, 1s)
+    expect reply.bytes().utf8_lossy().lines().map(summary)
+      == List.filled(4, Text("refused")) + ["accepted feb", "result feb bob", "finished feb"]
+    expect not reply.is_closed()
+    expect send("bureau", bolt()).size == 3
+  })
+}
+
 test "a batch with too many records is refused, and the next one is read" {
   with_server(() => {
     too_many = batch_line("acme", "jan", List.filled(250_001, "0"))
