@@ -647,3 +647,62 @@ test "whatever is in a batch, a shutdown names just the records that weren't ans
         + ["resend jan " + ids_first.join(" "), "closing"]
   })
 }
+
+type Blank = space | tab | carriage_return
+type Protocol = http | tls | stun
+
+type Line =
+  | batch
+  | blank(List<Blank>)
+  | noise(List<u8>)
+  | control_byte(u8)
+  | cut_short(u8)
+  | not_utf8(u8)
+  | bad_employer(BadId)
+  | other_protocol(Protocol)
+
+// It has no newline, and if it's a batch, it has that name and one employee.
+fn Line.bytes(self, name: Str) -> List<u8> {
+  whole = staff("acme", name, 1).trim_end().bytes
+  match self {
+    :batch => copy whole
+    :blank(blanks) => blanks.map(blank => " \t\r".bytes[Int(blank)])
+    :noise(bytes) => bytes.filter(byte => byte != '\n') + ['!']
+    :control_byte(byte) => [[u8(0), 11, 12, 0x85, 0xA0][byte % 5]]
+    :cut_short(size) => copy whole[..1 + size % (whole.size - 1)]
+    :not_utf8(at) => concat([whole[..at % whole.size], [0xE9], whole[at % whole.size..]])
+    :bad_employer(employer) => whole.replace(`"acme"`, employer.json())
+    :other_protocol(:http) => copy "GET / HTTP/1.1\r".bytes
+    :other_protocol(:tls) => [0x16, 3, 1, 2, 0, 1, 0, 1, 0xFC, 3, 3]
+    :other_protocol(:stun) => [0, 1, 0, 0, 0x21, 0x12, 0xA4, 0x42]
+  }
+}
+
+test "whatever lines come first, every batch is answered, and every other line is refused or blank" (
+  lines: List<Line>,
+) {
+  var sent = List<u8>(), verdicts = List<Text>(), answers = List<Text>()
+  for number, line in lines + [Line.batch] {
+    sent.extend(line.bytes("b{number}") + ['\n'])
+    match line {
+      :batch => {
+        verdicts.push("accepted b{number}")
+        answers.append(["result b{number} 0", "finished b{number}"])
+      }
+      :blank(_) => {}
+      else => verdicts.push("refused")
+    }
+  }
+
+  with_server(() => {
+    reply = write_bytes("bureau", sent, 1s)
+    replies = reply.bytes().utf8_lossy().lines().map(summary)
+    expect replies.filter(each => is_verdict(each)) == verdicts
+    expect replies.filter(each => not is_verdict(each)) == answers
+    expect not reply.is_closed()
+  })
+}
+
+fn is_verdict(reply: Str) -> Bool {
+  reply.starts_with("accepted") or reply.starts_with("refused")
+}
