@@ -7,7 +7,6 @@
 - **When is pay rounded?** Once for each week, to the nearest cent, and half a cent goes to the employee.
 - **Who may connect?** The spec has no sign-in. The server keeps nothing and a connection sees only what it sent, so there's none, and no TLS. So anyone who can reach it can take all of its connections.
 - **How far back in the stream should a small employer still overtake?** The server reads about 64 MiB ahead, so one that was sent after 129 MiB of another's batches waited 5 of the 7 seconds that they all took. Reading further would take more memory, or a disk. For now, a bureau can send its small employers first, or on a second connection.
-- **Should a blank line, or a bad employer or batch name, end the connection?** It does, like any line that isn't a batch, so the batches after it have to be sent again. The alternative is to refuse that line and read on.
 - **Should a shutdown wait for each bureau to hang up?** It waits only until a bureau's machine has received its replies, so an idle bureau doesn't delay it. A bureau that sends again without having read them may lose them, on a system that discards unread data at a reset. Waiting would prevent that, but any bureau that stayed connected would make a shutdown take 20 seconds.
 
 ## Rules that must always hold
@@ -17,6 +16,7 @@
 4. An employee comes back complete or not at all, and one bad record doesn't spoil the others. That covers every record in an accepted batch, whatever its id.
 5. After a shutdown, each record of an accepted batch has been either answered or named to resend, by id or by position: never both, and never neither.
 6. A large employer doesn't hold up a small one that's within the 64 MiB that's read ahead, however it splits its batches.
+7. A refused line never costs me the batches that I send after it.
 
 ## Other rules
 - Each week is rounded on its own, so a fraction of a cent never carries into the next.
@@ -24,10 +24,11 @@
 - Bureaus don't share employers: the same name on two connections is two employers.
 - A name or an id with half of a surrogate pair, such as `\ud83d` alone, is no more valid than an empty one.
 - A record that gives its id twice has none, so it doesn't spoil another record that has that id.
+- A first line of HTTP, TLS or STUN is refused like any other, and the server reads on. So a web page in a browser that can reach the server can send it batches, though it can't read the replies.
 - A day of 0 hours needs no rate.
 - An unknown field rejects an employee, since it may be a misspelled rule. Beside `employer`, `batch` and `employees`, it's ignored.
 - Dates run from the year 1 to 9999. The first week may begin in the last days of the year 0, and is listed and paid under that date.
 - A bureau is disconnected after 60 seconds in which it reads none of its replies, or sends nothing while it's owed nothing. TCP only shows reading in large steps, so under a few KB a second may count as none.
-- When the server ends a connection for a bad or overlong line, the bureau has 60 seconds to read what's left, and anything more that it sends is discarded.
+- When the server ends a connection for an overlong line, the bureau has 60 seconds to read what's left, and anything more that it sends is discarded.
 - A bureau that closes its sending side still gets all of its replies, and needn't get a `closing`. A last line with no newline is refused.
 - The server takes as many connections as fit in half of its memory, at 256 MiB each.

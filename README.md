@@ -19,7 +19,7 @@ That prints:
 There's no sign-in or TLS, so listen on a private network or behind a tunnel.
 
 ## Batches
-Each batch is one line of JSON, of at most 16 MiB and 250,000 records. Split a larger employer into several. Send as many as you like without waiting, but read the replies while you send. Here is the example, spread over several lines:
+Each batch is one line of JSON, of at most 16 MiB and 250,000 records. Split a larger employer into several. Send as many as you like without waiting, but read the replies while you send. A line that's empty, or has only spaces, tabs and carriage returns, is skipped. Here is the example, spread over several lines:
 
     {"employer": "acme", "batch": "march", "employees": [{
       "id": "ann",
@@ -51,7 +51,7 @@ Each reply is a line of JSON with a `type`. Batches are accepted or refused in t
 | Type | Meaning |
 |-|-|
 | `accepted` | Each of the batch's records, which `employees` counts, will get a `result` or a `rejected`, or be named in a `resend` |
-| `refused` | Nothing in this batch will be done, for the given `reason`, such as too many records. If the line wasn't a batch at all, the server reads no more, and closes once it has finished the earlier ones |
+| `refused` | Nothing in this batch will be done, for the given `reason`, such as too many records. It has no `employer` or `batch` if the line wasn't a batch at all. Either way, the server reads on |
 | `result` | One employee's totals and `back_pay`, and the `weeks` that have a difference, oldest first |
 | `rejected` | One employee's record is wrong, for the given `reason`. Mend it and send it again. If it has no usable id, there's a `position` in place of `employee` |
 | `finished` | Everyone in the batch has been answered |
@@ -80,6 +80,7 @@ These hold for every record whose calculation returns. src/pay_rules.stet states
 ## What's only tested
 - Reading and writing JSON, and dates apart from the above. Whole replies are compared with a slow model, on generated histories, and their differences are sent back as payments.
 - Splitting a line into employees, and finding those with no usable id.
+- Skipping blank lines, and reading on after a line that's refused.
 - That each reply reaches the bureau, that each accepted batch goes into the backlog, and that the session empties its backlog before it closes. The tests use a simulated network, and real sockets with SIGTERM under load.
 - That employers share effort, that one employer's batches are answered in order, and that a stalled bureau doesn't hold up another.
 - The limits on time, connections, lines and reading ahead.

@@ -21,17 +21,15 @@ pub fn Id.position(self) -> Int? {
 pub data Employee { id: Id, record: Text }
 pub data Batch { employer: Name, name: Name, employees: List<Employee> }
 
-// The line doesn't have a batch's shape.
-pub data NotABatch { reason: Text }
-
-pub data TooManyRecords { employer: Name, batch: Name, reason: Text }
+// It has no names if the line doesn't have a batch's shape.
+pub data Refusal { employer: Name? = none, batch: Name? = none, reason: Text }
 
 // `decode_strict` would refuse the whole batch for a repeated date in one record, but `decode`
 // would alter a name that has half of a surrogate pair. So these leave the names to `read_name`.
 data Envelope is Json { employer: RawJson, batch: RawJson, employees: List<RawJson> }
 data Identity is Json { id: RawJson }
 
-pub fn parse(line: [u8]) -> Batch fails NotABatch | TooManyRecords {
+pub fn parse(line: [u8]) -> Batch fails Refusal {
   (employer, name, records) = {
     envelope = json.decode<Envelope>(line)
     (
@@ -40,12 +38,12 @@ pub fn parse(line: [u8]) -> Batch fails NotABatch | TooManyRecords {
       envelope.employees,
     )
   } catch e {
-    fail NotABatch { reason: e.public_message() }
+    fail Refusal { reason: e.public_message() }
   }
 
   if records.size > max_records {
     reason = "a batch may have at most {max_records} records"
-    fail TooManyRecords { employer, batch: name, reason }
+    fail Refusal { employer, batch: name, reason }
   }
 
   Batch { employer, name, employees: identify(records) }

@@ -37,7 +37,7 @@ test "a record with no id of its own goes by its position, with the reason" {
 test "a batch may have 250,000 records, and no more" {
   most = "0,".repeat(249_999) + "0"
   expect ids_of(most).size == 250_000
-  expect ids_of(most + ",0") fails TooManyRecords { employer: "acme", batch: "jan", .. }
+  expect ids_of(most + ",0") fails Refusal { employer: some("acme"), batch: some("jan"), .. }
 }
 
 test "an id may have 200 bytes, and no more" {
@@ -62,8 +62,10 @@ test "anything else isn't a batch" {
     `{"employer":"acme","batch":"jan"}`,
     `{"employer":"acme","batch":"jan","employees":[{"id":"ann"}],"employees":[]}`,
   )
-  expect parse(line) fails NotABatch { .. }
-  expect parse(with_employees(`{"id":"ann","x":"?"}`).bytes.replace("?", [255])) fails NotABatch {
+  expect parse(line) fails Refusal { employer: none, batch: none, .. }
+  expect parse(with_employees(`{"id":"ann","x":"?"}`).bytes.replace("?", [255])) fails Refusal {
+    employer: none,
+    batch: none,
     ..,
   }
 }
@@ -71,11 +73,17 @@ test "anything else isn't a batch" {
 // A client writes one when it cuts a name short in the middle of an emoji.
 test "a name with half of a surrogate pair is refused, and not changed" {
   expect ids_of(`{"id":"ann\ud83d"}`) == [:unusable(0, `"id": has half of a surrogate pair`)]
-  expect parse(with_employees("").replace(each("acme", "jan"), `x\ud83d`)) fails NotABatch { .. }
+  expect parse(with_employees("").replace(each("acme", "jan"), `x\ud83d`)) fails Refusal {
+    employer: none,
+    batch: none,
+    ..,
+  }
 }
 
 test "a refusal says which name is wrong" {
-  expect parse(with_employees("").replace("acme", "")) fails NotABatch {
+  expect parse(with_employees("").replace("acme", "")) fails Refusal {
+    employer: none,
+    batch: none,
     reason: `"employer": must have 1 to 200 bytes`,
   }
 }

@@ -125,11 +125,13 @@ test "a batch is accepted once its whole line has arrived" {
   })
 }
 
-test "a line that isn't a batch is refused, and ends the connection" {
+test "a line that isn't a batch is refused, and the next one is read" {
   with_server(() => {
-    reply = write_bytes("bureau", "\{}\n" + batch_line("acme", "jan", []), 1s)
-    expect reply.bytes() == `{"type":"refused","reason":"\"employer\": is needed"}` + "\n"
-    expect reply.is_closed()
+    expect send("bureau", "\{}\n" + batch_line("acme", "jan", [])) == [
+      `{"type":"refused","reason":"\"employer\": is needed"}`,
+      `{"type":"accepted","employer":"acme","batch":"jan","employees":0}`,
+      `{"type":"finished","employer":"acme","batch":"jan"}`,
+    ]
   })
 }
 
@@ -164,6 +166,15 @@ test "each line that isn't a batch is refused, and the connection stays open" {
       == List.filled(4, Text("refused")) + ["accepted feb", "result feb bob", "finished feb"]
     expect not reply.is_closed()
     expect send("bureau", bolt()).size == 3
+  })
+}
+
+test "a first line in some other protocol is refused like any other" {
+  line = Line.other_protocol(each(Protocol.all)).bytes("")
+  with_server(() => {
+    reply = write_bytes("bureau", concat([line, "\n", bolt()]), 1s)
+    expect reply.bytes().utf8_lossy().lines().map(summary)
+      == ["refused", "accepted feb", "result feb bob", "finished feb"]
   })
 }
 
@@ -281,6 +292,15 @@ test "a run of batches that add nobody doesn't stop the answers" {
   })
 }
 
+test "a run of blank or bad lines doesn't stop the answers" {
+  with_server(() => {
+    lines = each("\n", "hello\n").repeat(2 * 64)
+    socket = start_sending(staff("cafe", "small", 2) + lines + staff("acme", "late", 0))
+    Net.shutdown(socket)
+    expect answered_before(read_to_end(socket), "small", "accepted late") == 2
+  })
+}
+
 // Counts a batch's results that came before some other reply.
 fn answered_before(replies: [Text], batch: Str, other: Str) -> Int {
   position = replies.find(other) else panic("there's no {other}")
@@ -307,12 +327,14 @@ test "a bureau that has stopped reading doesn't hold up another" {
   })
 }
 
-test "what was accepted before a bad line is still answered" {
+test "what's sent before and after a bad line is answered" {
   with_server(() => {
-    replies =
-      read_to_end(start_sending(staff("acme", "jan", 3) + "hello\n" + staff("acme", "feb", 1)))
-    expect replies
-      == ["accepted jan", "refused", "result jan 0", "result jan 1", "result jan 2", "finished jan"]
+    socket = start_sending(staff("acme", "jan", 3) + "hello\n" + staff("acme", "feb", 1))
+    Net.shutdown(socket)
+    expect read_to_end(socket) == [
+      "accepted jan", "refused", "accepted feb", "result jan 0", "result jan 1", "result jan 2",
+      "finished jan", "result feb 0", "finished feb",
+    ]
   })
 }
 
@@ -549,11 +571,9 @@ test "whatever a bureau sends before it reads, each accepted employee is answere
     wait(1s)
     Net.shutdown(socket)
     replies = read_to_end(socket)
-    bad_line = moves.find_where(move => move.staff_size is none) else moves.size
     for number, move in moves {
-      expected = if number < bad_line { move.staff_size else 0 } else { 0 }
-      expect accounted_for(replies, "b{number}") == ids(expected)
-      expect replies.has("finished b{number}") == (number < bad_line)
+      expect accounted_for(replies, "b{number}") == ids(move.staff_size else 0)
+      expect replies.has("finished b{number}") == (move.staff_size is not none)
     }
   })
 }

@@ -2,13 +2,13 @@
 import format
 import json { Json }
 import ./backlog { Unstarted }
-import ./batch { Employee, Id, Name }
+import ./batch { Employee, Id, Name, Refusal }
 import ./pay { NoRate }
 import ./replay { Record, Statement, StrayPayment }
 
 pub type Reply =
   | accepted(Accepted)
-  | refused(Refused)
+  | refused(Refusal)
   | result(Result)
   | rejected(Rejected)
   | finished(Finished)
@@ -18,7 +18,6 @@ pub type Reply =
 pub Reply is Json { tag = :member("type") }
 
 pub data Accepted { employer: Name, batch: Name, employees: Int }
-pub data Refused { employer: Name? = none, batch: Name? = none, reason: Text }
 pub data Result { employer: Name, batch: Name, employee: Name, statement: format.Flat<Statement> }
 pub data Finished { employer: Name, batch: Name }
 pub data Closing { reason: CloseReason }

@@ -5,12 +5,13 @@ import net
 import tasks
 import server/listener { Connection, EndReason }
 import ./backlog { Backlog, Turn }
-import ./batch { Batch, NotABatch, TooManyRecords }
-import ./reply { Accepted, CloseReason, Closing, Finished, Refused, Reply }
+import ./batch { Batch, Refusal }
+import ./reply { Accepted, CloseReason, Closing, Finished, Reply }
 
 const max_line_size = 16 << 20
 const max_backlog_effort = 64 << 20  // Reading pauses while this much is waiting.
 const max_lines_per_turn = 64        // Reading gives way to answering after this many.
+const blank = ascii_set(" \t\r")
 const never_woken = tasks.Notify.new()
 
 pub const options: listener.Options = listener.Options {
@@ -18,6 +19,9 @@ pub const options: listener.Options = listener.Options {
   // A bureau that's behind with its reading may still be sending. Once the socket has closed, that
   // would reset the connection and lose the last replies.
   close_wait: 60s,
+  // Otherwise a stray first line that looked like HTTP, TLS or STUN would end the connection. So a
+  // web page can send batches, but it can't read the replies, and nothing is kept for it to change.
+  http: true,
   files_per_connection: 0,
   memory_per_connection: 256 << 20,
   limits: tasks.Limits { cpu: :per_slice(10s), memory: 1 << 30 },
@@ -35,10 +39,7 @@ pub fn serve(edit connection: Connection) fails EndReason {
       // However the input ended, what was accepted is still owed.
       while not backlog.is_empty() { work(edit connection, edit backlog) }
       connection.mark_idle()  // or the listener would reset it, and the last replies could be lost
-      match end {
-        NotABatch(_) => return  // Failing with `:closed` would skip `close_wait`.
-        EndReason(reason) => fail reason
-      }
+      fail end
     }
 
     work(edit connection, edit backlog)
@@ -47,40 +48,29 @@ pub fn serve(edit connection: Connection) fails EndReason {
 
 // Accepts or refuses the batches that have arrived, while there's room for them. Employers only
 // share effort once they're in the backlog, so reading has to run well ahead of answering.
-fn read_batches(edit connection: Connection, edit backlog: Backlog) fails EndReason | NotABatch {
+fn read_batches(edit connection: Connection, edit backlog: Backlog) fails EndReason {
   for _ in 0..max_lines_per_turn {
     arrived = next_line(edit connection, backlog) catch :closed {
       if not connection.buffered().trim().is_empty() {
-        send(edit connection, :refused(Refused { reason: "a batch has to end with a newline" }))
+        send(edit connection, :refused(Refusal { reason: "a batch has to end with a newline" }))
       }
 
       fail EndReason.closed
     }
 
-    accept_or_refuse(edit connection, edit backlog, arrived else return)
+    line = arrived else return
+    if not line.all(byte => blank.has(byte)) {
+      accept_or_refuse(edit connection, edit backlog, line)
+    }
+
     if listener.is_draining() { return }  // The lists to resend shouldn't wait for more reading.
   }
 }
 
 fn accept_or_refuse(edit connection: Connection, edit backlog: Backlog, line: [u8])
-    fails EndReason | NotABatch {
-  parsed = compute(() => batch.parse(line)) catch e {
-    match e {
-      TooManyRecords(bad) => {
-        return send(edit connection, :refused(Refused {
-          employer: bad.employer,
-          batch: bad.batch,
-          reason: bad.reason,
-        }))
-      }
-
-      // The client may be speaking some other protocol, so read no more.
-      NotABatch(bad) => {
-        send(edit connection, :refused(Refused { reason: bad.reason }))
-        fail bad
-      }
-      EndReason(reason) => fail reason
-    }
+    fails EndReason {
+  parsed = compute(() => batch.parse(line)) catch Refusal(refusal) {
+    return send(edit connection, :refused(refusal))
   }
 
   accept(edit connection, edit backlog, parsed)
