@@ -88,6 +88,15 @@ test "a refusal says which name is wrong" {
   }
 }
 
+test "a refusal of employees that aren't a list says only that" {
+  line = with_employees("").replace("[]", each("null", "7", `"[]"`, "\{}"))
+  expect parse(line) fails Refusal {
+    employer: none,
+    batch: none,
+    reason: `"employees": must be a list`,
+  }
+}
+
 test "any names are read as they were sent, each with its own record" (
   employer: Name,
   name: Name,
