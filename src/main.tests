@@ -169,6 +169,29 @@ test "each line that isn't a batch is refused, and the connection stays open" {
   })
 }
 
+test "a null anywhere in a batch gets a reason that says where it is and what's wrong, and no more" {
+  record = underpaid("ann").replace("\{}", `{"2026-02-02":{"multiplier":1.5}}`)
+  (value, reason) = each(
+    (`"acme"`, `"employer": is null`),
+    (`"jan"`, `"batch": is null`),
+    ("[{record}]", `"employees": must be a list`),
+    (record, "is null"),
+    (`"ann"`, `"id": is null`),
+    (`"monday"`, `"week_starts": is null`),
+    (`{"2026-01-01":20}`, `"rates": is null`),
+    (`{"2026-02-02":{"multiplier":1.5}}`, `"overtime": is null`),
+    (`{"multiplier":1.5}`, `"overtime.2026-02-02": is null`),
+    (`{"2026-03-02":8}`, `"hours": is null`),
+    (`{"2026-03-02":[150]}`, `"paid": is null`),
+    (`[150]`, `"paid.2026-03-02": is null`),
+    (`150`, `"paid.2026-03-02[0]": is null`),
+  )
+  with_server(() => {
+    replies = send("bureau", batch_line("acme", "jan", [record]).replace(value, "null"))
+    expect replies.filter_map(line => line.cut_text(`"reason":`).1) == [json.quote(reason) + "}"]
+  })
+}
+
 test "a first line in some other protocol is refused like any other" {
   line = Line.other_protocol(each(Protocol.all)).bytes("")
   with_server(() => {
