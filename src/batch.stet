@@ -26,11 +26,11 @@ pub data Refusal { employer: Name? = none, batch: Name? = none, reason: Text }
 
 // `decode_strict` would refuse the whole batch for a repeated date in one record, but `decode`
 // would alter a name that has half of a surrogate pair. So these leave the names to `read_name`.
-data Envelope is Json { employer: RawJson, batch: RawJson, employees: List<RawJson> }
+data Envelope is Json { employer: RawJson, batch: RawJson, employees: RawJson }
 data Identity is Json { id: RawJson }
 
 pub fn parse(line: [u8]) -> Batch fails Refusal {
-  (employer, name, records) = {
+  (employer, name, list) = {
     envelope = json.decode<Envelope>(line)
     (
       read_name("employer", envelope.employer),
@@ -41,20 +41,31 @@ pub fn parse(line: [u8]) -> Batch fails Refusal {
     fail Refusal { reason: e.public_message() }
   }
 
-  if records.size > max_records {
-    reason = "a batch may have at most {max_records} records"
-    fail Refusal { employer, batch: name, reason }
+  if not list.text().starts_with("[") { fail Refusal { reason: `"employees": must be a list` } }
+
+  // One at a time, since a line has room for millions of tiny records.
+  var items = json.Parts.of(list.text()), records = List<Str>()
+  while items.next_item() is some(record) {
+    if records.size == max_records {
+      fail Refusal {
+        employer,
+        batch: name,
+        reason: "a batch may have at most {max_records} records",
+      }
+    }
+
+    records.push(record)
   }
 
   Batch { employer, name, employees: identify(records) }
 }
 
-fn identify(records: [RawJson]) -> List<Employee> {
+fn identify(records: [Str]) -> List<Employee> {
   var employees = List<Employee>(), uses = Map<Name, Int>()
   for position, record in records {
     id = read_id(position, record)
     if id is :usable(name) { uses.increment(name) }
-    employees.push(Employee { id, record: record.text() })
+    employees.push(Employee { id, record })
   }
 
   // There's no knowing which of the records that share an id is right.
@@ -67,8 +78,8 @@ fn identify(records: [RawJson]) -> List<Employee> {
   employees
 }
 
-fn read_id(position: Int, record: RawJson) -> Id {
-  name = read_name("id", record.decode<Identity>().id) catch e {
+fn read_id(position: Int, record: Str) -> Id {
+  name = read_name("id", json.decode<Identity>(record).id) catch e {
     return :unusable(position, e.public_message())
   }
 

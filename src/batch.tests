@@ -17,6 +17,13 @@ test "a batch keeps each employee's record as it was sent" {
   }
 }
 
+test "space around the list and its records is ignored, and so are brackets in a string" {
+  record = `{"id":"a\"],[","x":[{"y":"}\\"}]}`
+  line = with_employees(" \t{record}\r, 7 ").replace(`"employees":`, `"employees" : `)
+  expect parse(line).employees.map(employee => employee.record) == [record, "7"]
+  expect ids_of(" ").is_empty()
+}
+
 test "a record with no id of its own goes by its position, with the reason" {
   shared = "the id ann is shared with another record"
   expect ids_of(`{"id":"ann"},{"id":"bob"},{"id":"ann"},{"id":"ann"}`)
