@@ -435,6 +435,25 @@ test "a bureau that has stopped sending, even within a line, gets its list" {
   })
 }
 
+test "a bureau that sends again after a shutdown keeps the replies that it hasn't read" {
+  with_server(() => {
+    socket = start_sending(batch_line("acme", "jan", [underpaid("ann")]))
+    since = checkpoint()
+    _ = tasks.all(() => {
+      for pause in [1s, 4s] {
+        _ = tasks.sleep(pause)
+        socket.add(bolt())
+      }
+
+      expect read_to_end(socket) == ["accepted jan", "result jan ann", "finished jan", "closing"]
+      Net.close(socket)
+    }, send_sigterm)
+
+    expect since.exit_codes() == [0]
+    expect 5000 <= checkpoint().at - since.at < 5500
+  })
+}
+
 test "a bureau that never reads can't stop a shutdown" {
   with_server(() => {
     _stalled = start_sending(staff("acme", "big", 300))
