@@ -454,6 +454,50 @@ test "a bureau that sends again after a shutdown keeps the replies that it hasn'
   })
 }
 
+// What a bureau has sent after its batch, and what it does once it has read to the end.
+type Sequel = nothing | bad_line | half_a_line | overlong_line
+type Parting = hangs_up | stops_sending | stays
+
+fn Sequel.text(self) -> Text {
+  match self {
+    :nothing => ""
+    :bad_line => "hello\n"
+    :half_a_line => `{"employer":`
+    :overlong_line => " ".repeat((16 << 20) + 2)
+  }
+}
+
+// The results for 100 fit in the connection, and those for 300 don't.
+test "whatever state a shutdown finds it in, a connection is kept until the bureau leaves or time's up" {
+  (size, sequel, parting) = (each(0, 100, 300), each(Sequel.all), each(Parting.all))
+  pause = each(1s, 6s)
+  with_server(() => {
+    socket = start_sending((if size > 0 { staff("acme", "jan", size) } else { "" }) + sequel.text())
+    since = checkpoint()
+    _ = tasks.all(() => {
+      for _ in 0..3 {
+        _ = tasks.sleep(pause)
+        socket.add("\n")
+      }
+
+      replies = read_to_end(socket)
+      expect accounted_for(replies, "jan") == ids(size) and replies.last() == "closing"
+      expect checkpoint().at - since.at < 3 * pause.ms() + 100
+      _ = tasks.sleep(500ms)
+      expect since.exit_codes().is_empty()
+      match parting {
+        :hangs_up => Net.close(socket)
+        :stops_sending => Net.shutdown(socket)
+        :stays => {}
+      }
+    }, send_sigterm)
+
+    expect since.exit_codes() == [0]
+    due = if parting == :stays { 19_400 } else { 3 * pause.ms() + 500 }
+    expect due <= checkpoint().at - since.at <= due + 600
+  })
+}
+
 test "a bureau that never reads can't stop a shutdown" {
   with_server(() => {
     _stalled = start_sending(staff("acme", "big", 300))
