@@ -7,7 +7,6 @@
 - **When is pay rounded?** Once for each week, to the nearest cent, and half a cent goes to the employee.
 - **Who may connect?** The spec has no sign-in. The server keeps nothing and a connection sees only what it sent, so there's none, and no TLS. So anyone who can reach it can take all of its connections.
 - **How far back in the stream should a small employer still overtake?** The server reads about 64 MiB ahead, so one that was sent after 129 MiB of another's batches waited 5 of the 7 seconds that they all took. Reading further would take more memory, or a disk. For now, a bureau can send its small employers first, or on a second connection.
-- **Should a shutdown wait for each bureau to hang up?** It waits only until a bureau's machine has received its replies, so an idle bureau doesn't delay it. A bureau that sends again without having read them may lose them, on a system that discards unread data at a reset. Waiting would prevent that, but any bureau that stayed connected would make a shutdown take 20 seconds.
 
 ## Rules that must always hold
 1. My back pay is my recalculated pay minus everything I've been paid, earlier corrections included, to the cent. Once it's been paid, my record is still accepted, and asking again gives nothing.

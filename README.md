@@ -63,7 +63,9 @@ The employers on a connection get equal effort, measured by the size of their re
 ## Shutting down
 On SIGTERM or Ctrl-C, each connection finishes the employee in hand, and gets a `resend` for each unfinished batch. Batches that have begun to arrive are accepted and then named in full, so start no more after the first `resend`. Resend the named employees and positions, and any batch that wasn't accepted or refused.
 
-A bureau has about 20 seconds to read its list. The server stops waiting once the bureau's machine has received everything, and a batch that's sent after that breaks the connection. Linux keeps the unread replies then, but some systems discard them. If the bureau takes longer, or the connection breaks, discard any last line that has no newline, and resend everyone who has no answer.
+The server then sends `closing`, and ends its sending side. It keeps the connection, and discards whatever arrives, until the bureau hangs up or closes its sending side, or about 20 seconds have passed since the signal. It exits with 0 as soon as no connection is left.
+
+So a bureau has about 20 seconds to read its list. If the bureau takes longer, or the connection breaks, discard any last line that has no newline, and resend everyone who has no answer.
 
 ## What's proved
 These hold for every record whose calculation returns. src/pay_rules.stet states the pay rules that they refer to.
@@ -83,6 +85,7 @@ These hold for every record whose calculation returns. src/pay_rules.stet states
 - Skipping blank lines, and reading on after a line that's refused.
 - That each reply reaches the bureau, that each accepted batch goes into the backlog, and that the session empties its backlog before it closes. The tests use a simulated network, and real sockets with SIGTERM under load.
 - That employers share effort, that one employer's batches are answered in order, and that a stalled bureau doesn't hold up another.
+- That a shutdown waits for each bureau to hang up.
 - The limits on time, connections, lines and reading ahead.
 - That nothing overflows. Arithmetic is checked as it runs, and the tests use the largest values that fit in a line.
 

@@ -22,6 +22,7 @@ fn main() {
     port => Console.line("listening on {address.line_with_port(port)}"),
     connection => session.serve(edit connection),
     session.send_goodbye,
+    background: session.time_shutdown,
   )
   if not has_listened { tasks.quit(1) }
 }

@@ -220,14 +220,38 @@ test "a silent bureau is told why it's disconnected" {
   })
 }
 
-test "a shutdown doesn't wait for a bureau that has nothing in progress" {
+test "a shutdown tells an idle bureau at once, and then waits about 20 seconds for it" {
   with_server(() => {
-    _ = send("bureau", batch_line("acme", "jan", []))
+    socket = start_sending(batch_line("acme", "jan", []))
+    _ = socket.next()
     since = checkpoint()
-    send_sigterm()
+    _ = tasks.all(() => {
+      expect socket.next()?.utf8_lossy() == `{"type":"closing","reason":"shutdown"}` + "\n"
+      expect socket.next() is none and checkpoint().at - since.at < 1000
+    }, send_sigterm)
+
     expect since.exit_codes() == [0]
-    expect checkpoint().at - since.at < 1000
-    expect send("bureau", "") == [`{"type":"closing","reason":"shutdown"}`]
+    expect 19_400 <= checkpoint().at - since.at <= 20_000
+  })
+}
+
+test "a shutdown ends as soon as the last bureau has hung up" {
+  count = each(0, 3)
+  with_server(() => {
+    sockets = List.filled_by(count, _ => start_sending(bolt()))
+    since = checkpoint()
+    _ = tasks.all(
+      () => tasks.each_index(count, i => {
+        _ = tasks.sleep(1s * (i + 1))
+        expect read_to_end(sockets[i])
+          == ["accepted feb", "result feb bob", "finished feb", "closing"]
+        Net.close(sockets[i])
+      }),
+      send_sigterm,
+    )
+
+    expect since.exit_codes() == [0]
+    expect 1000 * count <= checkpoint().at - since.at < 1000 * count + 500
   })
 }
 
@@ -495,6 +519,28 @@ test "whatever state a shutdown finds it in, a connection is kept until the bure
     expect since.exit_codes() == [0]
     due = if parting == :stays { 19_400 } else { 3 * pause.ms() + 500 }
     expect due <= checkpoint().at - since.at <= due + 600
+  })
+}
+
+// Each refusal is shorter than a `closing`, so for one of these counts, that line is the first
+// that doesn't fit in the connection.
+test "a bureau whose connection fills just at the last line can still read it late" {
+  refusal = `{"type":"refused","reason":"is null"}` + "\n"
+  count = (64 << 10) / refusal.size + each(-2..=2)
+  with_server(() => {
+    socket = start_sending("null\n".repeat(count))
+    expect read_through_shutdown(socket, () => { _ = tasks.sleep(10s) })
+      == List.filled(count, Text("refused")) + ["closing"]
+  })
+}
+
+test "a bureau that stays after an overlong line is dropped once it has been silent for a minute" {
+  with_server(() => {
+    socket = start_sending(Sequel.overlong_line.text())
+    wait(60s)
+    _ = Net.write(socket, "\n")
+    wait(1s)
+    expect socket.add("\n") fails _
   })
 }
 

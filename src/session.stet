@@ -13,9 +13,11 @@ const max_backlog_effort = 64 << 20  // Reading pauses while this much is waitin
 const max_lines_per_turn = 64        // Reading gives way to answering after this many.
 const blank = ascii_set(" \t\r")
 const never_woken = tasks.Notify.new()
+const shutdown_timeout = 20s
+const shutdown_is_over = tasks.Notify.new()
 
 pub const options: listener.Options = listener.Options {
-  shutdown_timeout: 20s,
+  shutdown_timeout,
   // A bureau that's behind with its reading may still be sending. Once the socket has closed, that
   // would reset the connection and lose the last replies.
   close_wait: 60s,
@@ -189,5 +191,39 @@ pub fn send_goodbye(socket: net.Conn, end: EndReason) {
     :stopped(_) | :aborted => return  // A line may be half sent.
   }
 
-  _ = Net.write(socket, Reply.closing(Closing { reason }).line())
+  goodbye = Reply.closing(Closing { reason }).line()
+  if end is :too_long or listener.is_draining() { return see_off(socket, goodbye) }
+  _ = Net.write(socket, goodbye)
+}
+
+// Sends a last line, and then discards input until the bureau hangs up. The listener's own wait has
+// the same limits, but a shutdown cuts it short, even if the bureau hasn't read its replies yet.
+fn see_off(socket: net.Conn, goodbye: Str) {
+  tasks.uncanceled(4 * options.close_wait, () => tasks.cancel_on_wake(shutdown_is_over, () => {
+    _ = tasks.all(
+      () => {
+        _ = tasks.idle_write_timeout(options.write_timeout, () => Net.write(socket, goodbye))
+        Net.shutdown(socket)
+      },
+      () => discard_input(socket),
+    )
+  }))
+
+  Net.close(socket)
+}
+
+fn discard_input(socket: net.Conn) {
+  var input = List<u8>()
+  while tasks.limit_waits(options.close_wait, () => Net.read(socket, edit input, 64 << 10))
+      is :ok(_) {
+    input.clear()
+  }
+}
+
+// Ends every wait in `see_off` just before a shutdown's time is up. The listener cancels this once
+// no connection is left.
+pub fn time_shutdown() {
+  _ = Signal.wait_for_term()
+  _ = tasks.sleep(shutdown_timeout - 300ms)
+  while tasks.sleep(100ms) is :woke { shutdown_is_over.wake_all() }
 }

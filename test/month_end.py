@@ -210,6 +210,23 @@ def sending_after_shutdown():
         assert accounted_for(connection) == sorted([*map(str, range(30)), "ann"])
 
 
+def waiting_for_hangup():
+    """A shutdown ends a bureau's stream at once, but the server stays until the bureau leaves."""
+    line = batch("acme", "jan", YEAR, ["ann"]).encode() + b"\n"
+    with server() as process:
+        with socket.create_connection(("127.0.0.1", PORT), timeout=10) as connection:
+            connection.sendall(line)
+            time.sleep(1)
+            process.terminate()
+            for _ in range(2):
+                time.sleep(1)
+                connection.sendall(line * 5000)
+            replies = [json.loads(reply) for reply in connection.makefile("rb")]
+            assert [reply["type"] for reply in replies] == ["accepted", "result", "finished", "closing"]
+            assert replies[-1]["reason"] == "shutdown" and process.poll() is None
+        assert process.wait(5) == 0
+
+
 def every_ending():
     """However its input ended, a bureau that reads in time hears of everyone who was accepted."""
     endings = [b"", b'{"employer":', b"hello\n", b" " * (MAX_LINE_SIZE + 2)]
@@ -239,4 +256,5 @@ with server():
         run(each_check)
 run(shutdown_and_resend)
 run(sending_after_shutdown)
+run(waiting_for_hangup)
 run(every_ending)
