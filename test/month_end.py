@@ -143,6 +143,22 @@ def reading_ahead():
     assert waiting == most_waiting, waiting
 
 
+def lines_read_before_small_employer(line):
+    """Counts how many copies of a line are read between a small employer's batch and its end."""
+    marker = batch("acme", "marker", YEAR, [])
+    lines = [batch("cafe", "small", YEAR, range(500))] + [line, marker] * 7
+    replies = list(exchange(["\n".join(lines)]))  # in one write, to keep ahead of the server
+    finished = replies.index({"type": "finished", "employer": "cafe", "batch": "small"})
+    return replies[:finished].count({"type": "finished", "employer": "acme", "batch": "marker"})
+
+
+def reading_ahead_of_nobody():
+    """Once a small employer has been read, it waits for no more than 64 MiB of another's lines."""
+    for line in [zeros(MAX_LINE_SIZE // 2 - 50)]:
+        count = lines_read_before_small_employer(line)
+        assert count <= (64 << 20) // len(line) + 1, (line[:50], count)
+
+
 def port_in_use():
     second = subprocess.run([os.environ["PROGRAM"], "--listen", f"127.0.0.1:{PORT}"], timeout=60)
     assert second.returncode == 1
@@ -251,8 +267,8 @@ def run(check):
 
 
 with server():
-    for each_check in [month_end, reading_ahead, longest_history, most_payments, most_records,
-                       too_many_records, line_too_long, port_in_use]:
+    for each_check in [month_end, reading_ahead, reading_ahead_of_nobody, longest_history,
+                       most_payments, most_records, too_many_records, line_too_long, port_in_use]:
         run(each_check)
 run(shutdown_and_resend)
 run(sending_after_shutdown)
