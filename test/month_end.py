@@ -154,7 +154,9 @@ def lines_read_before_small_employer(line):
 
 def reading_ahead_of_nobody():
     """Once a small employer has been read, it waits for no more than 64 MiB of another's lines."""
-    for line in [zeros(MAX_LINE_SIZE // 2 - 50)]:
+    too_many = zeros(MAX_LINE_SIZE // 2 - 50)
+    padded = [batch("acme", "padded", YEAR, ids).ljust(MAX_LINE_SIZE) for ids in [[], ["ann"]]]
+    for line in [too_many, too_many[:-1], " " * MAX_LINE_SIZE, *padded]:
         count = lines_read_before_small_employer(line)
         assert count <= (64 << 20) // len(line) + 1, (line[:50], count)
 
