@@ -14,7 +14,7 @@
 3. Every hour that I worked is paid once, as a regular hour or as overtime.
 4. An employee comes back complete or not at all, and one bad record doesn't spoil the others. That covers every record in an accepted batch, whatever its id.
 5. After a shutdown, each record of an accepted batch has been either answered or named to resend, by id or by position: never both, and never neither.
-6. A large employer doesn't hold up a small one that's within the 64 MiB that's read ahead, however it splits its batches.
+6. A large employer doesn't hold up a small one, however it splits its batches. That covers every small employer, however far back it was sent, once its batch has been read.
 7. A refused line never costs me the batches that I send after it.
 
 ## Other rules

@@ -58,7 +58,7 @@ Each reply is a line of JSON with a `type`. Batches are accepted or refused in t
 | `resend` | The server is shutting down, and hasn't started on these `employees` of the batch, or on the records at these `positions`, which have no usable id. `positions` is ascending, and left out if it's empty |
 | `closing` | The server is ending the connection. The `reason` is `shutdown`, `idle`, `too_long` or `full` |
 
-The employers on a connection get equal effort, measured by the size of their records, however many batches each has. One employer's employees are answered in order. The server reads up to 64 lines for each employee that it answers, and about 64 MiB ahead, so a batch that's further back in the stream has to wait to be read.
+The employers on a connection get equal effort, measured by the size of their records, however many batches each has. One employer's employees are answered in order. The server reads up to 64 lines for each employee that it answers, and about 64 MiB ahead, counting lines that it refuses or skips. So a batch that's further back in the stream has to wait to be read.
 
 ## Shutting down
 On SIGTERM or Ctrl-C, each connection finishes the employee in hand, and gets a `resend` for each unfinished batch. Batches that have begun to arrive are accepted and then named in full, so start no more after the first `resend`. Resend the named employees and positions, and any batch that wasn't accepted or refused.

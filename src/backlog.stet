@@ -24,6 +24,7 @@ pub type Backlog {
   clock: Int = 0,
   last_due: Map<Name, Int> = Map(),  // for each employer that has someone waiting
   pub readonly effort_left: Int = 0,
+  pub readonly reading_lead: Int = 0,  // bytes that were read, less the effort of the turns since
 }
   // So a backlog is empty as soon as nobody is waiting.
   claim every open in @batches.items() { not open.waiting.is_empty() }
@@ -46,6 +47,11 @@ pub fn Backlog.is_empty(self) -> Bool {
   }
 
   @batches.is_empty()
+}
+
+// Reading a line makes everyone wait, even if it adds nobody.
+pub fn Backlog.count_line(edit self, size: Size) {
+  @reading_lead = size + if @is_empty() { 0 } else { @reading_lead }
 }
 
 // Queues a batch behind any others from its employer.
@@ -111,6 +117,7 @@ pub fn Backlog.next(edit self) -> Turn? {
   employee = open.waiting.pop_front() else panic("an open batch has someone waiting")
   @clock = open.due
   @effort_left -= effort(employee)
+  @reading_lead = max(@reading_lead - effort(employee), 0)
   if @last_due.get(open.employer) == open.due { @last_due.swap_remove(open.employer) }
 
   turn = Turn {

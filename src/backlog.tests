@@ -40,6 +40,19 @@ test "a latecomer shares from then on, and isn't owed for the time before" {
   expect backlog.next_ids(6) == "a50 c0 a51 c1 a52 c2"
 }
 
+test "reading's lead is worked off by turns, and doesn't build up while nobody is waiting" {
+  var backlog = Backlog()
+  backlog.count_line(9000)
+  backlog.count_line(1000)
+  backlog.add(batch_of("acme", "a", [44, 44, 2000]))
+  backlog.count_line(500)
+  expect backlog.reading_lead == 1500
+  _ = backlog.next_ids(2)
+  expect backlog.reading_lead == 900
+  _ = backlog.next()
+  expect backlog.reading_lead == 0
+}
+
 test "handing back names exactly those who haven't had a turn" {
   var backlog = Backlog()
   backlog.add(batch_of("acme", "a", [10, 10, 10]))

@@ -9,8 +9,8 @@ import ./batch { Batch, Refusal }
 import ./reply { Accepted, CloseReason, Closing, Finished, Reply }
 
 const max_line_size = 16 << 20
-const max_backlog_effort = 64 << 20  // Reading pauses while this much is waiting.
-const max_lines_per_turn = 64        // Reading gives way to answering after this many.
+const max_read_ahead = 64 << 20  // Reading pauses while it's this far ahead of answering.
+const max_lines_per_turn = 64    // Reading gives way to answering after this many.
 const blank = ascii_set(" \t\r")
 const never_woken = tasks.Notify.new()
 const shutdown_timeout = 20s
@@ -61,6 +61,7 @@ fn read_batches(edit connection: Connection, edit backlog: Backlog) fails EndRea
     }
 
     line = arrived else return
+    backlog.count_line(line.size)
     if not line.all(byte => blank.has(byte)) {
       accept_or_refuse(edit connection, edit backlog, line)
     }
@@ -87,7 +88,7 @@ fn next_line(edit connection: Connection, backlog: Backlog) -> List<u8>? fails E
     return connection.read_line(max_line_size)
   }
 
-  if backlog.effort_left >= max_backlog_effort { return none }
+  if max(backlog.effort_left, backlog.reading_lead) >= max_read_ahead { return none }
   connection.read_line_or(max_line_size, never_woken, () => true)
 }
 
