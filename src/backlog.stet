@@ -156,12 +156,33 @@ pub fn Backlog.hand_back(edit self) -> List<Unstarted> {
 
   var batches = replace(edit self, Backlog()).batches.into_list()
   batches.sort_by(open => open.number)
-  batches.map(open => Unstarted {
-    employer: open.employer,
-    batch: open.name,
-    employees: open.waiting.filter_map(employee => employee.id.name()),
-    positions: open.waiting.filter_map(employee => employee.id.position()),
-  })
+  batches.map(open => open.unstarted())
+}
+
+fn OpenBatch.unstarted(self) -> Unstarted {
+  claim every who: Ticket {
+    who.count_named(result) == who.count_in(@employer, @name, @waiting.items())
+  }
+
+  var employees = List<Name>(), positions = List<Int>()
+  for at, employee in @waiting {
+    invariant every name: Name {
+      employees.count(each => each == name)
+        == @waiting.items()[..at].count(each => label_of(each) == :id(name))
+    }
+
+    invariant every position: Int {
+      positions.count(each => each == position)
+        == @waiting.items()[..at].count(each => label_of(each) == :position(position))
+    }
+
+    match employee.id {
+      :usable(name) => employees.push(name)
+      :unusable(position, _) => positions.push(position)
+    }
+  }
+
+  Unstarted { employer: @employer, batch: @name, employees, positions }
 }
 
 // An employee of a batch, as the bureau knows them. The claims above count each one in and out.

@@ -13,7 +13,10 @@ fn batch_of(employer: Name, name: Name, sizes: [Int]) -> Batch {
 
 fn Backlog.next_ids(edit self, count: Int) -> Text {
   var ids = List<Text>()
-  for _ in 0..count { ids.push(@next()?.employee.id.name() else "-") }
+  for _ in 0..count {
+    ids.push(if @next()?.employee.id is some(:usable(id)) { id } else { "-" })
+  }
+
   ids.join(" ")
 }
 

@@ -10,14 +10,6 @@ pub type Name = Text where 1 <= it.size <= 200
 // A record with no usable id goes by its place in the batch, counted from 0.
 pub type Id = usable(Name) | unusable(position: Int, reason: Text)
 
-pub fn Id.name(self) -> Name? {
-  if self is :usable(name) { name } else { none }
-}
-
-pub fn Id.position(self) -> Int? {
-  if self is :unusable(position, _) { position } else { none }
-}
-
 pub data Employee { id: Id, record: Text }
 pub data Batch { employer: Name, name: Name, employees: List<Employee> }
 
