@@ -74,14 +74,15 @@ These hold for every record whose calculation returns. src/pay_rules.stet states
 - If the rates change from a date onward, each week that ended before it comes back exactly as it did. In the week of the change, the earlier days earn what they did, before the week is rounded. Rates never change which hours are overtime, and adding or changing one never gets a record rejected.
 - Each day with hours is in exactly one of the weeks that are replayed. A week's regular and overtime hours add up to the hours worked, and no day earns less than its hours at its rate.
 - A record that has been read is rejected only for hours with no rate, or a payment for no week that has hours.
-- The backlog gives up each employee that it took in exactly once, either for a turn or in the list to resend. A turn carries that employee's own record, and is marked as ending the batch for its last employee and no other.
+- Once a batch's ids have been read, each record that shares one goes by its own position, and no other record is changed.
+- The backlog gives up each employee that it took in exactly once, either for a turn or in the list to resend, by id or by position. A turn carries that employee's own record, and is marked as ending the batch for its last employee and no other.
 - For each turn, the session sends one answer under that employer, batch and id or position: the record's whole statement if it has a usable id and can be read and replayed, and otherwise a rejection. `finished` follows just when the turn ends the batch. Each list to resend is sent once, unchanged. A connection that fails may cut those replies short, and these proofs stop before a reply is written as JSON.
 - The session checks for a shutdown before each employee, and starts nobody if it finds one. Nobody is named to resend unless it did.
 - No `closing` is sent after a session was aborted or stopped, when a line may be half sent.
 
 ## What's only tested
 - Reading and writing JSON, and dates apart from the above. Whole replies are compared with a slow model, on generated histories, and their differences are sent back as payments.
-- Splitting a line into employees, and finding those with no usable id.
+- Splitting a line into employees, reading their ids, and numbering the records whose ids can't be read.
 - Skipping blank lines, and reading on after a line that's refused.
 - That each reply reaches the bureau, that each accepted batch goes into the backlog, and that the session empties its backlog before it closes. The tests use a simulated network, and real sockets with SIGTERM under load.
 - That employers share effort, that one employer's batches are answered in order, and that a stalled bureau doesn't hold up another.

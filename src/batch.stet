@@ -49,25 +49,49 @@ pub fn parse(line: [u8]) -> Batch fails Refusal {
     records.push(record)
   }
 
-  Batch { employer, name, employees: identify(records) }
+  var employees = List.filled_by(records.size, at => Employee {
+    id: read_id(at, records[at]),
+    record: records[at],
+  })
+
+  reject_shared_ids(edit employees)
+  Batch { employer, name, employees }
 }
 
-fn identify(records: [Str]) -> List<Employee> {
-  var employees = List<Employee>(), uses = Map<Name, Int>()
-  for position, record in records {
-    id = read_id(position, record)
-    if id is :usable(name) { uses.increment(name) }
-    employees.push(Employee { id, record })
+// There's no knowing which of the records that share an id is right.
+fn reject_shared_ids(edit employees: List<Employee>) {
+  // Each of those goes by its own position, and no other record is changed.
+  claim employees.size == (old employees).size
+  claim every at, _ in old employees { is_settled(old employees, at, employees[at]) }
+
+  var uses = Map<Name, Int>()
+  for at, employee in employees {
+    invariant every name: Name { (uses.get(name) else 0) == count_uses(employees[..at], name) }
+
+    if employee.id is :usable(name) { uses.increment(name) }
   }
 
-  // There's no knowing which of the records that share an id is right.
   for position, edit employee in employees {
+    invariant every at in 0..position { is_settled(old employees, at, employees[at]) }
+    invariant every at in position..employees.size { employees[at] == (old employees)[at] }
+
     if employee.id is :usable(name) and uses.get(name) != 1 {
       employee.id = :unusable(position, "the id {name} is shared with another record")
     }
   }
+}
 
-  employees
+spec fn count_uses(employees: [Employee], name: Name) -> Int {
+  employees.count(employee => employee.id == :usable(name))
+}
+
+spec fn is_settled(given: [Employee], at: Int, employee: Employee) -> Bool {
+  before = given.get(at) else return false
+  if before.id is :usable(name) and count_uses(given, name) > 1 {
+    employee.record == before.record and employee.id is :unusable(position, _) and position == at
+  } else {
+    employee == before
+  }
 }
 
 fn read_id(position: Int, record: Str) -> Id {
