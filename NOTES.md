@@ -1,24 +1,22 @@
 # Notes
 
 ## Open questions about the spec
-- **Which rate does overtime multiply in a week with two rates?** Some laws, such as the US FLSA, use the week's average. That would let a raise on Thursday change the pay for Monday's overtime, which the spec forbids. So overtime multiplies the rate of the day on which it was worked.
-- **Is an overpayment taken back?** The spec's subtraction can be negative, so it's reported as negative back pay. Whether to recover it is left to the bureau.
-- **What if a week has payments but no hours?** By the letter, all of it was overpaid. More likely the hours were left out, so that employee is rejected. Sending 0 hours for a day of that week says that it was meant.
-- **When is pay rounded?** Once for each week, to the nearest cent, and half a cent goes to the employee.
-- **Who may connect?** The spec has no sign-in. The server keeps nothing and a connection sees only what it sent, so there's none, and no TLS. So anyone who can reach it can take all of its connections.
-- **How far back in the stream should a small employer still overtake?** The server reads about 64 MiB ahead, so one that was sent after 129 MiB of another's batches waited 5 of the 7 seconds that they all took. Reading further would take more memory, or a disk. For now, a bureau can send its small employers first, or on a second connection.
+None.
 
 ## Rules that must always hold
 1. My back pay is my recalculated pay minus everything I've been paid, earlier corrections included, to the cent. Once it's been paid, my record is still accepted, and asking again gives nothing.
 2. A raise changes only the hours that I worked on or after its date.
 3. Every hour that I worked is paid once, as a regular hour or as overtime.
 4. An employee comes back complete or not at all, and one bad record doesn't spoil the others. That covers every record in an accepted batch, whatever its id.
-5. After a shutdown, each record of an accepted batch has been either answered or named to resend, by id or by position: never both, and never neither.
+5. Each record of an accepted batch is either answered or, at a shutdown, named to resend, exactly once, by id or by position: never both, and never neither.
 6. A large employer doesn't hold up a small one, however it splits its batches. That covers every small employer, however far back it was sent, once its batch has been read.
 7. A refused line never costs me the batches that I send after it.
 
 ## Other rules
-- Each week is rounded on its own, so a fraction of a cent never carries into the next.
+- Overtime multiplies the rate of the day on which it was worked, and not the week's average.
+- An overpayment is reported as negative back pay. Whether to recover it is left to the bureau.
+- Payments for a week with no hours reject the employee. Sending 0 hours for a day of that week says that it was meant.
+- Each week is rounded once, on its own, and half a cent goes to the employee. A fraction of a cent never carries into the next week.
 - An employee who is sent in two batches is answered twice, and batch names needn't be unique. It's for the bureau to pay only one answer.
 - Bureaus don't share employers: the same name on two connections is two employers.
 - A name or an id with half of a surrogate pair, such as `\ud83d` alone, is no more valid than an empty one.
@@ -30,4 +28,4 @@
 - A bureau is disconnected after 60 seconds in which it reads none of its replies, or sends nothing while it's owed nothing. TCP only shows reading in large steps, so under a few KB a second may count as none.
 - When the server ends a connection for an overlong line, the bureau has 60 seconds to read what's left, and anything more that it sends is discarded.
 - A bureau that closes its sending side still gets all of its replies, and needn't get a `closing`. A last line with no newline is refused.
-- The server takes as many connections as fit in half of its memory, at 256 MiB each.
+- The server takes as many connections as fit in half of its memory, at 256 MiB each. With no sign-in, anyone who can reach it can take all of them.
