@@ -73,7 +73,7 @@ These hold for every record whose calculation returns. src/pay_rules.stet states
 - Once those differences have been paid, the same history is accepted, and has no back pay. The date that names any day's week reads back as that week, so it can be used in `paid`.
 - If the rates change from a date onward, each week that ended before it comes back exactly as it did. In the week of the change, the earlier days earn what they did, before the week is rounded. Rates never change which hours are overtime, and adding or changing one never gets a record rejected.
 - Each day with hours is in exactly one of the weeks that are replayed. A week's regular and overtime hours add up to the hours worked, and no day earns less than its hours at its rate.
-- A record that has been read is rejected only for hours with no rate, or a payment for no week that has hours.
+- A record that has a usable id, and has been read, is rejected only for hours with no rate, or a payment for no week that has hours.
 - Once a batch's ids have been read, each record that shares one goes by its own position, and no other record is changed.
 - The backlog gives up each employee that it took in exactly once, either for a turn or in the list to resend, by id or by position. A turn carries that employee's own record, and is marked as ending the batch for its last employee and no other.
 - For each turn, the session sends one answer under that employer, batch and id or position: the record's whole statement if it has a usable id and can be read and replayed, and otherwise a rejection. `finished` follows just when the turn ends the batch. Each list to resend is sent once, unchanged. A connection that fails may cut those replies short, and these proofs stop before a reply is written as JSON.

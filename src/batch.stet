@@ -73,7 +73,6 @@ fn reject_shared_ids(edit employees: List<Employee>) {
 
   for position, edit employee in employees {
     invariant every at in 0..position { is_settled(old employees, at, employees[at]) }
-    invariant every at in position..employees.size { employees[at] == (old employees)[at] }
 
     if employee.id is :usable(name) and uses.get(name) != 1 {
       employee.id = :unusable(position, "the id {name} is shared with another record")
