@@ -493,6 +493,7 @@ fn Sequel.text(self) -> Text {
 
 // The results for 100 fit in the connection, and those for 300 don't.
 test "whatever state a shutdown finds it in, a connection is kept until the bureau leaves or time's up" {
+  set_time_limit(120s)
   (size, sequel, parting) = (each(0, 100, 300), each(Sequel.all), each(Parting.all))
   pause = each(1s, 6s)
   with_server(() => {
