@@ -18,7 +18,9 @@ pub data Refusal { employer: Name? = none, batch: Name? = none, reason: Text }
 
 // `decode_strict` would refuse the whole batch for a repeated date in one record, but `decode`
 // would alter a name that has half of a surrogate pair. So these leave the names to `read_name`.
-data Envelope is Json { employer: RawJson, batch: RawJson, employees: RawJson }
+// `employees` may be missing or null here, since json's reason for a null is meant for a
+// programmer.
+data Envelope is Json { employer: RawJson, batch: RawJson, employees: List<RawJson>?? = none }
 data Identity is Json { id: RawJson }
 
 pub fn parse(line: [u8]) -> Batch fails Refusal {
@@ -33,25 +35,15 @@ pub fn parse(line: [u8]) -> Batch fails Refusal {
     fail Refusal { reason: e.public_message() }
   }
 
-  if not list.text().starts_with("[") { fail Refusal { reason: `"employees": must be a list` } }
-
-  // One at a time, since a line has room for millions of tiny records.
-  var items = json.Parts.of(list.text()), records = List<Str>()
-  while items.next_item() is some(record) {
-    if records.size == max_records {
-      fail Refusal {
-        employer,
-        batch: name,
-        reason: "a batch may have at most {max_records} records",
-      }
-    }
-
-    records.push(record)
+  given = list else fail Refusal { reason: `"employees": is needed` }
+  records = given else fail Refusal { reason: `"employees": must be a list` }
+  if records.size > max_records {
+    fail Refusal { employer, batch: name, reason: "a batch may have at most {max_records} records" }
   }
 
   var employees = List.filled_by(records.size, at => Employee {
     id: read_id(at, records[at]),
-    record: records[at],
+    record: records[at].text(),
   })
 
   reject_shared_ids(edit employees)
@@ -93,8 +85,8 @@ spec fn is_settled(given: [Employee], at: Int, employee: Employee) -> Bool {
   }
 }
 
-fn read_id(position: Int, record: Str) -> Id {
-  name = read_name("id", json.decode<Identity>(record).id) catch e {
+fn read_id(position: Int, record: RawJson) -> Id {
+  name = read_name("id", record.decode<Identity>().id) catch e {
     return :unusable(position, e.public_message())
   }
 

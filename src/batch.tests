@@ -104,6 +104,13 @@ test "a refusal of employees that aren't a list says only that" {
   }
 }
 
+test "a refusal says if there are no employees" {
+  expect parse(`{"employer":"acme","batch":"jan"}`) fails Refusal {
+    reason: `"employees": is needed`,
+    ..,
+  }
+}
+
 test "any names are read as they were sent, each with its own record" (
   employer: Name,
   name: Name,
