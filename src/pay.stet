@@ -25,6 +25,14 @@ pub data Overtime is Json {
 
 pub data Terms { rates: Timeline<Rate>, overtime: Timeline<Overtime> }
 
+pub data DayPay {
+  rate: Rate,
+  multiplier: Multiplier,  // for the overtime hours
+  regular_hours: Hours,
+  overtime_hours: Hours,
+  parts: Int,  // millionths of a cent
+}
+
 pub data WeekPay { regular_hours: Hours, overtime_hours: Hours, amount: Money }
 
 // Hours were worked on a day before the first rate.
@@ -49,21 +57,32 @@ pub fn for_week(terms: Terms, hours: Map<Day, DayHours>, start: Day) -> WeekPay 
     day = start + Day(offset)
     worked = hours.get(day) else continue
     if worked == 0 { continue }
-    rate = terms.rates.on(day) else fail NoRate { day }
-    rule = terms.overtime.on(day) else Overtime { multiplier: plain_time }
-
-    regular = rule.regular_part(worked, regular_hours)
-    overtime = worked - regular
-    earned =
-      rate.units * (regular.units * plain_time.units + overtime.units * rule.multiplier.units)
-    prove overtime.units == week.overtime_on(offset, week.regular_in(offset))
-    prove earned == week.pay_on(offset)
-    regular_hours += regular
-    overtime_hours += overtime
-    parts += earned
+    earned = for_day(terms, day, worked, regular_hours)
+    prove earned.overtime_hours.units == week.overtime_on(offset, week.regular_in(offset))
+    prove earned.parts == week.pay_on(offset)
+    regular_hours += earned.regular_hours
+    overtime_hours += earned.overtime_hours
+    parts += earned.parts
   }
 
   WeekPay { regular_hours, overtime_hours, amount: nearest_cent(parts) }
+}
+
+// Pays a day's hours without rounding, given the week's regular hours before that day.
+pub fn for_day(terms: Terms, day: Day, worked: DayHours, regular_so_far: Hours) -> DayPay
+    fails NoRate {
+  rate = terms.rates.on(day) else fail NoRate { day }
+  rule = terms.overtime.on(day) else Overtime { multiplier: plain_time }
+
+  regular = rule.regular_part(worked, regular_so_far)
+  overtime = worked - regular
+  DayPay {
+    rate,
+    multiplier: rule.multiplier,
+    regular_hours: regular,
+    overtime_hours: overtime,
+    parts: rate.units * (regular.units * plain_time.units + overtime.units * rule.multiplier.units),
+  }
 }
 
 // Returns how many of a day's hours aren't overtime, given the week's regular hours before that
@@ -76,7 +95,7 @@ fn Overtime.regular_part(self, worked: DayHours, regular_so_far: Hours) -> Hours
 }
 
 // Half a cent goes to the employee.
-fn nearest_cent(parts: Int) -> Money {
+pub fn nearest_cent(parts: Int) -> Money {
   require parts >= 0
 
   Money.units((parts + parts_per_cent / 2) / parts_per_cent)
