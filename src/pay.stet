@@ -13,7 +13,7 @@ pub type Multiplier = Decimal(2) where 1 <= it <= 10
 
 // Hours times a rate times a multiplier has eight places, which is in millionths of a cent.
 const parts_per_cent = 1_000_000
-const plain_time: Multiplier = 1
+pub const plain_time: Multiplier = 1
 
 // Hours past either threshold are overtime. Only regular hours count toward the weekly one, so no
 // hour is overtime twice.

@@ -42,3 +42,36 @@ test "any other day of a period's weeks needs a rate, unless it's a day off" {
   expect earned([], after_forty, [0, 0, 0, 0, 0, 0, 8], 1, 1) fails NoRate { day: Day(6) }
   expect earned([], after_forty, [0, 0, 0, 0, 0, 0, 0, 8], 1, 1).amount == 0
 }
+
+fn PeriodPay.printed(self) -> List<Text> {
+  @lines.map(line => "{line.rate} x {line.multiplier} x {line.hours} = {line.amount}")
+}
+
+test "each rate and multiplier has one line, in ascending order" {
+  daily = Overtime { daily_after: 8, multiplier: 2 }
+  expect earned([(0, 30), (1, 9), (2, 30), (3, 0)], daily, [9, 10, 8, 1], 0, 3).printed() == [
+    "0.0000 x 1.00 x 1.00 = 0.00",
+    "9.0000 x 1.00 x 8.00 = 72.00",
+    "9.0000 x 2.00 x 2.00 = 36.00",
+    "30.0000 x 1.00 x 16.00 = 480.00",
+    "30.0000 x 2.00 x 1.00 = 60.00",
+  ]
+}
+
+test "overtime at a multiplier of 1 shares the regular hours' line" {
+  period = earned([(0, 20)], Overtime { daily_after: 8, multiplier: 1 }, [10], 0, 0)
+  expect period.totals() == "8.00 + 2.00 = 200.00"
+  expect period.printed() == ["20.0000 x 1.00 x 10.00 = 200.00"]
+}
+
+test "no line is empty, or has hours from outside the period" {
+  expect earned([(0, 20), (4, 21), (5, 22), (6, 23)], after_forty, [10, 10, 10, 10, 1, 0, 1], 4, 5)
+      .printed()
+    == ["21.0000 x 1.50 x 1.00 = 31.50"]
+}
+
+test "the largest line is exact" {
+  always_overtime = Overtime { daily_after: 0, multiplier: 10 }
+  expect earned([(0, 1_000_000)], always_overtime, [25; 366], 0, 365).printed()
+    == ["1000000.0000 x 10.00 x 9150.00 = 91500000000.00"]
+}
