@@ -64,6 +64,47 @@ test "each employee is answered, and a bad record spoils no other" {
   })
 }
 
+test "a batch may mix payslips with weeks, and a bad payslip spoils no other record" {
+  fortnight = `{"from":"2026-03-02","to":"2026-03-15","paid":[320]}`
+  payments = [
+    `,"payslips":[` + fortnight + `],"paid":{}`,
+    "",
+    `,"payslips":[{"from":"2026-03-15","to":"2026-03-02","paid":[320]}]`,
+    `,"payslips":[{"from":"2026-03-02","to":"2026-03-09","paid":[160]},`
+      + `{"from":"2026-03-09","to":"2026-03-15","paid":[160]}]`,
+    `,"payslips":[{"from":"2026-03-02","to":"2026-03-15"}]`,
+    `,"payslips":[` + fortnight.replace("}", `,"bonus":5}`) + "]",
+    `,"paid":{"2026-03-02":[320]}`,
+    `,"payslips":[` + fortnight + "]",
+  ]
+  records = List.filled_by(
+    payments.size,
+    at => "\{\"id\":\"e{at}\","
+      + `"week_starts":"monday","rates":{"2026-01-01":20},`
+      + `"overtime":{"2026-01-01":{"weekly_after":40,"multiplier":1.5}},`
+      + `"hours":{"2026-03-02":8,"2026-03-09":8}`
+      + payments[at]
+      + "}",
+  )
+
+  with_server(() => {
+    replies = send("bureau", batch_line("acme", "jan", records))
+    expect replies.map(summary).join(", ")
+      == "accepted jan, rejected jan e0, rejected jan e1, rejected jan e2, rejected jan e3, "
+        + "rejected jan e4, rejected jan e5, result jan e6, result jan e7, finished jan"
+    expect replies[3].contains("the payslip from 2026-03-15 ends before it begins")
+    expect replies[4].contains("the payslips from 2026-03-02 and 2026-03-09 share a day")
+    expect replies[6].contains("payslips[0].bonus")
+    expect replies[7].ends_with(
+      `"recalculated":320.00,"paid":320.00,"back_pay":0.00,"weeks":[{"week":"2026-03-02",`
+        + `"regular_hours":8.00,"overtime_hours":0.00,"recalculated":160.00,"paid":320.00,`
+        + `"difference":-160.00},{"week":"2026-03-09","regular_hours":8.00,"overtime_hours":0.00,`
+        + `"recalculated":160.00,"paid":0.00,"difference":160.00}]}`
+    )
+    expect replies[8].ends_with(`"back_pay":0.00,"payslips":[],"outside":[]}`)
+  })
+}
+
 test "a record with a bad id is rejected by its position, and spoils no other" {
   with_server(() => {
     numbered = underpaid("?").replace(`"?"`, "1042")

@@ -3,8 +3,13 @@ import format
 import json { Json }
 import ./backlog { Unstarted }
 import ./batch { Employee, Id, Name, Refusal }
-import ./pay { NoRate }
-import ./replay { Record, Statement, StrayPayment }
+import ./calendar { Day }
+import ./pay { Money, NoRate }
+import ./payslips { BadPayslip, Replayed, StrayHours }
+import ./replay { StrayPayment, Week }
+
+// Whatever else is wrong with a record is left for the reader of its own kind to explain.
+const only_for_names = json.Options { allow_duplicates: true, keep_deeper_raw: true }
 
 pub type Reply =
   | accepted(Accepted)
@@ -22,6 +27,16 @@ pub data Result { employer: Name, batch: Name, employee: Name, statement: format
 pub data Finished { employer: Name, batch: Name }
 pub data Closing { reason: CloseReason }
 
+// It has `weeks` if the record has `paid`, and otherwise `payslips` and `outside`.
+pub data Statement {
+  recalculated: Money,
+  paid: Money,
+  back_pay: Money,
+  weeks: List<Week>? = none,
+  payslips: List<Replayed>? = none,
+  outside: List<Day>? = none,
+}
+
 // It has a `position` in place of an `employee` if the record has no usable id.
 pub data Rejected {
   employer: Name,
@@ -32,6 +47,9 @@ pub data Rejected {
 }
 
 pub type CloseReason = shutdown | full | idle | too_long
+
+type Record = by_week(replay.Record) | by_payslip(payslips.Record)
+type BothFields {}
 
 pub fn Reply.line(self) -> Text { json.encode(self) + "\n" }
 
@@ -45,18 +63,51 @@ pub fn for_employee(employer: Name, batch: Name, employee: Employee) -> Reply {
     :unusable(position, reason) => return :rejected(Rejected { employer, batch, position, reason })
   }
 
-  statement = replay.statement(json.decode_strict<Record>(employee.record)) catch e {
+  statement = read_record(employee.record).statement() catch e {
     reason = match e {
       json.Error(error) => error.public_message()
+      BothFields(_) => "a record can't have both paid and payslips"
       NoRate(missing) => "no rate is in force on {missing.day}"
       StrayPayment(:not_a_week_start(day)) => "a payment is for {day}, which doesn't start a week"
       StrayPayment(:no_hours(day)) => "a payment is for the week of {day}, which has no hours"
+      BadPayslip(:backward(from)) => "the payslip from {from} ends before it begins"
+      BadPayslip(:too_long(from)) => "the payslip from {from} has over {payslips.max_days} days"
+      BadPayslip(:overlaps(first, second)) => "the payslips from {first} and {second} share a day"
+      BadPayslip(:no_hours(from)) => "the payslip from {from} covers no entry in hours"
+      StrayHours(stray) => "there are hours on {stray.day}, but no payslip covers any of that week"
     }
 
     return :rejected(Rejected { employer, batch, employee: id, reason })
   }
 
   :result(Result { employer, batch, employee: id, statement: format.Flat(statement) })
+}
+
+// This tries `paid` first, so such a record is read only once, and the reasons for rejecting it
+// don't mention payslips unless it does.
+fn read_record(text: Str) -> Record fails json.Error | BothFields {
+  weekly = json.decode_strict<replay.Record>(text) catch not_weekly {
+    fields = json.parse_with(text, only_for_names) catch _ { fail not_weekly }
+    if fields.root().get("payslips") is none { fail not_weekly }
+    if fields.root().get("paid") is not none { fail BothFields {} }
+    return :by_payslip(json.decode_strict<payslips.Record>(text))
+  }
+
+  :by_week(weekly)
+}
+
+fn Record.statement(self) -> Statement {
+  match self {
+    :by_week(record) => {
+      replay.Statement { recalculated, paid, back_pay, weeks } = replay.statement(record)
+      Statement { recalculated, paid, back_pay, weeks }
+    }
+    :by_payslip(record) => {
+      payslips.Statement { recalculated, paid, back_pay, payslips: listed, outside } =
+        payslips.statement(record)
+      Statement { recalculated, paid, back_pay, payslips: listed, outside }
+    }
+  }
 }
 
 pub spec fn Reply.answers(self, employer: Name, batch: Name, id: Id) -> Bool {
@@ -74,11 +125,28 @@ pub spec fn Reply.answers(self, employer: Name, batch: Name, id: Id) -> Bool {
 // A record that has a usable id, and can be read and replayed, gets its whole statement. Any other
 // is rejected.
 pub spec fn Reply.follows_from(self, employee: Employee) -> Bool {
-  if employee.id is :usable(_)
-      and json.decode_strict<Record>(employee.record) returns record
+  if employee.id is not :usable(_) { return self is :rejected(_) }
+  if json.decode_strict<replay.Record>(employee.record) returns record
       and replay.statement(record) returns expected {
-    self is :result(answer) and answer.statement.value == expected
+    self is :result(answer) and answer.statement.value.has_weeks_of(expected)
+  } else if read_record(employee.record) returns :by_payslip(record)
+      and payslips.statement(record) returns expected {
+    self is :result(answer) and answer.statement.value.has_payslips_of(expected)
   } else {
     self is :rejected(_)
   }
+}
+
+spec fn Statement.has_weeks_of(self, given: replay.Statement) -> Bool {
+  (@recalculated, @paid, @back_pay) == (given.recalculated, given.paid, given.back_pay)
+    and @weeks == given.weeks
+    and @payslips is none
+    and @outside is none
+}
+
+spec fn Statement.has_payslips_of(self, given: payslips.Statement) -> Bool {
+  (@recalculated, @paid, @back_pay) == (given.recalculated, given.paid, given.back_pay)
+    and @weeks is none
+    and @payslips == given.payslips
+    and @outside == given.outside
 }

@@ -72,7 +72,8 @@ test "there's no overtime without a rule, or from the date of one that has no th
     `{"2026-03-04":{"daily_after":8,"multiplier":1.5}}`,
     `{"2026-01-01":{"daily_after":8,"multiplier":1.5},"2026-03-03":{"multiplier":1}}`,
   )
-  [week] = statement_for(ann.replace(ann_overtime, overtime)).weeks else panic("one week differs")
+  some([week]) =
+    statement_for(ann.replace(ann_overtime, overtime)).weeks else panic("one week differs")
   expect week.overtime_hours == 0 and week.recalculated == 375
 }
 
@@ -103,7 +104,7 @@ fn statement_for(record: Str) -> Statement {
 
 test "the first and last weeks can be paid, under the names that their results give them" {
   (date, week_starts) = (each("0001-01-01", "0001-01-06", "9999-12-31"), each(Weekday.all))
-  [owed] = statement_for(one_day(date, week_starts, "")).weeks else panic("one week is owed")
+  some([owed]) = statement_for(one_day(date, week_starts, "")).weeks else panic("one week is owed")
   expect statement_for(one_day(date, week_starts, "\"{owed.week}\": [{owed.difference}]"))
     == Statement { recalculated: 160, paid: 160, back_pay: 0, weeks: [] }
 }
@@ -122,4 +123,195 @@ test "a difference that's too large for one payment is settled by several" {
   expect statement_for(one_day("2026-03-02", :monday, overpaid + "]")).back_pay == -19_999_999_840
   expect statement_for(one_day("2026-03-02", :monday, overpaid + ", -1e10, -9999999840]"))
     == Statement { recalculated: 160, paid: 160, back_pay: 0, weeks: [] }
+}
+
+// A record for Ann at 20 an hour, with overtime after 40 a week. `rest` says what she was paid.
+fn worker(hours: Str, rest: Str, raise: Str = "") -> Text {
+  """
+    \{"id": "ann", "week_starts": "monday", "rates": \{"2026-01-01": 20{raise}},
+      "overtime": \{"2026-01-01": \{"weekly_after": 40, "multiplier": 1.5}},
+      "hours": \{{hours}}{rest}}
+    """
+}
+
+fn slip(from: Str, to: Str, paid: Str = "") -> Text {
+  """
+    \{"from": "{from}", "to": "{to}", "paid": [{paid}]}
+    """
+}
+
+fn march(paid: Str) -> Text { slip("2026-03-01", "2026-03-31", paid) }
+
+fn april(paid: Str) -> Text { slip("2026-04-01", "2026-04-30", paid) }
+
+fn with_payslips(slips: [Text]) -> Text { `, "payslips": [` + slips.join(",") + "]" }
+
+// Returns what follows the employee's id in the reply, without the closing brace.
+fn reply_to(record: Str) -> Text {
+  line = answer(record).line()
+  (line.cut_text(`"employee":"ann",`).1 else line).trim_suffix("}\n")
+}
+
+const two_mondays = `"2026-03-02": 8, "2026-03-09": 8`
+
+fn fortnight() -> Text { with_payslips([slip("2026-03-02", "2026-03-15", "320")]) }
+
+test "a fortnight that was paid correctly has no differences" {
+  expect reply_to(worker(two_mondays, fortnight()))
+    == `"recalculated":320.00,"paid":320.00,"back_pay":0.00,"payslips":[],"outside":[]`
+}
+
+test "a payslip's result says which hours earned which rate" {
+  record = worker(two_mondays, fortnight(), raise: `, "2026-03-09": 21.5`)
+  expect for_employee("acme", "march", Employee { id: :usable("ann"), record }).line()
+    == `{"type":"result","employer":"acme","batch":"march","employee":"ann",`
+      + `"recalculated":332.00,"paid":320.00,"back_pay":12.00,"payslips":[{"from":"2026-03-02",`
+      + `"to":"2026-03-15","regular_hours":16.00,"overtime_hours":0.00,"recalculated":332.00,`
+      + `"paid":320.00,"difference":12.00,"lines":[`
+      + `{"rate":20.0000,"multiplier":1.00,"hours":8.00,"amount":160.00},`
+      + `{"rate":21.5000,"multiplier":1.00,"hours":8.00,"amount":172.00}],"rounding":0.00}],`
+      + `"outside":[]}`
+      + "\n"
+}
+
+const five_days =
+  `"2026-03-30": 10, "2026-03-31": 10, "2026-04-01": 10, "2026-04-02": 10, "2026-04-03": 10`
+
+const short_april = `{"from":"2026-04-01","to":"2026-04-30","regular_hours":20.00,`
+  + `"overtime_hours":10.00,"recalculated":700.00,"paid":600.00,"difference":100.00,"lines":[`
+  + `{"rate":20.0000,"multiplier":1.00,"hours":20.00,"amount":400.00},`
+  + `{"rate":20.0000,"multiplier":1.50,"hours":10.00,"amount":300.00}],"rounding":0.00}`
+
+test "overtime goes by the week, even if it's split between payslips" {
+  expect reply_to(worker(five_days, with_payslips([april("600"), march("400")])))
+    == `"recalculated":1100.00,"paid":1000.00,"back_pay":100.00,"payslips":[`
+      + short_april
+      + `],"outside":[]`
+  expect reply_to(worker(five_days, with_payslips([april("600, 100"), march("400")])))
+    == `"recalculated":1100.00,"paid":1100.00,"back_pay":0.00,"payslips":[],"outside":[]`
+}
+
+test "a payslip that's sent alone has the same answer, and the rest of its weeks is outside" {
+  expect reply_to(worker(five_days, with_payslips([april("600")])))
+    == `"recalculated":700.00,"paid":600.00,"back_pay":100.00,"payslips":[`
+      + short_april
+      + `],"outside":["2026-03-30","2026-03-31"]`
+  expect reply_to(worker(five_days, with_payslips([march("400")])))
+    == `"recalculated":400.00,"paid":400.00,"back_pay":0.00,"payslips":[],`
+      + `"outside":["2026-04-01","2026-04-02","2026-04-03"]`
+  expect reply_to(worker(five_days + `, "2026-03-27": 8`, with_payslips([april("600")])))
+    == `"reason":"there are hours on 2026-03-27, but no payslip covers any of that week"`
+}
+
+test "a raise in one payslip leaves the one before it alone" {
+  slips = with_payslips([april("600"), march("390")])
+  expect reply_to(worker(five_days, slips, raise: `, "2026-04-02": 22`))
+    == `"recalculated":1150.00,"paid":990.00,"back_pay":160.00,"payslips":[`
+      + `{"from":"2026-03-01","to":"2026-03-31","regular_hours":20.00,"overtime_hours":0.00,`
+      + `"recalculated":400.00,"paid":390.00,"difference":10.00,"lines":[`
+      + `{"rate":20.0000,"multiplier":1.00,"hours":20.00,"amount":400.00}],"rounding":0.00},`
+      + `{"from":"2026-04-01","to":"2026-04-30","regular_hours":20.00,"overtime_hours":10.00,`
+      + `"recalculated":750.00,"paid":600.00,"difference":150.00,"lines":[`
+      + `{"rate":20.0000,"multiplier":1.00,"hours":10.00,"amount":200.00},`
+      + `{"rate":22.0000,"multiplier":1.00,"hours":10.00,"amount":220.00},`
+      + `{"rate":22.0000,"multiplier":1.50,"hours":10.00,"amount":330.00}],"rounding":0.00}],`
+      + `"outside":[]`
+}
+
+test "a week that's split between payslips comes to the same cents" {
+  record = worker(`"2026-03-31": 1, "2026-04-01": 1`, "PAID", raise: `, "2026-01-02": 10.005`)
+  lines = `"lines":[{"rate":10.0050,"multiplier":1.00,"hours":1.00,"amount":10.01}]`
+  in_march = `{"from":"2026-03-01","to":"2026-03-31","regular_hours":1.00,"overtime_hours":0.00,`
+    + `"recalculated":10.01,"paid":0.00,"difference":10.01,`
+    + lines
+    + `,"rounding":0.00}`
+  in_april = `{"from":"2026-04-01","to":"2026-04-30","regular_hours":1.00,"overtime_hours":0.00,`
+    + `"recalculated":10.00,"paid":0.00,"difference":10.00,`
+    + lines
+    + `,"rounding":-0.01}`
+
+  expect statement_for(record.replace("PAID", `, "paid": {}`)).back_pay == 20.01
+  expect reply_to(record.replace("PAID", with_payslips([march(""), april("")])))
+    == `"recalculated":20.01,"paid":0.00,"back_pay":20.01,"payslips":[`
+      + "{in_march},{in_april}"
+      + `],"outside":[]`
+  expect reply_to(record.replace("PAID", with_payslips([april("")])))
+    == `"recalculated":10.00,"paid":0.00,"back_pay":10.00,"payslips":[`
+      + in_april
+      + `],"outside":["2026-03-31"]`
+}
+
+test "a payslip's pay is only taken back if it has an entry of 0 hours" {
+  overpaid = with_payslips([march("160, -60")])
+  expect reply_to(worker(`"2026-03-02": 0`, overpaid))
+    == `"recalculated":0.00,"paid":100.00,"back_pay":-100.00,"payslips":[{"from":"2026-03-01",`
+      + `"to":"2026-03-31","regular_hours":0.00,"overtime_hours":0.00,"recalculated":0.00,`
+      + `"paid":100.00,"difference":-100.00,"lines":[],"rounding":0.00}],"outside":[]`
+  expect reply_to(worker("", overpaid))
+    == `"reason":"the payslip from 2026-03-01 covers no entry in hours"`
+  expect reply_to(worker("", with_payslips([])))
+    == `"recalculated":0.00,"paid":0.00,"back_pay":0.00,"payslips":[],"outside":[]`
+}
+
+test "the longest payslip is exact at the top of every range, and a day more is rejected" {
+  hours = List.filled_by(366, n => "\"{calendar.day("2028-01-01") + Day(n)}\": 25").join(",")
+  record = worker(hours, with_payslips([slip("2028-01-01", "2028-12-31")]))
+    .replace(": 20}", ": 1000000}")
+    .replace(`"weekly_after": 40, "multiplier": 1.5`, `"daily_after": 0, "multiplier": 10`)
+  expect reply_to(record)
+    == `"recalculated":91500000000.00,"paid":0.00,"back_pay":91500000000.00,"payslips":[`
+      + `{"from":"2028-01-01","to":"2028-12-31","regular_hours":0.00,"overtime_hours":9150.00,`
+      + `"recalculated":91500000000.00,"paid":0.00,"difference":91500000000.00,"lines":[`
+      + `{"rate":1000000.0000,"multiplier":10.00,"hours":9150.00,"amount":91500000000.00}],`
+      + `"rounding":0.00}],"outside":[]`
+  expect reply_to(record.replace(`"to": "2028-12-31"`, `"to": "2029-01-01"`))
+    == `"reason":"the payslip from 2028-01-01 has over 366 days"`
+}
+
+test "the first and last dates can be on a payslip" {
+  (date, week_starts) = (each("0001-01-01", "9999-12-31"), each(Weekday.all))
+  record = one_day(date, week_starts, "").replace(`, "paid": {}`, with_payslips([slip(date, date)]))
+  expect statement_for(record).back_pay == 160 and statement_for(record).outside == some([])
+}
+
+fn reason_for(rest: Str) -> Text {
+  :rejected(rejected) = answer(worker(two_mondays, rest)) else return "she isn't rejected"
+  rejected.reason
+}
+
+test "a record can't have both paid and payslips, in either order, even if one is null" {
+  paid = each(`, "paid": {}`, `, "paid": {"2026-03-02": [320]}`, `, "paid": null`)
+  slips = each(fortnight(), with_payslips([]), `, "payslips": null`)
+  expect reason_for(each(paid + slips, slips + paid))
+    == "a record can't have both paid and payslips"
+}
+
+test "a record with paid isn't told of payslips, even for a field that's spelled like them" {
+  reason = reason_for(`, "paid": {}, "payslip": []`)
+  expect reason.starts_with(`"payslip": `) and not reason.contains("payslips")
+}
+
+test "nothing in a payslip is guessed at, rounded or ignored" {
+  (before, after, reason) = each(
+    (`"from": "2026-03-02", `, "", `"payslips[0].from": is needed`),
+    (`"to": "2026-03-15", `, "", `"payslips[0].to": is needed`),
+    (`, "paid": [320]`, "", `"payslips[0].paid": is needed`),
+    ("[320]", "null", `"payslips[0].paid": is null`),
+    ("[320]", `[320], "paid": []`, `"payslips[0].paid": appears twice`),
+    ("320", "320.001", `"payslips[0].paid[0]": must have at most 2 digits after the point`),
+    ("320", "10000000000.01", `"payslips[0].paid[0]": must be -10000000000 to 10000000000`),
+    ("03-15", "03-32", `"payslips[0].to": must be a date such as 2026-03-02`),
+  )
+  expect reason_for(fortnight().replace(before, after)) == reason
+  expect reason_for(`, "payslips": null`) == `"payslips": is null`
+  expect reason_for(fortnight() + fortnight()) == `"payslips": appears twice`
+  expect reason_for(fortnight() + `, "bonus": 5`).starts_with(`"bonus": `)
+}
+
+test "payslips may be anywhere in a record, and their name may have escapes" {
+  record = worker(two_mondays, fortnight())
+  expect reply_to("\{" + fortnight()[1..] + "," + worker(two_mondays, "")[1..]) == reply_to(record)
+  expect reply_to("\{" + fortnight()[1..] + "," + worker("{two_mondays}, {two_mondays}", "")[1..])
+    == `"reason":"\"hours.2026-03-02\": appears twice"`
+  expect reply_to(record.replace("payslips", `pay\u0073lips`)) == reply_to(record)
 }
