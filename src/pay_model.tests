@@ -42,11 +42,11 @@ fn History.paid_for(self, start: Int) -> List<Int> {
     .map(((_, cents)) => Int(cents))
 }
 
-// Returns a week's regular hours, overtime hours and cents.
-fn History.earned_in(self, start: Int) -> (Int, Int, Int) {
+// Returns the regular hours, overtime hours and cents of a week, or of its first few days.
+fn History.earned_in(self, start: Int, days: Int = 7) -> (Int, Int, Int) {
   var rate = @first_rate, rule = Rule { daily_after: none, weekly_after: none, percent: 100 }
   var regular = 0, overtime = 0, millionths = 0
-  for day in 0..min(start + 7, 17) {
+  for day in 0..min(start + days, 17) {
     rate = @raises.get(day) else rate
     rule = @rules.get(day) else rule
     if day < start { continue }
@@ -89,9 +89,6 @@ fn Rule.as_json(self) -> Text {
 
 // `corrections` has a further payment for some weeks, by their dates.
 fn History.as_json(self, corrections: Map<Text, Text> = Map()) -> Text {
-  weekdays = ["monday", "tuesday", "wednesday", "thursday", "friday", "saturday", "sunday"]
-  var rates = @raises.map((day, rate) => ("{date(day)}", decimal(rate, 4)))
-  rates.push(("1960-01-01", decimal(@first_rate, 4)))
   var paid = List<(Text, Text)>()
   for start in -6..17 {
     var amounts = @paid_for(start).map(cents => decimal(cents))
@@ -99,13 +96,20 @@ fn History.as_json(self, corrections: Map<Text, Text> = Map()) -> Text {
     if not amounts.is_empty() { paid.push(("{date(start)}", "[{amounts.join(",")}]")) }
   }
 
+  @record_with("paid", object(paid))
+}
+
+fn History.record_with(self, field: Str, payments: Str) -> Text {
+  weekdays = ["monday", "tuesday", "wednesday", "thursday", "friday", "saturday", "sunday"]
+  var rates = @raises.map((day, rate) => ("{date(day)}", decimal(rate, 4)))
+  rates.push(("1960-01-01", decimal(@first_rate, 4)))
   object([
     ("id", `"ann"`),
     ("week_starts", json.quote(weekdays[@first_weekday - 1])),
     ("rates", object(rates)),
     ("overtime", object(@rules.map((day, rule) => ("{date(day)}", rule.as_json())))),
     ("hours", object(@hours.map((day, worked) => ("{date(day)}", decimal(worked))))),
-    ("paid", object(paid)),
+    (field, payments),
   ])
 }
 
@@ -155,4 +159,183 @@ test "a bureau that copies each difference into `paid` owes nothing more" (histo
   owed = json.decode<Owed>(answer(history.as_json()))
   corrections = Map.of(owed.weeks, week => (week.week, Text(week.difference.text())))
   expect answer(history.as_json(corrections)).ends_with(`"back_pay":0.00,"weeks":[]}` + "\n")
+}
+
+type Edge = Int where -7 <= it < 24  // A payslip may begin or end beyond the days with hours.
+
+data Slip { from: Edge, to: Edge, paid: List<i32> }
+
+fn Slip.covers(self, day: Int) -> Bool { @from <= day <= @to }
+
+fn quoted_date(offset: Int) -> Text { "\"{date(offset)}\"" }
+
+// `corrections` has a further payment for some payslips, by their first dates.
+fn History.with_slips(self, slips: [Slip], corrections: Map<Text, Text> = Map()) -> Text {
+  written = slips.map(slip => {
+    var amounts = slip.paid.map(cents => decimal(cents))
+    if corrections.get("{date(slip.from)}") is some(amount) { amounts.push(amount) }
+    object([
+      ("from", quoted_date(slip.from)),
+      ("to", quoted_date(slip.to)),
+      ("paid", "[{amounts.join(",")}]"),
+    ])
+  })
+
+  @record_with("payslips", "[{written.join(",")}]")
+}
+
+fn History.is_reached(self, day: Int, slips: [Slip]) -> Bool {
+  [0, 1, 2, 3, 4, 5, 6].any(n => slips.any(slip => slip.covers(@week_of(day) + n)))
+}
+
+// Returns the date that a rejection has to name, or none if the payslips fit the hours.
+fn History.fault_in(self, slips: [Slip]) -> Int? {
+  var covered = Set<Int>()
+  for slip in slips.sorted_by(slip => slip.from) {
+    if not @hours.any((day, _) => slip.covers(day)) { return slip.from }
+    for day in slip.from..=slip.to {
+      if not covered.add(day) { return slip.from }
+    }
+  }
+
+  @hours.keys().filter(day => not @is_reached(day, slips)).map(day => Int(day)).min()
+}
+
+// Returns a payslip's cents, and how a result would list it.
+fn History.earned_on(self, slip: Slip) -> (Int, Text) {
+  var rate = @first_rate, percent = 100, regular = 0, overtime = 0, cents = 0
+  var worked = Map<(Int, Int), Int>()
+  for day in 0..17 {
+    rate = @raises.get(day) else rate
+    percent = @rules.get(day)?.percent else percent
+    if not slip.covers(day) { continue }
+    start = @week_of(day)
+    (before, after) = (@earned_in(start, day - start), @earned_in(start, day - start + 1))
+    regular += after.0 - before.0
+    overtime += after.1 - before.1
+    cents += after.2 - before.2
+    worked.get_or_insert((rate, 100), 0) += after.0 - before.0
+    worked.get_or_insert((rate, percent), 0) += after.1 - before.1
+  }
+
+  var lines = List<Text>(), rounding = cents
+  for key in worked.keys().sorted() {
+    if worked[key] == 0 { continue }
+    amount = (key.0 * key.1).mul_div(worked[key], 1_000_000, :half_up) else panic("that fits")
+    rounding -= amount
+    lines.push(object([
+      ("rate", decimal(key.0, 4)),
+      ("multiplier", decimal(key.1)),
+      ("hours", decimal(worked[key])),
+      ("amount", decimal(amount)),
+    ]))
+  }
+
+  (
+    cents,
+    object([
+      ("from", quoted_date(slip.from)),
+      ("to", quoted_date(slip.to)),
+      ("regular_hours", decimal(regular)),
+      ("overtime_hours", decimal(overtime)),
+      ("recalculated", decimal(cents)),
+      ("paid", decimal(slip.cents_paid())),
+      ("difference", decimal(cents - slip.cents_paid())),
+      ("lines", "[{lines.join(",")}]"),
+      ("rounding", decimal(rounding)),
+    ]),
+  )
+}
+
+fn Slip.cents_paid(self) -> Int { @paid.sum(cents => Int(cents)) }
+
+fn History.expected_for(self, slips: [Slip]) -> Text {
+  var listed = List<Text>(), all_earned = 0, all_paid = 0
+  for slip in slips.sorted_by(slip => slip.from) {
+    (earned, written) = @earned_on(slip)
+    all_earned += earned
+    all_paid += slip.cents_paid()
+    if earned != slip.cents_paid() { listed.push(written) }
+  }
+
+  outside = @hours.keys().sorted().filter(day => not slips.any(slip => slip.covers(day)))
+  object([
+    ("type", `"result"`),
+    ("employer", `"acme"`),
+    ("batch", `"jan"`),
+    ("employee", `"ann"`),
+    ("recalculated", decimal(all_earned)),
+    ("paid", decimal(all_paid)),
+    ("back_pay", decimal(all_earned - all_paid)),
+    ("payslips", "[{listed.join(",")}]"),
+    ("outside", "[{outside.map(day => quoted_date(day)).join(",")}]"),
+  ])
+}
+
+// Divides all the days into payslips, one from each cut, and leaves out those with no hours. They
+// come in the order of the cuts, which have their payments.
+fn History.divided_at(self, cuts: Map<Edge, List<i32>>) -> List<Slip> {
+  var starts = copy cuts
+  if not starts.has(-7) { starts[-7] = [] }
+  starts
+    .map((from, paid) => {
+      next = starts.keys().filter(other => other > from).min()
+      Slip { from, to: if next is some(other) { other - 1 } else { 23 }, paid }
+    })
+    .filter(slip => @hours.any((day, _) => slip.covers(day)))
+}
+
+test "any payslips are answered or rejected as the model says" (
+  history: History,
+  slips: List<Slip>,
+) {
+  reply = answer(history.with_slips(slips))
+  if history.fault_in(slips) is some(day) {
+    expect reply.starts_with(`{"type":"rejected"`) and reply.contains("{date(day)}")
+  } else {
+    expect reply == history.expected_for(slips) + "\n"
+  }
+}
+
+data OwedSlips is json.Json { payslips: List<json.RawJson> }
+data OwedSlip is json.Json { from: Text, difference: json.RawJson }
+data Total is json.Json { recalculated: json.RawJson }
+
+test "payslips that cover every hour agree with the model, and total what the weeks do" (
+  history: History,
+  cuts: Map<Edge, List<i32>>,
+) {
+  slips = history.divided_at(cuts)
+  reply = answer(history.with_slips(slips))
+  expect reply == history.expected_for(slips) + "\n"
+  expect json.decode<Total>(reply).recalculated.text()
+    == json.decode<Total>(answer(history.as_json())).recalculated.text()
+}
+
+test "a payslip has the same answer when others are left out" (
+  history: History,
+  cuts: Map<Edge, List<i32>>,
+  choices: u32,
+) {
+  slips = history.divided_at(cuts)
+  sent = slips.filter(slip => (choices >> (slip.from + 7)) % 2 == 0)
+  var shorter = history
+  shorter.hours.retain((day, _) => history.is_reached(day, sent))
+  reply = answer(shorter.with_slips(sent))
+  expect reply == shorter.expected_for(sent) + "\n"
+
+  with_all = answer(history.with_slips(slips))
+  expect json.decode<OwedSlips>(reply).payslips.all(listed => with_all.contains(listed.text()))
+}
+
+test "a bureau that copies each payslip's difference into its `paid` owes nothing more" (
+  history: History,
+  cuts: Map<Edge, List<i32>>,
+) {
+  slips = history.divided_at(cuts)
+  owed = json.decode<OwedSlips>(answer(history.with_slips(slips))).payslips
+    .map(listed => listed.decode<OwedSlip>())
+  corrections = Map.of(owed, slip => (slip.from, Text(slip.difference.text())))
+  expect answer(history.with_slips(slips, corrections))
+    .ends_with(`"back_pay":0.00,"payslips":[],"outside":[]}` + "\n")
 }
