@@ -40,7 +40,13 @@ pub data NoRate { day: Day }
 
 // Pays each of the seven days from `start` by the terms of that day, and rounds the total once.
 pub fn for_week(terms: Terms, hours: Map<Day, DayHours>, start: Day) -> WeekPay fails NoRate {
-  spec week = WorkWeek { rates: terms.rates.changes, rules: terms.overtime.changes, hours, start }
+  spec week = WorkWeek {
+    rates: terms.rates.changes,
+    rules: terms.overtime.changes,
+    hours,
+    start: Int(start),
+  }
+
   claim fails == week.lacks_rate()
   claim if succeeds { result.amount.units == week.cents() }
   claim if succeeds { result.regular_hours.units == week.regular_in(7) }

@@ -10,10 +10,10 @@ pub spec data WorkWeek {
   rates: Map<Day, Rate>,
   rules: Map<Day, Overtime>,
   hours: Map<Day, DayHours>,
-  start: Day,
+  start: Int,  // the first day's number
 }
 
-pub spec fn WorkWeek.date(self, day: Int) -> Int { Int(@start) + day }
+pub spec fn WorkWeek.date(self, day: Int) -> Int { @start + day }
 
 pub spec fn WorkWeek.hours_on(self, day: Int) -> Int {
   date = Day.of(@date(day)) else return 0
@@ -57,7 +57,9 @@ pub spec fn WorkWeek.pay_in(self, days: Int) -> Int {
   if days <= 0 { 0 } else { @pay_in(days - 1) + @pay_on(days - 1) }
 }
 
-pub spec fn WorkWeek.cents(self) -> Int { (@pay_in(7) + 500_000) / 1_000_000 }
+pub spec fn WorkWeek.cents_in(self, days: Int) -> Int { (@pay_in(days) + 500_000) / 1_000_000 }
+
+pub spec fn WorkWeek.cents(self) -> Int { @cents_in(7) }
 
 pub spec fn WorkWeek.lacks_rate_on(self, day: Int) -> Bool {
   @hours_on(day) > 0 and in_force(@rates, @date(day)) is none

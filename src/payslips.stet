@@ -1,10 +1,13 @@
 // Replays an employee's payslips, and compares each with what it paid.
+part payslips_proofs
+
 import json { Json }
 import ./calendar { Day, Weekday }
 import ./lines { Line }
 import ./pay { DayHours, Hours, Money, NoRate, Overtime, Rate, Terms }
 import ./period
-import ./replay { Payment }
+import ./period_rules { Work }
+import ./replay { Payment, cents }
 import ./timeline { Timeline }
 
 pub const max_days = 366
@@ -51,10 +54,68 @@ pub type BadPayslip = backward(Day) | too_long(Day) | overlaps(Day, Day) | no_ho
 pub data StrayHours { day: Day }
 
 pub fn statement(record: Record) -> Statement fails BadPayslip | StrayHours | NoRate {
+  // Back pay is what every payslip's days earn, less every payment in the record.
+  claim if succeeds {
+    result.recalculated.units == record.payslips.sum(payslip => record.cents_earned(payslip))
+      and result.paid.units == record.payslips.sum(payslip => cents(payslip.paid))
+      and result.back_pay.units == result.recalculated.units - result.paid.units
+  }
+
+  // A payslip is listed if it has a difference, with the right amounts, and the list adds up.
+  claim if succeeds {
+    every listed in result.payslips {
+      listed.difference != 0
+        and any payslip in record.payslips { record.is_replayed_as(payslip, listed) }
+    }
+  }
+
+  claim if succeeds {
+    every payslip in record.payslips {
+      record.cents_earned(payslip) == cents(payslip.paid)
+        or any listed in result.payslips { record.is_replayed_as(payslip, listed) }
+    }
+  }
+
+  claim if succeeds {
+    result.payslips.sum(listed => listed.difference.units) == result.back_pay.units
+  }
+
+  // They're oldest first and don't overlap, so each is listed once.
+  claim if succeeds { is_oldest_first(result.payslips) }
+
+  // Every day's hours are on exactly one payslip, or else the day is named once in `outside`.
+  claim if succeeds {
+    every day, _ in record.hours {
+      record.payslips.count(payslip => payslip.covers(day)) + result.outside.count_of(day) == 1
+    }
+  }
+
+  claim if succeeds {
+    result.outside.is_sorted() and every day in result.outside { record.hours.has(day) }
+  }
+
+  claim succeeds == record.is_acceptable()
+
   in_order = record.payslips.sorted_by(payslip => payslip.from)
   record.check_payslips(in_order)
   outside = record.outside_days(in_order)
   replayed = record.replay_payslips(in_order)
+  proof every_day_counts_once(record, in_order, outside)
+  summarize(replayed, outside)
+}
+
+fn summarize(replayed: [Replayed], take outside: List<Day>) -> Statement {
+  proved require every payslip in replayed {
+    payslip.difference.units == payslip.recalculated.units - payslip.paid.units
+  }
+
+  claim result.recalculated.units == replayed.sum(payslip => payslip.recalculated.units)
+  claim result.paid.units == replayed.sum(payslip => payslip.paid.units)
+  claim result.back_pay.units == result.recalculated.units - result.paid.units
+  claim result.payslips == replayed.filter(payslip => payslip.difference != 0)
+  claim result.payslips.sum(payslip => payslip.difference.units) == result.back_pay.units
+  claim if is_oldest_first(replayed) { is_oldest_first(result.payslips) }
+  claim result.outside == old outside
 
   recalculated = replayed.sum(payslip => payslip.recalculated)
   paid = replayed.sum(payslip => payslip.paid)
@@ -68,7 +129,19 @@ pub fn statement(record: Record) -> Statement fails BadPayslip | StrayHours | No
 }
 
 fn Record.check_payslips(self, in_order: [Payslip]) fails BadPayslip {
+  proved require every later in 0..in_order.size {
+    every earlier in 0..later { in_order[earlier].from <= in_order[later].from }
+  }
+
+  claim succeeds == (are_apart(in_order) and every payslip in in_order { @fits(payslip) })
+  claim if succeeds { are_in_order(in_order) }
+
   for at, payslip in in_order {
+    invariant every earlier in 0..at { @fits(in_order[earlier]) }
+    invariant every later in 0..at {
+      every earlier in 0..later { in_order[earlier].to < in_order[later].from }
+    }
+
     (from, to) = (payslip.from, payslip.to)
     if to < from { fail BadPayslip.backward(from) }
     if Int(to) - Int(from) >= max_days { fail BadPayslip.too_long(from) }
@@ -81,6 +154,8 @@ fn Record.check_payslips(self, in_order: [Payslip]) fails BadPayslip {
 }
 
 fn Record.has_hours_in(self, payslip: Payslip) -> Bool {
+  claim result == any day, _ in @hours { payslip.covers(day) }
+
   for date in Int(payslip.from)..=Int(payslip.to) {
     if @hours.has(Day(date)) { return true }
   }
@@ -89,8 +164,38 @@ fn Record.has_hours_in(self, payslip: Payslip) -> Bool {
 }
 
 fn Record.outside_days(self, in_order: [Payslip]) -> List<Day> fails StrayHours {
-  outside = @hours.keys().filter(day => not covers_any(in_order, day, day)).sorted()
-  for day in outside {
+  proved require are_in_order(in_order)
+  claim succeeds == every day, _ in @hours {
+    any payslip in in_order { @reaches(payslip, day) }
+  }
+
+  claim if succeeds {
+    result.is_sorted() and every day: Day {
+      result.count_of(day) == if @is_outside(in_order, day) { 1 } else { 0 }
+    }
+  }
+
+  var outside = List<Day>()
+  for day, _ in @hours {
+    invariant every each: Day {
+      outside.count_of(each)
+        == if @is_outside(in_order, each) and not _rest.has(each) { 1 } else { 0 }
+    }
+
+    if not covers_any(in_order, day, day) { outside.push(day) }
+  }
+
+  outside.sort()
+  prove every day: Day { outside.has(day) == @is_outside(in_order, day) }
+  prove every day, _ in @hours {
+    outside.has(day) or any payslip in in_order { @reaches(payslip, day) }
+  }
+
+  for at, day in outside {
+    invariant every earlier in outside[..at] {
+      any payslip in in_order { @reaches(payslip, earlier) }
+    }
+
     start = day.week_start(@week_starts).day()
     if not covers_any(in_order, start, start + Day(6)) { fail StrayHours { day } }
   }
@@ -100,16 +205,39 @@ fn Record.outside_days(self, in_order: [Payslip]) -> List<Day> fails StrayHours 
 
 // Whether a payslip covers any day from `first` through `last`.
 fn covers_any(in_order: [Payslip], first: Day, last: Day) -> Bool {
+  proved require are_in_order(in_order)
+  claim result == any payslip in in_order { first <= payslip.to and payslip.from <= last }
+
   ended = in_order.partition_point(payslip => payslip.to < first)
   in_order.get(ended) is some(next) and next.from <= last
 }
 
 fn Record.replay_payslips(self, in_order: [Payslip]) -> List<Replayed> fails NoRate {
+  proved require are_in_order(in_order)
+  claim succeeds == every payslip in in_order { not @lacks_rate_around(payslip) }
+  claim if succeeds {
+    result.size == in_order.size
+      and (every at, payslip in in_order { @is_replayed_as(payslip, result[at]) })
+      and is_oldest_first(result)
+  }
+
+  claim if succeeds {
+    result.sum(listed => listed.recalculated.units)
+        == in_order.sum(payslip => @cents_earned(payslip))
+      and result.sum(listed => listed.paid.units) == in_order.sum(payslip => cents(payslip.paid))
+  }
+
   terms = Terms { rates: Timeline.of(@rates), overtime: Timeline.of(@overtime) }
   in_order.map(payslip => @replay_payslip(terms, payslip))
 }
 
 fn Record.replay_payslip(self, terms: Terms, payslip: Payslip) -> Replayed fails NoRate {
+  proved require identical(terms.rates.changes, @rates)
+    and identical(terms.overtime.changes, @overtime)
+  proved require payslip.from <= payslip.to
+  claim fails == @lacks_rate_around(payslip)
+  claim if succeeds { @is_replayed_as(payslip, result) }
+
   due = period.replay(terms, @hours, @week_starts, payslip.from, payslip.to)
   paid: Money = payslip.paid.sum()
   rounding = due.amount - due.lines.sum(line => line.amount)

@@ -1,10 +1,10 @@
 // The terms that replay.stet's claims use, and its lemmas. Amounts are in cents.
 part of replay
 
-spec fn cents(payments: [Payment]) -> Int { payments.sum(payment => payment.units) }
+pub spec fn cents(payments: [Payment]) -> Int { payments.sum(payment => payment.units) }
 
 spec fn Record.work_week(self, start: WeekStart) -> WorkWeek {
-  WorkWeek { rates: @rates, rules: @overtime, hours: @hours, start: start.day() }
+  WorkWeek { rates: @rates, rules: @overtime, hours: @hours, start: Int(start) }
 }
 
 spec fn Record.cents_earned(self, start: WeekStart) -> Int { @work_week(start).cents() }

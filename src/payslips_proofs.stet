@@ -1,0 +1,98 @@
+// The terms that payslips.stet's claims use, and its lemmas. Amounts are in cents.
+part of payslips
+
+spec fn Record.work(self) -> Work {
+  Work { rates: @rates, rules: @overtime, hours: @hours, week_starts: @week_starts }
+}
+
+spec fn Payslip.covers(self, day: Day) -> Bool { @from <= day <= @to }
+
+spec fn Record.cents_earned(self, payslip: Payslip) -> Int {
+  @work().cents_in(Int(payslip.from), Int(payslip.to))
+}
+
+spec fn Record.is_replayed_as(self, payslip: Payslip, listed: Replayed) -> Bool {
+  listed.from == payslip.from
+    and listed.to == payslip.to
+    and listed.regular_hours.units == @work().regular_in(Int(payslip.from), Int(payslip.to))
+    and listed.overtime_hours.units == @work().overtime_in(Int(payslip.from), Int(payslip.to))
+    and listed.recalculated.units == @cents_earned(payslip)
+    and listed.paid.units == cents(payslip.paid)
+    and listed.difference.units == @cents_earned(payslip) - cents(payslip.paid)
+    and @work().has_lines(Int(payslip.from), Int(payslip.to), listed.lines)
+    and listed.lines.sum(line => line.amount.units) + listed.rounding.units
+      == listed.recalculated.units
+}
+
+spec fn Record.is_acceptable(self) -> Bool {
+  are_apart(@payslips)
+    and (every payslip in @payslips { @fits(payslip) and not @lacks_rate_around(payslip) })
+    and every day, _ in @hours {
+      any payslip in @payslips { @reaches(payslip, day) }
+    }
+}
+
+// Whether it has 1 to 366 days, and an entry for one of them.
+spec fn Record.fits(self, payslip: Payslip) -> Bool {
+  1 <= Int(payslip.to) - Int(payslip.from) + 1 <= 366
+    and any day, _ in @hours { payslip.covers(day) }
+}
+
+// Whether the payslip covers some day of this day's week.
+spec fn Record.reaches(self, payslip: Payslip, day: Day) -> Bool {
+  start = @work().week_of(Int(day)).start
+  start <= Int(payslip.to) and Int(payslip.from) < start + 7
+}
+
+spec fn Record.is_outside(self, payslips: [Payslip], day: Day) -> Bool {
+  @hours.has(day) and not payslips.any(payslip => payslip.covers(day))
+}
+
+spec fn Record.lacks_rate_around(self, payslip: Payslip) -> Bool {
+  @work().lacks_rate_around(Int(payslip.from), Int(payslip.to))
+}
+
+spec fn are_apart(payslips: [Payslip]) -> Bool {
+  every a in 0..payslips.size {
+    every b in 0..payslips.size {
+      a == b or payslips[a].to < payslips[b].from or payslips[b].to < payslips[a].from
+    }
+  }
+}
+
+spec fn are_in_order(payslips: [Payslip]) -> Bool {
+  (every payslip in payslips { payslip.from <= payslip.to }) and every later in 0..payslips.size {
+    every earlier in 0..later { payslips[earlier].to < payslips[later].from }
+  }
+}
+
+spec fn is_oldest_first(listed: [Replayed]) -> Bool {
+  opaque
+  every later in 0..listed.size {
+    every earlier in 0..later {
+      listed[earlier].from <= listed[earlier].to < listed[later].from
+    }
+  }
+}
+
+proof fn every_day_counts_once(record: Record, in_order: [Payslip], outside: [Day]) {
+  require is_permutation(in_order, record.payslips), are_apart(in_order)
+  require every day: Day {
+    outside.count_of(day) == if record.is_outside(in_order, day) { 1 } else { 0 }
+  }
+
+  claim every day, _ in record.hours {
+    record.payslips.count(payslip => payslip.covers(day)) + outside.count_of(day) == 1
+  }
+
+  claim every day in outside { record.hours.has(day) }
+
+  prove every day: Day { in_order.count(payslip => payslip.covers(day)) <= 1 } by {
+    at_most_one_covers(in_order, day)
+  }
+}
+
+proof fn at_most_one_covers(payslips: [Payslip], day: Day) {
+  require are_apart(payslips)
+  claim payslips.count(payslip => payslip.covers(day)) <= 1
+}

@@ -1,0 +1,111 @@
+// The rules for a run of days as plain definitions, for claims, and what follows from them. They
+// build on pay_rules.stet, and use its units. A date is a day's number, and a run of days includes
+// both `from` and `to`.
+import ./calendar { Day, Weekday }
+import ./lines { Line, is_ascending }
+import ./pay { DayHours, Multiplier, Overtime, Rate }
+import ./pay_rules { WorkWeek }
+import ./timeline { in_force }
+
+pub spec data Work {
+  rates: Map<Day, Rate>,
+  rules: Map<Day, Overtime>,
+  hours: Map<Day, DayHours>,
+  week_starts: Weekday,
+}
+
+// How many days into its week a date is. Day 4 was a Monday.
+pub spec fn Work.weekday(self, date: Int) -> Int { (date - 4 - Int(@week_starts)).floor_mod(7) }
+
+pub spec fn Work.week_of(self, date: Int) -> WorkWeek {
+  WorkWeek { rates: @rates, rules: @rules, hours: @hours, start: date - @weekday(date) }
+}
+
+pub spec fn Work.hours_on(self, date: Int) -> Int { @week_of(date).hours_on(@weekday(date)) }
+
+pub spec fn Work.overtime_on(self, date: Int) -> Int {
+  opaque
+  @week_of(date).overtime_on(@weekday(date), @week_of(date).regular_in(@weekday(date)))
+}
+
+pub spec fn Work.regular_on(self, date: Int) -> Int { @hours_on(date) - @overtime_on(date) }
+
+// A day's pay is its week's rounded total at the end of that day, less the day before's.
+pub spec fn Work.cents_on(self, date: Int) -> Int {
+  opaque
+  @week_of(date).cents_in(@weekday(date) + 1) - @week_of(date).cents_in(@weekday(date))
+}
+
+pub spec fn Work.hours_on_at(self, date: Int, rate: Rate, multiplier: Multiplier) -> Int {
+  opaque
+  if in_force(@rates, date) != rate { return 0 }
+  percent = in_force(@rules, date)?.multiplier.units else 100
+  (if multiplier.units == 100 { @regular_on(date) } else { 0 })
+    + if multiplier.units == percent { @overtime_on(date) } else { 0 }
+}
+
+pub spec fn Work.regular_in(self, from: Int, to: Int) -> Int {
+  range_list(from, to + 1).sum(date => @regular_on(date))
+}
+
+pub spec fn Work.overtime_in(self, from: Int, to: Int) -> Int {
+  range_list(from, to + 1).sum(date => @overtime_on(date))
+}
+
+pub spec fn Work.cents_in(self, from: Int, to: Int) -> Int {
+  range_list(from, to + 1).sum(date => @cents_on(date))
+}
+
+pub spec fn Work.hours_at(self, from: Int, to: Int, rate: Rate, multiplier: Multiplier) -> Int {
+  range_list(from, to + 1).sum(date => @hours_on_at(date, rate, multiplier))
+}
+
+// There's one line for each rate and multiplier that has any hours, in ascending order.
+pub spec fn Work.has_lines(self, from: Int, to: Int, lines: [Line]) -> Bool {
+  opaque
+  is_ascending(lines)
+    and (every line in lines {
+      line.adds_up() and line.hours.units == @hours_at(from, to, line.rate, line.multiplier)
+    })
+    and every rate: Rate {
+      every multiplier: Multiplier {
+        @hours_at(from, to, rate, multiplier) == 0
+          or lines.any(line => line.rate == rate and line.multiplier == multiplier)
+      }
+    }
+}
+
+pub spec fn Work.lacks_rate_on(self, date: Int) -> Bool {
+  @hours_on(date) > 0 and in_force(@rates, date) is none
+}
+
+pub spec fn Work.lacks_rate_around(self, from: Int, to: Int) -> Bool {
+  opaque
+  any date in @week_of(from).start..@week_of(to).start + 7 { @lacks_rate_on(date) }
+}
+
+pub proof fn one_more_day(work: Work, from: Int, date: Int) {
+  claim if date < from {
+    work.regular_in(from, date) == 0
+      and work.overtime_in(from, date) == 0
+      and work.cents_in(from, date) == 0
+  } else {
+    work.regular_in(from, date) == work.regular_in(from, date - 1) + work.regular_on(date)
+      and work.overtime_in(from, date) == work.overtime_in(from, date - 1) + work.overtime_on(date)
+      and work.cents_in(from, date) == work.cents_in(from, date - 1) + work.cents_on(date)
+  }
+
+  claim every rate: Rate {
+    every multiplier: Multiplier {
+      work.hours_at(from, date, rate, multiplier)
+        == work.hours_at(from, date - 1, rate, multiplier)
+          + if date < from { 0 } else { work.hours_on_at(date, rate, multiplier) }
+    }
+  }
+
+  claim if work.hours_on(date) == 0 {
+    work.overtime_on(date) == 0 and work.cents_on(date) == 0 and every rate: Rate {
+      every multiplier: Multiplier { work.hours_on_at(date, rate, multiplier) == 0 }
+    }
+  }
+}
