@@ -96,3 +96,116 @@ proof fn at_most_one_covers(payslips: [Payslip], day: Day) {
   require are_apart(payslips)
   claim payslips.count(payslip => payslip.covers(day)) <= 1
 }
+
+// Payslips that cover all of an employee's hours total what the same hours do by weeks.
+pub proof fn payslips_total_what_weeks_do(record: Record, weekly: replay.Record) {
+  require identical(record.work(), weekly.work())
+  require every day, _ in record.hours {
+    any payslip in record.payslips { payslip.covers(day) }
+  }
+
+  claim if statement(record) succeeds and replay.statement(weekly) succeeds {
+    statement(record).recalculated == replay.statement(weekly).recalculated
+  }
+
+  replay.weeks_total_their_days(weekly)
+  if statement(record) succeeds { payslips_total_their_days(record) }
+}
+
+proof fn payslips_total_their_days(record: Record) {
+  require are_apart(record.payslips)
+  require every day, _ in record.hours {
+    any payslip in record.payslips { payslip.covers(day) }
+  }
+
+  claim record.payslips.sum(payslip => record.cents_earned(payslip)) == record.work().cents()
+
+  spec work = record.work()
+  spec days = record.hours.keys()
+  prove every payslip in record.payslips {
+    record.cents_earned(payslip)
+      == days.sum(day => work.cents_between(day, Int(payslip.from), Int(payslip.to)))
+  } by {
+    period_rules.only_entries_earn(work, Int(payslip.from), Int(payslip.to))
+  }
+
+  prove every day in days {
+    work.cents_on(Int(day))
+      == record.payslips.sum(payslip => work.cents_between(day, Int(payslip.from), Int(payslip.to)))
+  } by {
+    at_most_one_covers(record.payslips, day)
+    prove record.payslips.count(payslip => payslip.covers(day)) == 1
+  }
+
+  sum_by_rows_or_columns(
+    record.payslips,
+    days,
+    (payslip, day) => work.cents_between(day, Int(payslip.from), Int(payslip.to)),
+    payslip => record.cents_earned(payslip),
+    day => work.cents_on(Int(day)),
+  )
+}
+
+// Once each listed payslip's difference has been added to its `paid`, the same history is accepted,
+// and has none left.
+pub proof fn nothing_is_owed_twice(before: Record, payslips: List<Payslip>) {
+  spec after = Record { ..before, payslips }
+  claim if statement(before) returns owed and owed.is_settled_by(before.payslips, payslips) {
+    statement(after) succeeds
+      and statement(after).payslips.is_empty()
+      and statement(after).back_pay == 0
+  }
+
+  if statement(before) returns owed and owed.is_settled_by(before.payslips, payslips) {
+    prove identical(after.work(), before.work())
+    prove every at, payslip in payslips { after.cents_earned(payslip) == cents(payslip.paid) } by {
+      answer_is_its_own(before, before.payslips[at])
+    }
+
+    prove are_apart(payslips)
+    prove every at, payslip in payslips {
+      after.fits(payslip) and not after.lacks_rate_around(payslip)
+    } by {
+      prove before.fits(before.payslips[at]) and not before.lacks_rate_around(before.payslips[at])
+    }
+
+    prove every day, _ in after.hours {
+      any payslip in payslips { after.reaches(payslip, day) }
+    } by {
+      prove every at, payslip in before.payslips {
+        before.reaches(payslip, day) == after.reaches(payslips[at], day)
+      }
+    }
+
+    prove after.is_acceptable()
+  }
+}
+
+// How a statement lists a payslip, or none if it has no difference.
+spec fn Statement.answer_to(self, payslip: Payslip) -> Replayed? {
+  @payslips[try @payslips.find_where(listed => listed.from == payslip.from)]
+}
+
+spec fn Statement.is_settled_by(self, before: [Payslip], after: [Payslip]) -> Bool {
+  after.size == before.size and every at, payslip in before {
+    after[at].from == payslip.from
+      and after[at].to == payslip.to
+      and cents(after[at].paid)
+        == cents(payslip.paid) + (@answer_to(payslip)?.difference.units else 0)
+  }
+}
+
+proof fn answer_is_its_own(record: Record, payslip: Payslip) {
+  require record.payslips.has(payslip)
+  claim if statement(record) returns owed {
+    if owed.answer_to(payslip) is some(listed) {
+      record.is_replayed_as(payslip, listed) and listed.difference != 0
+    } else {
+      record.cents_earned(payslip) == cents(payslip.paid)
+    }
+  }
+
+  if statement(record) succeeds {
+    prove every other in record.payslips { other.from != payslip.from or other == payslip }
+  }
+}

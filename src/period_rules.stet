@@ -109,3 +109,39 @@ pub proof fn one_more_day(work: Work, from: Int, date: Int) {
     }
   }
 }
+
+// What all the days in `hours` earn.
+pub spec fn Work.cents(self) -> Int { @hours.keys().sum(day => @cents_on(Int(day))) }
+
+pub spec fn Work.cents_between(self, day: Day, from: Int, to: Int) -> Int {
+  if from <= Int(day) <= to { @cents_on(Int(day)) } else { 0 }
+}
+
+// A run of days earns what its entries in `hours` do.
+pub proof fn only_entries_earn(work: Work, from: Int, to: Int) {
+  decreases to - from + 1
+  claim work.cents_in(from, to) == work.hours.keys().sum(day => work.cents_between(day, from, to))
+
+  if from <= to {
+    spec days = work.hours.keys()
+    only_entries_earn(work, from, to - 1)
+    one_more_day(work, from, to)
+    prove days.sum(day => work.cents_between(day, from, to))
+      == days.sum(day => work.cents_between(day, from, to - 1))
+        + days.sum(day => work.cents_between(day, to, to))
+    prove days.sum(day => work.cents_between(day, to, to)) == work.cents_on(to)
+  }
+}
+
+// The days of a week share out just the week's cents.
+pub proof fn days_add_up_to_their_week(work: Work, start: Int, days: Int) {
+  require work.weekday(start) == 0, 0 <= days <= 7
+  claim work.cents_in(start, start + days - 1) == work.week_of(start).cents_in(days)
+
+  if days > 0 {
+    days_add_up_to_their_week(work, start, days - 1)
+    one_more_day(work, start, start + days - 1)
+    prove work.weekday(start + days - 1) == days - 1
+    prove identical(work.week_of(start + days - 1), work.week_of(start))
+  }
+}

@@ -5,6 +5,7 @@ import json { Json }
 import ./calendar { Day, WeekStart, Weekday }
 import ./pay { DayHours, Hours, Money, NoRate, Overtime, Rate, Terms }
 import ./pay_rules { WorkWeek }
+import ./period_rules { Work }
 import ./timeline { Timeline }
 
 // An amount that was paid, or taken back if it's negative.

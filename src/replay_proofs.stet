@@ -108,3 +108,62 @@ proof fn every_payment_counts_once(record: Record, starts: Set<WeekStart>) {
     entry => cents(entry.value),
   )
 }
+
+pub spec fn Record.work(self) -> Work {
+  Work { rates: @rates, rules: @overtime, hours: @hours, week_starts: @week_starts }
+}
+
+pub proof fn weeks_total_their_days(record: Record) {
+  claim if statement(record) succeeds {
+    statement(record).recalculated.units == record.work().cents()
+  }
+
+  if statement(record) succeeds {
+    spec work = record.work()
+    spec starts = record.week_starts_worked().keys()
+    spec days = record.hours.keys()
+    prove every start in starts {
+      record.cents_earned(start)
+        == days.sum(day => work.cents_between(day, Int(start), Int(start) + 6))
+    } by {
+      prove work.weekday(Int(start)) == 0
+      period_rules.days_add_up_to_their_week(work, Int(start), 7)
+      period_rules.only_entries_earn(work, Int(start), Int(start) + 6)
+    }
+
+    prove every day in days {
+      work.cents_on(Int(day))
+        == starts.sum(start => work.cents_between(day, Int(start), Int(start) + 6))
+    } by {
+      one_week_has_the_day(
+        work,
+        record.week_starts_worked(),
+        day,
+        day.week_start(record.week_starts),
+      )
+    }
+
+    sum_by_rows_or_columns(
+      starts,
+      days,
+      (start, day) => work.cents_between(day, Int(start), Int(start) + 6),
+      start => record.cents_earned(start),
+      day => work.cents_on(Int(day)),
+    )
+  }
+}
+
+proof fn one_week_has_the_day(work: Work, starts: Set<WeekStart>, day: Day, own: WeekStart) {
+  require every start in starts { falls_on(start, work.week_starts) }
+  require starts.has(own), Int(own) <= Int(day) < Int(own) + 7
+  claim starts.keys().sum(start => work.cents_between(day, Int(start), Int(start) + 6))
+    == work.cents_on(Int(day))
+
+  prove every start in starts { (Int(start) <= Int(day) < Int(start) + 7) == (start == own) }
+
+  sum_same(
+    starts.keys(),
+    start => work.cents_between(day, Int(start), Int(start) + 6),
+    start => if start == own { work.cents_on(Int(day)) } else { 0 },
+  )
+}
