@@ -103,3 +103,23 @@ pub proof fn no_hour_is_paid_below_its_rate(week: WorkWeek, day: Int) {
     week.pay_on(day) >= rate.units * week.hours_on(day) * 100
   }
 }
+
+// A week's first days depend only on their own hours, and on the rates so far.
+pub proof fn later_days_are_ignored(a: WorkWeek, b: WorkWeek, days: Int) {
+  require a.start == b.start, identical(a.rules, b.rules)
+  require every day: Day {
+    if Int(day) < a.date(days) { a.rates.get(day) == b.rates.get(day) }
+  }
+
+  require every day: Day {
+    if a.start <= Int(day) < a.date(days) { a.hours.get(day) == b.hours.get(day) }
+  }
+
+  claim a.regular_in(days) == b.regular_in(days) and a.pay_in(days) == b.pay_in(days)
+
+  if days > 0 {
+    later_days_are_ignored(a, b, days - 1)
+    timeline.later_changes_are_ignored(a.rates, b.rates, a.date(days - 1))
+    prove a.hours_on(days - 1) == b.hours_on(days - 1)
+  }
+}

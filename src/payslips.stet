@@ -1,5 +1,5 @@
 // Replays an employee's payslips, and compares each with what it paid.
-part payslips_proofs
+part payslips_proofs, payslips_changes
 
 import json { Json }
 import ./calendar { Day, Weekday }

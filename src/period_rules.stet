@@ -145,3 +145,71 @@ pub proof fn days_add_up_to_their_week(work: Work, start: Int, days: Int) {
     prove identical(work.week_of(start + days - 1), work.week_of(start))
   }
 }
+
+// Whether two histories have the same hours in the weeks of a run of days, and the same rates up to
+// its end.
+pub spec fn Work.agrees_on(self, other: Work, from: Int, to: Int) -> Bool {
+  @week_starts == other.week_starts
+    and identical(@rules, other.rules)
+    and (every day: Day {
+      if Int(day) <= to { @rates.get(day) == other.rates.get(day) }
+    })
+    and every day: Day {
+      if @week_of(from).start <= Int(day) < @week_of(to).start + 7 {
+        @hours.get(day) == other.hours.get(day)
+      }
+    }
+}
+
+// Nothing else makes a difference to what those days earn.
+pub proof fn agreeing_runs_earn_the_same(a: Work, b: Work, from: Int, to: Int) {
+  require a.agrees_on(b, from, to)
+  claim a.regular_in(from, to) == b.regular_in(from, to)
+  claim a.overtime_in(from, to) == b.overtime_in(from, to)
+  claim a.cents_in(from, to) == b.cents_in(from, to)
+  claim every rate: Rate {
+    every multiplier: Multiplier {
+      a.hours_at(from, to, rate, multiplier) == b.hours_at(from, to, rate, multiplier)
+    }
+  }
+
+  prove every date in from..=to { is_same_day(a, b, date) } by {
+    prove a.week_of(from).start <= a.week_of(date).start
+    agreeing_days_earn_the_same(a, b, date)
+  }
+}
+
+spec fn is_same_day(a: Work, b: Work, date: Int) -> Bool {
+  a.hours_on(date) == b.hours_on(date)
+    and a.overtime_on(date) == b.overtime_on(date)
+    and a.cents_on(date) == b.cents_on(date)
+    and every rate: Rate {
+      every multiplier: Multiplier {
+        a.hours_on_at(date, rate, multiplier) == b.hours_on_at(date, rate, multiplier)
+      }
+    }
+}
+
+proof fn agreeing_days_earn_the_same(a: Work, b: Work, date: Int) {
+  require a.agrees_on(b, date, date)
+  claim is_same_day(a, b, date)
+
+  timeline.later_changes_are_ignored(a.rates, b.rates, date)
+  pay_rules.later_days_are_ignored(a.week_of(date), b.week_of(date), a.weekday(date))
+  pay_rules.later_days_are_ignored(a.week_of(date), b.week_of(date), a.weekday(date) + 1)
+}
+
+pub proof fn there_is_one_set_of_lines(work: Work, from: Int, to: Int, a: [Line], b: [Line]) {
+  require work.has_lines(from, to, a), work.has_lines(from, to, b)
+  claim a == b
+
+  prove every line in a { b.has(line) } by {
+    prove b.any(other => other.rate == line.rate and other.multiplier == line.multiplier)
+  }
+
+  prove every line in b { a.has(line) } by {
+    prove a.any(other => other.rate == line.rate and other.multiplier == line.multiplier)
+  }
+
+  lines.lines_have_one_order(a, b)
+}

@@ -1,0 +1,86 @@
+// What can't change a payslip's answer: the other payslips that are sent, and a later raise.
+part of payslips
+
+pub proof fn other_payslips_are_ignored(a: Record, b: Record, payslip: Payslip) {
+  require a.payslips.has(payslip), b.payslips.has(payslip)
+  require a.week_starts == b.week_starts,
+    identical(a.rates, b.rates),
+    identical(a.overtime, b.overtime)
+  require every day: Day {
+    if a.reaches(payslip, day) { a.hours.get(day) == b.hours.get(day) }
+  }
+
+  claim a.cents_earned(payslip) == b.cents_earned(payslip)
+  claim if statement(a) succeeds and statement(b) succeeds {
+    statement(a).answer_to(payslip) == statement(b).answer_to(payslip)
+  }
+
+  prove every day: Day {
+    a.reaches(payslip, day)
+      == (a.work().week_of(Int(payslip.from)).start
+        <= Int(day)
+        < a.work().week_of(Int(payslip.to)).start + 7)
+  }
+
+  agreeing_records_answer_alike(a, b, payslip)
+}
+
+// Whatever is done to the rates from `effective` onward, a payslip that ended before then comes
+// back exactly as it did, even if the change is in its last week.
+pub proof fn raise_leaves_earlier_payslips_alone(
+  before: Record,
+  rates: Map<Day, Rate>,
+  effective: Day,
+  payslip: Payslip,
+) {
+  require before.payslips.has(payslip), payslip.to < effective
+  require every from: Day {
+    if from < effective { rates.get(from) == before.rates.get(from) }
+  }
+
+  spec after = Record { ..before, rates }
+  claim if statement(before) succeeds and statement(after) succeeds {
+    statement(after).answer_to(payslip) == statement(before).answer_to(payslip)
+  }
+
+  agreeing_records_answer_alike(after, before, payslip)
+}
+
+// Rates may be added or changed, but if one is removed, some hours may be left with none.
+pub proof fn raise_is_accepted(before: Record, rates: Map<Day, Rate>) {
+  require every from, _ in before.rates { rates.has(from) }
+
+  spec after = Record { ..before, rates }
+  claim if statement(before) succeeds { statement(after) succeeds }
+
+  prove every date: Int {
+    if after.work().lacks_rate_on(date) { before.work().lacks_rate_on(date) }
+  }
+
+  prove every payslip in before.payslips {
+    if after.lacks_rate_around(payslip) { before.lacks_rate_around(payslip) }
+  }
+}
+
+proof fn agreeing_records_answer_alike(a: Record, b: Record, payslip: Payslip) {
+  spec from = Int(payslip.from)
+  spec to = Int(payslip.to)
+
+  require a.payslips.has(payslip), b.payslips.has(payslip), a.work().agrees_on(b.work(), from, to)
+
+  claim a.cents_earned(payslip) == b.cents_earned(payslip)
+  claim if statement(a) succeeds and statement(b) succeeds {
+    statement(a).answer_to(payslip) == statement(b).answer_to(payslip)
+  }
+
+  period_rules.agreeing_runs_earn_the_same(a.work(), b.work(), from, to)
+  answer_is_its_own(a, payslip)
+  answer_is_its_own(b, payslip)
+  if statement(a) succeeds
+      and statement(b) succeeds
+      and statement(a).answer_to(payslip) is some(in_a)
+      and statement(b).answer_to(payslip) is some(in_b) {
+    prove a.work().has_lines(from, to, in_b.lines)
+    period_rules.there_is_one_set_of_lines(a.work(), from, to, in_a.lines, in_b.lines)
+  }
+}
