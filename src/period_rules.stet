@@ -213,3 +213,21 @@ pub proof fn there_is_one_set_of_lines(work: Work, from: Int, to: Int, a: [Line]
 
   lines.lines_have_one_order(a, b)
 }
+
+// However a week is rounded, no day costs the employee money, or is a whole cent from what it
+// earned.
+pub proof fn rounding_moves_less_than_a_cent(work: Work, date: Int) {
+  spec earned = work.week_of(date).pay_on(work.weekday(date))
+  claim work.cents_on(date) >= 0
+  claim earned - 1_000_000 < work.cents_on(date) * 1_000_000 < earned + 1_000_000
+
+  never_negative(work.week_of(date), work.weekday(date) + 1)
+  never_negative(work.week_of(date), work.weekday(date))
+}
+
+proof fn never_negative(week: WorkWeek, days: Int) {
+  claim week.pay_in(days) >= 0 and week.pay_on(days) >= 0
+
+  pay_rules.no_hour_is_paid_below_its_rate(week, days)
+  if days > 0 { never_negative(week, days - 1) }
+}
