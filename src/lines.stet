@@ -62,10 +62,3 @@ pub fn Timesheet.lines(self) -> List<Line> {
     Line { rate, multiplier, hours, amount: pay.nearest_cent(parts) }
   })
 }
-
-pub proof fn lines_have_one_order(a: [Line], b: [Line]) {
-  require is_ascending(a), is_ascending(b)
-  require every line in a { b.has(line) }
-  require every line in b { a.has(line) }
-  claim a == b
-}

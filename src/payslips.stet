@@ -137,11 +137,6 @@ fn Record.check_payslips(self, in_order: [Payslip]) fails BadPayslip {
   claim if succeeds { are_in_order(in_order) }
 
   for at, payslip in in_order {
-    invariant every earlier in 0..at { @fits(in_order[earlier]) }
-    invariant every later in 0..at {
-      every earlier in 0..later { in_order[earlier].to < in_order[later].from }
-    }
-
     (from, to) = (payslip.from, payslip.to)
     if to < from { fail BadPayslip.backward(from) }
     if Int(to) - Int(from) >= max_days { fail BadPayslip.too_long(from) }

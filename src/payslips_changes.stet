@@ -15,13 +15,6 @@ pub proof fn other_payslips_are_ignored(a: Record, b: Record, payslip: Payslip) 
     statement(a).answer_to(payslip) == statement(b).answer_to(payslip)
   }
 
-  prove every day: Day {
-    a.reaches(payslip, day)
-      == (a.work().week_of(Int(payslip.from)).start
-        <= Int(day)
-        < a.work().week_of(Int(payslip.to)).start + 7)
-  }
-
   agreeing_records_answer_alike(a, b, payslip)
 }
 

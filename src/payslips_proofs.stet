@@ -86,15 +86,6 @@ proof fn every_day_counts_once(record: Record, in_order: [Payslip], outside: [Da
   }
 
   claim every day in outside { record.hours.has(day) }
-
-  prove every day: Day { in_order.count(payslip => payslip.covers(day)) <= 1 } by {
-    at_most_one_covers(in_order, day)
-  }
-}
-
-proof fn at_most_one_covers(payslips: [Payslip], day: Day) {
-  require are_apart(payslips)
-  claim payslips.count(payslip => payslip.covers(day)) <= 1
 }
 
 // Payslips that cover all of an employee's hours total what the same hours do by weeks.
@@ -129,14 +120,6 @@ proof fn payslips_total_their_days(record: Record) {
     period_rules.only_entries_earn(work, Int(payslip.from), Int(payslip.to))
   }
 
-  prove every day in days {
-    work.cents_on(Int(day))
-      == record.payslips.sum(payslip => work.cents_between(day, Int(payslip.from), Int(payslip.to)))
-  } by {
-    at_most_one_covers(record.payslips, day)
-    prove record.payslips.count(payslip => payslip.covers(day)) == 1
-  }
-
   sum_by_rows_or_columns(
     record.payslips,
     days,
@@ -157,24 +140,8 @@ pub proof fn nothing_is_owed_twice(before: Record, payslips: List<Payslip>) {
   }
 
   if statement(before) returns owed and owed.is_settled_by(before.payslips, payslips) {
-    prove identical(after.work(), before.work())
     prove every at, payslip in payslips { after.cents_earned(payslip) == cents(payslip.paid) } by {
       answer_is_its_own(before, before.payslips[at])
-    }
-
-    prove are_apart(payslips)
-    prove every at, payslip in payslips {
-      after.fits(payslip) and not after.lacks_rate_around(payslip)
-    } by {
-      prove before.fits(before.payslips[at]) and not before.lacks_rate_around(before.payslips[at])
-    }
-
-    prove every day, _ in after.hours {
-      any payslip in payslips { after.reaches(payslip, day) }
-    } by {
-      prove every at, payslip in before.payslips {
-        before.reaches(payslip, day) == after.reaches(payslips[at], day)
-      }
     }
 
     prove after.is_acceptable()
@@ -203,9 +170,5 @@ proof fn answer_is_its_own(record: Record, payslip: Payslip) {
     } else {
       record.cents_earned(payslip) == cents(payslip.paid)
     }
-  }
-
-  if statement(record) succeeds {
-    prove every other in record.payslips { other.from != payslip.from or other == payslip }
   }
 }

@@ -78,9 +78,6 @@ fn RunningTotal.add(
 
   spec week = work.week_of(date)
   spec offset = work.weekday(date)
-  prove offset == 6
-    or (work.weekday(date + 1) == offset + 1 and identical(work.week_of(date + 1), week))
-  prove offset < 6 or work.weekday(date + 1) == 0
   prove week.date(offset) == date
 
   worked = hours.get(day) else return none

@@ -141,8 +141,6 @@ pub proof fn days_add_up_to_their_week(work: Work, start: Int, days: Int) {
   if days > 0 {
     days_add_up_to_their_week(work, start, days - 1)
     one_more_day(work, start, start + days - 1)
-    prove work.weekday(start + days - 1) == days - 1
-    prove identical(work.week_of(start + days - 1), work.week_of(start))
   }
 }
 
@@ -196,22 +194,13 @@ proof fn agreeing_days_earn_the_same(a: Work, b: Work, date: Int) {
 
   timeline.later_changes_are_ignored(a.rates, b.rates, date)
   pay_rules.later_days_are_ignored(a.week_of(date), b.week_of(date), a.weekday(date))
-  pay_rules.later_days_are_ignored(a.week_of(date), b.week_of(date), a.weekday(date) + 1)
 }
 
 pub proof fn there_is_one_set_of_lines(work: Work, from: Int, to: Int, a: [Line], b: [Line]) {
   require work.has_lines(from, to, a), work.has_lines(from, to, b)
   claim a == b
 
-  prove every line in a { b.has(line) } by {
-    prove b.any(other => other.rate == line.rate and other.multiplier == line.multiplier)
-  }
-
-  prove every line in b { a.has(line) } by {
-    prove a.any(other => other.rate == line.rate and other.multiplier == line.multiplier)
-  }
-
-  lines.lines_have_one_order(a, b)
+  prove every line in b { a.has(line) }
 }
 
 // However a week is rounded, no day costs the employee money, or is a whole cent from what it
@@ -222,12 +211,10 @@ pub proof fn rounding_moves_less_than_a_cent(work: Work, date: Int) {
   claim earned - 1_000_000 < work.cents_on(date) * 1_000_000 < earned + 1_000_000
 
   never_negative(work.week_of(date), work.weekday(date) + 1)
-  never_negative(work.week_of(date), work.weekday(date))
 }
 
 proof fn never_negative(week: WorkWeek, days: Int) {
   claim week.pay_in(days) >= 0 and week.pay_on(days) >= 0
 
-  pay_rules.no_hour_is_paid_below_its_rate(week, days)
   if days > 0 { never_negative(week, days - 1) }
 }

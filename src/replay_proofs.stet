@@ -47,7 +47,6 @@ pub proof fn nothing_is_owed_twice(before: Record, paid: Map<WeekStart, List<Pay
   }
 
   prove every start: WeekStart { after.cents_earned(start) == before.cents_earned(start) }
-  prove every start in before.week_starts_worked() { after.week_starts_worked().has(start) }
   prove if statement(before) succeeds and settles(statement(before).weeks, before, after) {
     every start in before.week_starts_worked() {
       after.cents_paid(start) == before.cents_earned(start)
@@ -126,7 +125,6 @@ pub proof fn weeks_total_their_days(record: Record) {
       record.cents_earned(start)
         == days.sum(day => work.cents_between(day, Int(start), Int(start) + 6))
     } by {
-      prove work.weekday(Int(start)) == 0
       period_rules.days_add_up_to_their_week(work, Int(start), 7)
       period_rules.only_entries_earn(work, Int(start), Int(start) + 6)
     }
@@ -160,10 +158,4 @@ proof fn one_week_has_the_day(work: Work, starts: Set<WeekStart>, day: Day, own:
     == work.cents_on(Int(day))
 
   prove every start in starts { (Int(start) <= Int(day) < Int(start) + 7) == (start == own) }
-
-  sum_same(
-    starts.keys(),
-    start => work.cents_between(day, Int(start), Int(start) + 6),
-    start => if start == own { work.cents_on(Int(day)) } else { 0 },
-  )
 }
