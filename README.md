@@ -1,5 +1,5 @@
 # Back pay
-A TCP server for a payroll bureau. The bureau sends employees' dated rates, hours, overtime rules and past payments. The server replays their weeks, and streams back what each is still owed. It keeps nothing, so sending an employee again gives the same answer.
+A TCP server for a payroll bureau. The bureau sends employees' dated rates, hours, overtime rules and past payments. The server replays their weeks, compares them with what was paid by the week or by the payslip, and streams back what each is still owed. It keeps nothing, so sending an employee again gives the same answer.
 
     stet build
     tmp/main --listen 127.0.0.1:9000
@@ -30,7 +30,7 @@ Each batch is one line of JSON, of at most 16 MiB and 250,000 records. Split a l
       "paid": {"2026-03-02": [380, 5.25]}
     }]}
 
-Names and ids have 1 to 200 bytes. Every field is required, apart from the two thresholds. Dates may come in any order, but only once in each field. Numbers are exact decimals, and may be in quotes.
+Names and ids have 1 to 200 bytes. Every field is required, apart from the two thresholds, and a record gives either `paid` or [`payslips`](#payslips). Dates may come in any order, but only once in each field. Numbers are exact decimals, and may be in quotes.
 
 A record has no usable id if it isn't an object, or its id is missing, given twice, not a valid name, or shared with another record in the batch. It's rejected in its turn, and replies name it by its position in `employees`, counted from 0.
 
@@ -45,6 +45,36 @@ For an employee who never gets overtime, send `"overtime": {}`. To end it from a
 
 Every week that has an entry in `hours` is replayed, so send only the weeks that a change may affect, or all of them. An hour is overtime if the day has already had `daily_after` hours, or the week has already had `weekly_after` regular hours. It earns that day's rate, times that day's multiplier if it's overtime. A week's total is rounded to the nearest cent.
 
+## Payslips
+If pay is fortnightly, monthly or irregular, send `payslips` in place of `paid`. Here is examples/monthly.jsonl, in which April begins on a Wednesday:
+
+    {"employer": "acme", "batch": "april", "employees": [{
+      "id": "bob",
+      "week_starts": "monday",
+      "rates": {"2026-01-01": 20},
+      "overtime": {"2026-01-01": {"weekly_after": 40, "multiplier": 1.5}},
+      "hours": {"2026-03-30": 10, "2026-03-31": 10, "2026-04-01": 10, "2026-04-02": 10, "2026-04-03": 10},
+      "payslips": [{"from": "2026-04-01", "to": "2026-04-30", "paid": [600]}]
+    }]}
+
+Its result is:
+
+    {"type":"result","employer":"acme","batch":"april","employee":"bob","recalculated":700.00,"paid":600.00,"back_pay":100.00,"payslips":[{"from":"2026-04-01","to":"2026-04-30","regular_hours":20.00,"overtime_hours":10.00,"recalculated":700.00,"paid":600.00,"difference":100.00,"lines":[{"rate":20.0000,"multiplier":1.00,"hours":20.00,"amount":400.00},{"rate":20.0000,"multiplier":1.50,"hours":10.00,"amount":300.00}],"rounding":0.00}],"outside":["2026-03-30","2026-03-31"]}
+
+A payslip has just those three fields. It covers 1 to 366 days, counting both `from` and `to`. Its `paid` is like a week's list, so it includes earlier corrections, and may be empty. Payslips may come in any order, differ in length and leave gaps. The employee is rejected if one ends before it begins, is too long, shares a day with another, or covers no entry in `hours`. An entry of 0 hours counts. The reason names the payslip's `from`.
+
+Overtime still goes by the day and the week, so still send whole weeks. A day's pay belongs to the payslip that covers it. An entry in `hours` that no payslip covers is an outside day, if a payslip covers some day of its week. It needs a rate and counts toward overtime like any other day, but its pay is in none of the result's amounts. Any other such entry rejects the employee, and the reason names the earliest.
+
+A week comes to the same cents however it's divided. Its running total, with any outside days, is rounded at the end of each day, and half a cent goes up. A day's pay is that, less the day before's rounded total.
+
+| In the result | What it holds |
+|-|-|
+| `recalculated`, `paid`, `back_pay` | The totals of every payslip in the record |
+| `payslips` | Those that have a difference, oldest first |
+| A payslip's `lines` | One for each rate and multiplier that has any hours, ascending by rate and then multiplier. Regular hours have the multiplier 1, and share a line with any overtime at 1. The `amount` is the product of the other three, to the nearest cent, with half going up |
+| A payslip's `rounding` | Its `recalculated`, less its lines' amounts |
+| `outside` | The outside days, oldest first. It's there even if it's empty |
+
 ## Replies
 Each reply is a line of JSON with a `type`. Batches are accepted or refused in the order they were sent.
 
@@ -52,7 +82,7 @@ Each reply is a line of JSON with a `type`. Batches are accepted or refused in t
 |-|-|
 | `accepted` | Each of the batch's records, which `employees` counts, will get a `result` or a `rejected`, or be named in a `resend` |
 | `refused` | Nothing in this batch will be done, for the given `reason`, such as too many records. It has no `employer` or `batch` if the line wasn't a batch at all. Either way, the server reads on |
-| `result` | One employee's totals and `back_pay`, and the `weeks` that have a difference, oldest first |
+| `result` | One employee's totals and `back_pay`, and the `weeks` that have a difference, oldest first. A record with `payslips` gets `payslips` and `outside` in place of `weeks` |
 | `rejected` | One employee's record is wrong, for the given `reason`. Mend it and send it again. If it has no usable id, there's a `position` in place of `employee` |
 | `finished` | Everyone in the batch has been answered |
 | `resend` | The server is shutting down, and hasn't started on these `employees` of the batch, or on the records at these `positions`, which have no usable id. `positions` is ascending, and left out if it's empty |
@@ -68,12 +98,25 @@ The server then sends `closing`, and ends its sending side. It keeps the connect
 So a bureau has about 20 seconds to read its list. If the bureau takes longer, or the connection breaks, discard any last line that has no newline, and resend everyone who has no answer.
 
 ## What's proved
-These hold for every record whose calculation returns. src/pay_rules.stet states the pay rules that they refer to.
+These hold for every record whose calculation returns. src/pay_rules.stet and src/period_rules.stet state the pay rules that they refer to.
+
+For a record with `paid`:
 - Back pay is what the record's weeks earn, less every payment in it, to the cent. Each week with a difference is listed once, oldest first, with the right hours and amounts, and those differences add up to the back pay.
 - Once those differences have been paid, the same history is accepted, and has no back pay. The date that names any day's week reads back as that week, so it can be used in `paid`.
 - If the rates change from a date onward, each week that ended before it comes back exactly as it did. In the week of the change, the earlier days earn what they did, before the week is rounded. Rates never change which hours are overtime, and adding or changing one never gets a record rejected.
 - Each day with hours is in exactly one of the weeks that are replayed. A week's regular and overtime hours add up to the hours worked, and no day earns less than its hours at its rate.
 - A record that has a usable id, and has been read, is rejected only for hours with no rate, or a payment for no week that has hours.
+
+For a record with `payslips`:
+- Back pay is what the payslips' days earn, less every payment on them, to the cent. Each payslip with a difference is listed once, oldest first, with the right hours, amounts and lines. Its lines and `rounding` add up to its pay, and the differences add up to the back pay.
+- Payslips that cover all the hours total what the same hours do by weeks. Dividing a week's cents moves each day's pay by less than a cent, and never below 0.
+- With the same terms, and the same hours in its weeks, a payslip has the same answer in any two records that are accepted, whichever others they have.
+- Each day in `hours` is on exactly one payslip, or else is named once in `outside`, which is in order and has no other days.
+- Once each difference has been added to its payslip's `paid`, the same history is accepted, and has no back pay or differences.
+- If the rates change from a date onward, each payslip that ended before it comes back exactly as it did. Adding or changing a rate never gets a record rejected.
+- A record that has a usable id, and has been read, is rejected just when a payslip or an entry in `hours` breaks a rule under Payslips, or hours have no rate.
+
+For batches and connections:
 - Once a batch's ids have been read, each record that shares one goes by its own position, and no other record is changed.
 - The backlog gives up each employee that it took in exactly once, either for a turn or in the list to resend, by id or by position. A turn carries that employee's own record, and is marked as ending the batch for its last employee and no other.
 - For each turn, the session sends one answer under that employer, batch and id or position: the record's whole statement if it has a usable id and can be read and replayed, and otherwise a rejection. `finished` follows just when the turn ends the batch. Each list to resend is sent once, unchanged. A connection that fails may cut those replies short, and these proofs stop before a reply is written as JSON.
@@ -82,6 +125,7 @@ These hold for every record whose calculation returns. src/pay_rules.stet states
 
 ## What's only tested
 - Reading and writing JSON, and dates apart from the above. Whole replies are compared with a slow model, on generated histories, and their differences are sent back as payments.
+- Telling a record with `payslips` from one with `paid`, rejecting one with both or neither, and which date a rejection names.
 - Splitting a line into employees, reading their ids, and numbering the records whose ids can't be read.
 - Skipping blank lines, and reading on after a line that's refused.
 - That each reply reaches the bureau, that each accepted batch goes into the backlog, and that the session empties its backlog before it closes. The tests use a simulated network, and real sockets with SIGTERM under load.
@@ -90,7 +134,7 @@ These hold for every record whose calculation returns. src/pay_rules.stet states
 - The limits on time, connections, lines and reading ahead.
 - That nothing overflows. Arithmetic is checked as it runs, and the tests use the largest values that fit in a line.
 
-On four cores, a connection answers about 8,000 employees a second, each with a year of history. It then holds about 130 MB, and the worst input that was tried took 470 MB.
+On four cores, a connection answers about 8,000 employees a second, each with a year of history, or about 7,000 with monthly payslips. It then holds about 130 MB, and the worst input that was tried took 470 MB.
 
 ## The code
-In src/, `session` serves a connection, `batch` reads a line, `backlog` decides whose turn it is, and `reply` builds the answer. `replay` compares an employee's weeks with their payments, using `pay`, `timeline` and `calendar`.
+In src/, `session` serves a connection, `batch` reads a line, `backlog` decides whose turn it is, and `reply` builds the answer. `replay` compares an employee's weeks with their payments, using `pay`, `timeline` and `calendar`. `payslips` does the same by payslip, using `period` for what a run of days earns and `lines` to break it down.
