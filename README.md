@@ -134,7 +134,7 @@ For batches and connections:
 - The limits on time, connections, lines and reading ahead.
 - That nothing overflows. Arithmetic is checked as it runs, and the tests use the largest values that fit in a line.
 
-On four cores, a connection answers about 8,000 employees a second, each with a year of history, or about 7,000 with monthly payslips. It then holds about 130 MB, and the worst input that was tried took 470 MB.
+On four cores, a connection answers about 8,000 employees a second, each with a year of history, or about a third fewer with monthly payslips. It then holds about 130 MB, and the worst input that was tried took 470 MB.
 
 ## The code
 In src/, `session` serves a connection, `batch` reads a line, `backlog` decides whose turn it is, and `reply` builds the answer. `replay` compares an employee's weeks with their payments, using `pay`, `timeline` and `calendar`. `payslips` does the same by payslip, using `period` for what a run of days earns and `lines` to break it down.
