@@ -1,7 +1,7 @@
 # Notes
 
 ## Open questions about the spec
-None.
+- Should an urgent batch also go ahead of other employers' ordinary batches? The ticket says "the ordinary batches that are waiting", but any batch may be urgent, so a large employer could then hold up a small one, with one urgent batch or many little ones. Rule 6 forbids that. So an urgent batch goes ahead of all its own employer's ordinary batches, and employers still get equal effort. A leaver waits for at most about her own record's worth of each other employer.
 
 ## Rules that must always hold
 1. My back pay is my recalculated pay minus everything I've been paid, earlier corrections included, to the cent. Once it's been paid, by the week or by the payslip, my record is still accepted, and asking again gives nothing.
@@ -9,9 +9,11 @@ None.
 3. Every hour that I worked is paid once, as a regular hour or as overtime. With payslips, every day's hours are on exactly one of them, or the day is named in `outside`.
 4. An employee comes back complete or not at all, and one bad record doesn't spoil the others. That covers every record in an accepted batch, whatever its id.
 5. Each record of an accepted batch is either answered or, at a shutdown, named to resend, exactly once, by id or by position: never both, and never neither.
-6. A large employer doesn't hold up a small one, however it splits its batches. That covers every small employer, however far back it was sent, once its batch has been read.
+6. A large employer doesn't hold up a small one, however it splits its batches. That covers every small employer, however far back it was sent, once its batch has been read, and whichever batches are urgent.
 7. A refused line never costs me the batches that I send after it.
 8. How my days are divided never changes what they earn. Payslips that cover all my hours total what my weeks do, and with the same hours in its weeks, a payslip's answer never depends on which others are sent.
+9. Once my urgent batch has been accepted, I don't wait for the rest of my employer's month end: nobody in its ordinary batches is started before me.
+10. Marking my batch urgent changes when I'm answered, and never what I'm told.
 
 ## Other rules
 - Overtime multiplies the rate of the day on which it was worked, and not the week's average.
@@ -28,7 +30,9 @@ None.
 - A record that gives its id twice has none, so it doesn't spoil another record that has that id.
 - A first line of HTTP, TLS or STUN is refused like any other, and the server reads on. So a web page in a browser that can reach the server can send it batches, though it can't read the replies.
 - A day of 0 hours needs no rate, even if it's an outside day.
-- An unknown field rejects an employee, since it may be a misspelled rule. Beside `employer`, `batch` and `employees`, it's ignored.
+- An unknown field rejects an employee, since it may be a misspelled rule. Beside `employer`, `batch`, `urgent` and `employees`, it's ignored.
+- A line that gives `urgent` twice isn't a batch, like one that repeats any of the other three, so its refusal has no names. A batch with a bad `urgent` and too many records is told of `urgent`.
+- When two employers are equally due for a turn, an urgent batch goes before an ordinary one.
 - Dates run from the year 1 to 9999. The first week may begin in the last days of the year 0, and is listed and paid under that date.
 - A bureau is disconnected after 60 seconds in which it reads none of its replies, or sends nothing while it's owed nothing. TCP only shows reading in large steps, so under a few KB a second may count as none.
 - When the server ends a connection for an overlong line, the bureau has 60 seconds to read what's left, and anything more that it sends is discarded.
