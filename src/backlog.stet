@@ -5,6 +5,7 @@
 // first goes next. An employer with nothing waiting starts from the clock's present time, so it's
 // neither owed for being away nor held to account for earlier work.
 import json { Json }
+import sorted { SortedMap }
 import ./batch { Batch, Employee, Name }
 
 // What even the smallest record costs, in the same units as a byte of one.
@@ -13,21 +14,30 @@ const effort_per_employee = 256
 // Reading the record is most of the work, and the rest grows in step with it.
 fn effort(employee: Employee) -> Int { effort_per_employee + employee.record.size }
 
-// `due` is for the first of the employees that are waiting.
-type OpenBatch { number: Int, employer: Name, name: Name, waiting: Deque<Employee>, due: Int }
+type OpenBatch { number: Int, employer: Name, name: Name, waiting: Deque<Employee> }
 
-fn is_due_before(a: OpenBatch, b: OpenBatch) -> Bool { (a.due, a.number) < (b.due, b.number) }
+fn goes_before(a: OpenBatch, b: OpenBatch) -> Bool { a.number < b.number }
+
+// One employer's batches.
+type Queue {
+  batches: Heap<OpenBatch> = Heap(),
+  since: Int,  // when its first employee came to the front
+}
+  claim every open in @batches.items() { not open.waiting.is_empty() }
+
+// Where a queue stands among the others: when its first employee is due, and their batch's number.
+type Place = (Int, Int)
 
 pub type Backlog {
-  batches: Heap<OpenBatch> = Heap(),
+  queues: Map<Name, Queue> = Map(),
+  schedule: SortedMap<Place, Name> = SortedMap(),  // each queue's employer, under its place
   batches_added: Int = 0,
   clock: Int = 0,
-  last_due: Map<Name, Int> = Map(),  // for each employer that has someone waiting
   pub readonly effort_left: Int = 0,
   pub readonly reading_lead: Int = 0,  // bytes that were read, less the effort of the turns since
 }
   // So a backlog is empty as soon as nobody is waiting.
-  claim every open in @batches.items() { not open.waiting.is_empty() }
+  claim every _, queue in @queues { not queue.batches.is_empty() }
 
 pub data Turn { employer: Name, batch: Name, employee: Employee, ends_batch: Bool }
 
@@ -46,7 +56,7 @@ pub fn Backlog.is_empty(self) -> Bool {
     every turn: Turn { @turns_owed(turn) == 0 }
   }
 
-  @batches.is_empty()
+  @queues.is_empty()
 }
 
 // Reading a line makes everyone wait, even if it adds nobody.
@@ -69,21 +79,14 @@ pub fn Backlog.add(edit self, take batch: Batch) {
   }
 
   Batch { employer, name, employees } = take batch
-  start = @last_due.get(employer) else @clock
-  due = start + effort(employees.first() else return)
-  total = employees.sum(employee => effort(employee))
-  @last_due[employer] = start + total
-  @effort_left += total
+  if employees.is_empty() { return }
+  @effort_left += employees.sum(employee => effort(employee))
   @batches_added += 1
 
-  var waiting = Deque<Employee>()
-  for at, employee in take employees {
-    invariant identical(waiting.items(), (old batch).employees[..at])
-
-    waiting.push_back(employee)
-  }
-
-  @batches.push(OpenBatch { number: @batches_added, employer, name, waiting, due }, is_due_before)
+  open = OpenBatch { number: @batches_added, employer, name, waiting: Deque.of(employees) }
+  edit queue = @queues.get_or_insert(employer, Queue { since: @clock })
+  queue.batches.push(open, goes_before)
+  if queue.place() is some(place) { _ = @schedule.put(place, employer) }
 }
 
 // Removes the employee whose turn it is.
@@ -105,20 +108,29 @@ pub fn Backlog.next(edit self) -> Turn? {
     (old self).turns_owed(turn) == @turns_owed(turn) + if result == turn { 1 } else { 0 }
   }
 
-  var open = try @batches.pop(is_due_before)
-  spec whole = open
-  spec others = @batches.items()
-  prove every owed: Turn {
-    (old self).turns_owed(owed)
-      == owed.count_in_all(others)
-        + owed.count_in(whole.employer, whole.name, whole.waiting.items())
+  if @is_empty() { return none }
+  first = @schedule.pop_first() else panic("every queue has a place")
+  employer = first.value
+  @clock = first.key.0
+
+  edit queue = @queues[employer]
+  turn = queue.next(@clock)
+  if queue.place() is some(place) {
+    _ = @schedule.put(place, employer)
+  } else {
+    @queues.swap_remove(employer)
   }
 
+  @effort_left -= effort(turn.employee)
+  @reading_lead = max(@reading_lead - effort(turn.employee), 0)
+  turn
+}
+
+fn Queue.next(edit self, now: Int) -> Turn {
+  var open = @batches.pop(goes_before) else panic("a queue has a batch")
+  spec whole = open
   employee = open.waiting.pop_front() else panic("an open batch has someone waiting")
-  @clock = open.due
-  @effort_left -= effort(employee)
-  @reading_lead = max(@reading_lead - effort(employee), 0)
-  if @last_due.get(open.employer) == open.due { @last_due.swap_remove(open.employer) }
+  @since = now
 
   turn = Turn {
     employer: open.employer,
@@ -128,18 +140,14 @@ pub fn Backlog.next(edit self) -> Turn? {
   }
 
   proof first_turn_leaves_the_rest(turn, whole.waiting.items(), open.waiting.items())
-  if open.waiting.first() is some(following) {
-    open.due += effort(following)
-    @batches.push(open, is_due_before)
-  }
-
-  prove every owed: Turn {
-    @turns_owed(owed)
-      == owed.count_in_all(others)
-        + owed.count_in(turn.employer, turn.batch, whole.waiting.items()[1..])
-  }
-
+  if not turn.ends_batch { @batches.push(open, goes_before) }
   turn
+}
+
+// An empty queue has no place.
+fn Queue.place(self) -> Place? {
+  open = try @batches.peek()
+  (@since + effort(open.waiting[0]), open.number)
 }
 
 // `positions` has the records with no usable id.
@@ -154,7 +162,11 @@ pub fn Backlog.hand_back(edit self) -> List<Unstarted> {
     result.sum(unstarted => who.count_named(unstarted)) == (old self).count(who)
   }
 
-  var batches = replace(edit self, Backlog()).batches.into_list()
+  var batches = List<OpenBatch>()
+  for (_, queue) in take replace(edit self, Backlog()).queues.into_list() {
+    batches.append(queue.batches.into_list())
+  }
+
   batches.sort_by(open => open.number)
   batches.map(open => open.unstarted())
 }
@@ -215,8 +227,12 @@ spec fn Ticket.count_named(self, unstarted: Unstarted) -> Int {
   }
 }
 
+spec fn Ticket.count_in_all(self, batches: [OpenBatch]) -> Int {
+  batches.sum(open => @count_in(open.employer, open.name, open.waiting.items()))
+}
+
 spec fn Backlog.count(self, who: Ticket) -> Int {
-  @batches.items().sum(open => who.count_in(open.employer, open.name, open.waiting.items()))
+  @queues.values().sum(queue => who.count_in_all(queue.batches.items()))
 }
 
 // Each of a batch's employees is owed a turn with their own record. The last one's ends the batch,
@@ -239,7 +255,9 @@ spec fn Turn.count_in_all(self, batches: [OpenBatch]) -> Int {
   batches.sum(open => @count_in(open.employer, open.name, open.waiting.items()))
 }
 
-spec fn Backlog.turns_owed(self, turn: Turn) -> Int { turn.count_in_all(@batches.items()) }
+spec fn Backlog.turns_owed(self, turn: Turn) -> Int {
+  @queues.values().sum(queue => turn.count_in_all(queue.batches.items()))
+}
 
 proof fn first_turn_leaves_the_rest(turn: Turn, employees: [Employee], rest: [Employee]) {
   require identical(employees, [turn.employee] + rest), turn.ends_batch == rest.is_empty()

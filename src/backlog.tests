@@ -146,6 +146,6 @@ test "everyone is served once, in order, and no employer gets far ahead" (steps:
 
   // Nothing is kept for an employer that has gone.
   if backlog.is_empty() {
-    expect backlog.last_due.is_empty() and backlog.effort_left == 0
+    expect backlog.queues.is_empty() and backlog.schedule.is_empty() and backlog.effort_left == 0
   }
 }
