@@ -14,7 +14,13 @@ const effort_per_employee = 256
 // Reading the record is most of the work, and the rest grows in step with it.
 fn effort(employee: Employee) -> Int { effort_per_employee + employee.record.size }
 
-type OpenBatch { number: Int, employer: Name, name: Name, waiting: Deque<Employee> }
+type OpenBatch {
+  number: Int,
+  employer: Name,
+  name: Name,
+  is_urgent: Bool,
+  waiting: Deque<Employee>,
+}
 
 fn goes_before(a: OpenBatch, b: OpenBatch) -> Bool { a.number < b.number }
 
@@ -78,12 +84,19 @@ pub fn Backlog.add(edit self, take batch: Batch) {
         + turn.count_in((old batch).employer, (old batch).name, (old batch).employees)
   }
 
-  Batch { employer, name, employees } = take batch
+  Batch { employer, name, employees, is_urgent } = take batch
   if employees.is_empty() { return }
   @effort_left += employees.sum(employee => effort(employee))
   @batches_added += 1
 
-  open = OpenBatch { number: @batches_added, employer, name, waiting: Deque.of(employees) }
+  open = OpenBatch {
+    number: @batches_added,
+    employer,
+    name,
+    is_urgent,
+    waiting: Deque.of(employees),
+  }
+
   edit queue = @queues.get_or_insert(employer, Queue { since: @clock })
   queue.batches.push(open, goes_before)
   if queue.place() is some(place) { _ = @schedule.put(place, employer) }
@@ -151,7 +164,13 @@ fn Queue.place(self) -> Place? {
 }
 
 // `positions` has the records with no usable id.
-pub data Unstarted { employer: Name, batch: Name, employees: List<Name>, positions: List<Int> = [] }
+pub data Unstarted {
+  employer: Name,
+  batch: Name,
+  employees: List<Name>,
+  positions: List<Int> = [],
+  urgent: Bool = false,
+}
 
 pub Unstarted is Json { omits_defaults = true }
 
@@ -194,7 +213,7 @@ fn OpenBatch.unstarted(self) -> Unstarted {
     }
   }
 
-  Unstarted { employer: @employer, batch: @name, employees, positions }
+  Unstarted { employer: @employer, batch: @name, employees, positions, urgent: @is_urgent }
 }
 
 // An employee of a batch, as the bureau knows them. The claims above count each one in and out.

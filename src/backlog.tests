@@ -94,6 +94,15 @@ test "records with no usable id are handed back by position, if there are any" {
     == [resend + `"employees":["ann","cy"]}` + "\n"]
 }
 
+test "an urgent batch's list to resend says so last, even after positions" {
+  var backlog = Backlog()
+  backlog.add(batch.parse(`{"employer":"acme","batch":"jan","urgent":true,"employees":[7]}`))
+  expect backlog.hand_back().map(unstarted => Reply.resend(unstarted).line()) == [
+    `{"type":"resend","employer":"acme","batch":"jan","employees":[],"positions":[0],"urgent":true}`
+      + "\n",
+  ]
+}
+
 type Employer = acme | cafe | dairy
 type RecordSize = Int where 0 <= it <= 2000
 type Step = add(Employer, List<RecordSize>) | next

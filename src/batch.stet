@@ -11,7 +11,7 @@ pub type Name = Text where 1 <= it.size <= 200
 pub type Id = usable(Name) | unusable(position: Int, reason: Text)
 
 pub data Employee { id: Id, record: Text }
-pub data Batch { employer: Name, name: Name, employees: List<Employee> }
+pub data Batch { employer: Name, name: Name, employees: List<Employee>, is_urgent: Bool = false }
 
 // It has no names if the line doesn't have a batch's shape.
 pub data Refusal { employer: Name? = none, batch: Name? = none, reason: Text }
@@ -20,16 +20,23 @@ pub data Refusal { employer: Name? = none, batch: Name? = none, reason: Text }
 // would alter a name that has half of a surrogate pair. So these leave the names to `read_name`.
 // `employees` may be missing or null here, since json's reason for a null is meant for a
 // programmer.
-data Envelope is Json { employer: RawJson, batch: RawJson, employees: List<RawJson>?? = none }
+data Envelope is Json {
+  employer: RawJson,
+  batch: RawJson,
+  employees: List<RawJson>?? = none,
+  urgent: RawJson? = none,  // It's read later, so that its refusal can have the names.
+}
+
 data Identity is Json { id: RawJson }
 
 pub fn parse(line: [u8]) -> Batch fails Refusal {
-  (employer, name, list) = {
+  (employer, name, list, urgent) = {
     envelope = json.decode<Envelope>(line)
     (
       read_name("employer", envelope.employer),
       read_name("batch", envelope.batch),
       envelope.employees,
+      envelope.urgent,
     )
   } catch e {
     fail Refusal { reason: e.public_message() }
@@ -37,6 +44,12 @@ pub fn parse(line: [u8]) -> Batch fails Refusal {
 
   given = list else fail Refusal { reason: `"employees": is needed` }
   records = given else fail Refusal { reason: `"employees": must be a list` }
+  is_urgent = match urgent?.text() {
+    some("true") => true
+    some("false") | none => false
+    else => fail Refusal { employer, batch: name, reason: `"urgent": must be true or false` }
+  }
+
   if records.size > max_records {
     fail Refusal { employer, batch: name, reason: "a batch may have at most {max_records} records" }
   }
@@ -47,7 +60,7 @@ pub fn parse(line: [u8]) -> Batch fails Refusal {
   })
 
   reject_shared_ids(edit employees)
-  Batch { employer, name, employees }
+  Batch { employer, name, employees, is_urgent }
 }
 
 // There's no knowing which of the records that share an id is right.

@@ -58,6 +58,35 @@ test "an unknown field beside the employees is ignored" {
     == parse(with_employees(""))
 }
 
+fn with_urgent(value: Str) -> Text {
+  `{"employer":"acme","batch":"jan","urgent":` + value + `,"employees":[{"id":"ann"}]}`
+}
+
+test "a batch is urgent only if it says so" {
+  ordinary = parse(with_employees(`{"id":"ann"}`))
+  expect not ordinary.is_urgent
+  expect parse(with_urgent("false")) == ordinary
+  expect parse(with_urgent(each("true", " \ttrue "))) == Batch { ..ordinary, is_urgent: true }
+}
+
+test "any other value for urgent refuses the batch by name" {
+  nested = "[".repeat(1000) + "]".repeat(1000)
+  value = each("null", "0", "1", "1e999", `"true"`, `""`, `"\ud83d"`, "[true]", "\{}", nested)
+  expect parse(with_urgent(value)) fails Refusal {
+    employer: some("acme"),
+    batch: some("jan"),
+    reason: `"urgent": must be true or false`,
+  }
+}
+
+test "a line that gives urgent twice isn't a batch" {
+  expect parse(with_urgent(`true,"urgent":false`)) fails Refusal {
+    employer: none,
+    batch: none,
+    reason: `"urgent": appears twice`,
+  }
+}
+
 test "a mistake inside a record is left for that employee's turn" {
   expect parse(with_employees(`{"id":"ann","hours":{"x":1,"x":2}}`)).employees.size == 1
 }

@@ -900,3 +900,50 @@ test "whatever lines come first, every batch is answered, and every other line i
 fn is_verdict(reply: Str) -> Bool {
   reply.starts_with("accepted") or reply.starts_with("refused")
 }
+
+// Gives a batch's line an `urgent` field.
+fn urgent(line: Str, value: Str = "true") -> Text {
+  line.replace(`"employees":`, `"urgent":` + value + `,"employees":`)
+}
+
+// README.md's first example, who is owed 11.25.
+fn like_ann(id: Str) -> Text {
+  `{"id":"`
+    + id
+    + `","week_starts":"monday","rates":{"2026-01-01":20,"2026-03-03":21.5},`
+    + `"overtime":{"2026-01-01":{"daily_after":8,"weekly_after":40,"multiplier":1.5}},`
+    + `"hours":{"2026-03-02":8,"2026-03-03":10},"paid":{"2026-03-02":[380,5.25]}}`
+}
+
+fn only_ann(name: Str) -> Text { batch_line("acme", name, [like_ann("ann")]) }
+
+test "an urgent batch is accepted as urgent, and its other replies are the same" {
+  with_server(() => {
+    ordinary = send("bureau", only_ann("leaver"))
+    expect ordinary.size == 3 and ordinary[1].contains(`"back_pay":11.25`)
+    expect send("bureau", urgent(only_ann("leaver"), "false")) == ordinary
+
+    replies = send("bureau", urgent(only_ann("leaver")))
+    expect replies[0]
+      == `{"type":"accepted","employer":"acme","batch":"leaver","employees":1,"urgent":true}`
+    expect replies[1..] == ordinary[1..]
+    expect send("bureau", urgent(batch_line("acme", "leaver", []))) == [
+      `{"type":"accepted","employer":"acme","batch":"leaver","employees":0,"urgent":true}`,
+      `{"type":"finished","employer":"acme","batch":"leaver"}`,
+    ]
+  })
+}
+
+test "a batch whose urgent isn't true or false is refused, and the next one is read" {
+  lines = [("a", `"true"`), ("b", "1"), ("c", "null"), ("d", "true")].map(
+    ((name, value)) => urgent(only_ann(name), value)
+  )
+  with_server(() => {
+    replies = send("bureau", lines.join(""))
+    expect replies.map(summary)
+      == ["refused a", "refused b", "refused c", "accepted d", "result d ann", "finished d"]
+    for refusal in replies[..3] {
+      expect refusal.contains(`"employer":"acme"`) and refusal.contains(`"reason":"\"urgent\"`)
+    }
+  })
+}

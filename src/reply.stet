@@ -22,7 +22,10 @@ pub type Reply =
 
 pub Reply is Json { tag = :member("type") }
 
-pub data Accepted { employer: Name, batch: Name, employees: Int }
+pub data Accepted { employer: Name, batch: Name, employees: Int, urgent: Bool = false }
+
+pub Accepted is Json { omits_defaults = true }
+
 pub data Result { employer: Name, batch: Name, employee: Name, statement: format.Flat<Statement> }
 pub data Finished { employer: Name, batch: Name }
 pub data Closing { reason: CloseReason }

@@ -99,6 +99,7 @@ fn accept(edit connection: Connection, edit backlog: Backlog, take received: Bat
     employer,
     batch: name,
     employees: received.employees.size,
+    urgent: received.is_urgent,
   }))
 
   if received.employees.is_empty() {
