@@ -4,6 +4,9 @@
 // of effort where their employer will have had enough of it to finish them, and whoever is due
 // first goes next. An employer with nothing waiting starts from the clock's present time, so it's
 // neither owed for being away nor held to account for earlier work.
+//
+// An urgent batch takes its employer's next turns, but gets it no more of them. Otherwise a large
+// employer could hold up a small one by marking its batches.
 import json { Json }
 import sorted { SortedMap }
 import ./batch { Batch, Employee, Name }
@@ -22,17 +25,21 @@ type OpenBatch {
   waiting: Deque<Employee>,
 }
 
-fn goes_before(a: OpenBatch, b: OpenBatch) -> Bool { a.number < b.number }
+fn goes_before(a: OpenBatch, b: OpenBatch) -> Bool {
+  if a.is_urgent == b.is_urgent { a.number < b.number } else { a.is_urgent }
+}
 
 // One employer's batches.
 type Queue {
   batches: Heap<OpenBatch> = Heap(),
-  since: Int,  // when its first employee came to the front
+  since: Int,       // when its first employee came to the front
+  credit: Int = 0,  // how long its first ordinary employee had been there before being overtaken
 }
   claim every open in @batches.items() { not open.waiting.is_empty() }
 
-// Where a queue stands among the others: when its first employee is due, and their batch's number.
-type Place = (Int, Int)
+// Where a queue stands among the others: when its first employee is due, and for a tie, whether
+// their batch is ordinary, and its number.
+type Place = (Int, Bool, Int)
 
 pub type Backlog {
   queues: Map<Name, Queue> = Map(),
@@ -98,7 +105,8 @@ pub fn Backlog.add(edit self, take batch: Batch) {
   }
 
   edit queue = @queues.get_or_insert(employer, Queue { since: @clock })
-  queue.batches.push(open, goes_before)
+  if queue.place() is some(place) { _ = @schedule.remove(place) }
+  queue.add(open, @clock)
   if queue.place() is some(place) { _ = @schedule.put(place, employer) }
 }
 
@@ -139,11 +147,21 @@ pub fn Backlog.next(edit self) -> Turn? {
   turn
 }
 
+fn Queue.add(edit self, take open: OpenBatch, now: Int) {
+  if @batches.peek() is some(first) and goes_before(open, first) {
+    @credit += now - @since
+    @since = now
+  }
+
+  @batches.push(open, goes_before)
+}
+
 fn Queue.next(edit self, now: Int) -> Turn {
   var open = @batches.pop(goes_before) else panic("a queue has a batch")
   spec whole = open
   employee = open.waiting.pop_front() else panic("an open batch has someone waiting")
   @since = now
+  if not open.is_urgent { @credit = 0 }
 
   turn = Turn {
     employer: open.employer,
@@ -160,7 +178,8 @@ fn Queue.next(edit self, now: Int) -> Turn {
 // An empty queue has no place.
 fn Queue.place(self) -> Place? {
   open = try @batches.peek()
-  (@since + effort(open.waiting[0]), open.number)
+  start = if open.is_urgent { @since } else { @since - @credit }
+  (start + effort(open.waiting[0]), not open.is_urgent, open.number)
 }
 
 // `positions` has the records with no usable id.

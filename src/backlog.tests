@@ -43,6 +43,38 @@ test "a latecomer shares from then on, and isn't owed for the time before" {
   expect backlog.next_ids(6) == "a50 c0 a51 c1 a52 c2"
 }
 
+fn urgent_batch_of(employer: Name, name: Name, sizes: [Int]) -> Batch {
+  Batch { ..batch_of(employer, name, sizes), is_urgent: true }
+}
+
+test "urgent batches go first, in order, and then an overtaken batch carries on" {
+  var backlog = Backlog()
+  backlog.add(batch_of("acme", "a", [10, 10, 10]))
+  expect backlog.next_ids(1) == "a0"
+  backlog.add(urgent_batch_of("acme", "u", [900, 900]))
+  expect backlog.next_ids(1) == "u0"
+  backlog.add(batch_of("acme", "b", [0]))
+  backlog.add(urgent_batch_of("acme", "v", [0]))
+  expect backlog.next_ids(6) == "u1 v0 a1 a2 b0 -"
+}
+
+test "an urgent batch wins a tie with another employer, but gets no more turns" {
+  var backlog = Backlog()
+  backlog.add(batch_of("cafe", "c", [10, 10, 10]))
+  backlog.add(batch_of("acme", "a", [10, 10]))
+  backlog.add(urgent_batch_of("acme", "u", [10, 10]))
+  expect backlog.next_ids(7) == "u0 c0 u1 c1 c2 a0 a1"
+}
+
+test "a long history that's overtaken keeps the waiting that it has done, and doesn't lend it" {
+  var backlog = Backlog()
+  backlog.add(batch_of("acme", "a", [1000, 1000]))  // Each is worth nearly five of the others.
+  backlog.add(batch_of("cafe", "c", [0; 12]))
+  expect backlog.next_ids(3) == "c0 c1 c2"
+  backlog.add(urgent_batch_of("acme", "u", [0, 0]))
+  expect backlog.next_ids(13) == "u0 c3 u1 c4 c5 a0 c6 c7 c8 c9 c10 a1 c11"
+}
+
 test "reading's lead is worked off by turns, and doesn't build up while nobody is waiting" {
   var backlog = Backlog()
   backlog.count_line(9000)
@@ -105,20 +137,25 @@ test "an urgent batch's list to resend says so last, even after positions" {
 
 type Employer = acme | cafe | dairy
 type RecordSize = Int where 0 <= it <= 2000
-type Step = add(Employer, List<RecordSize>) | next
+type Step = add(Employer, List<RecordSize>, is_marked: Bool) | next
 
-// The model is a plain queue for each employer. It also follows the difference in effort between
-// two employers, for as long as both have someone waiting.
+// The model is a plain queue for each employer, with its urgent turns at the front. It also follows
+// the difference in effort between two employers, for as long as both have someone waiting.
 test "everyone is served once, in order, and no employer gets far ahead" (steps: List<Step>) {
   var backlog = Backlog(), queues = List.filled(3, Deque<Turn>())
+  uses_urgent = each(false, true)
+  var urgent_turns = [0; 3]
   var lead = 0, lowest_lead = 0, highest_lead = 0, largest = 0
   for number, step in steps + List.filled(200, Step.next) {
     match step {
-      :add(employer, sizes) => {
-        added = batch_of(employer.name, "b{number}-", sizes)
+      :add(employer, sizes, is_marked) => {
+        is_urgent = uses_urgent and is_marked
+        added = Batch { ..batch_of(employer.name, "b{number}-", sizes), is_urgent }
         for i, employee in added.employees {
           ends_batch = i == sizes.size - 1
-          queues[Int(employer)].push_back(Turn {
+          at = if is_urgent { urgent_turns[Int(employer)] } else { queues[Int(employer)].size }
+          if is_urgent { urgent_turns[Int(employer)] += 1 }
+          queues[Int(employer)].insert(at, Turn {
             employer: employer.name,
             batch: added.name,
             employee,
@@ -144,7 +181,9 @@ test "everyone is served once, in order, and no employer gets far ahead" (steps:
           highest_lead = max(highest_lead, lead)
         }
 
-        expect highest_lead - lowest_lead <= 2 * largest
+        // Either may be behind by the employee at its front, and by one that was overtaken there.
+        expect highest_lead - lowest_lead <= (if uses_urgent { 4 } else { 2 }) * largest
+        if urgent_turns[Int(employer)] > 0 { urgent_turns[Int(employer)] -= 1 }
         expect queues[Int(employer)].pop_front() == turn
       }
     }

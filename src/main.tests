@@ -311,10 +311,12 @@ fn start_sending(text: Str) -> net.Conn {
 }
 
 // Fails unless the server closes the connection cleanly.
-fn read_to_end(socket: net.Conn) -> List<Text> {
+fn read_to_end(socket: net.Conn) -> List<Text> { read_text(socket).lines().map(summary) }
+
+fn read_text(socket: net.Conn) -> Text {
   var received = List<u8>()
   while socket.next() is some(bytes) { received.extend(bytes) }
-  received.utf8_lossy().lines().map(summary)
+  received.utf8_lossy()
 }
 
 test "a small employer's batch overtakes a large one that was sent before it" {
@@ -357,7 +359,8 @@ test "however a large employer splits its people, a small one waits for about as
   small: SmallStaff,
 ) {
   empty = if split.has_empty_batches { staff("acme", "empty", 0) } else { "" }
-  large = (staff("acme", "big", split.per_part) + empty).repeat(split.parts)
+  ordinary = (staff("acme", "big", split.per_part) + empty).repeat(split.parts)
+  large = if each(false, true) { urgent(ordinary) } else { ordinary }
   with_server(() => {
     socket = start_sending(large + staff("cafe", "small", small))
     Net.shutdown(socket)
@@ -946,4 +949,126 @@ test "a batch whose urgent isn't true or false is refused, and the next one is r
       expect refusal.contains(`"employer":"acme"`) and refusal.contains(`"reason":"\"urgent\"`)
     }
   })
+}
+
+// Its results don't fit in a connection. test/urgent.py has the same cases with 20,000.
+const month_size = 600
+
+fn month_end(name: Str) -> Text {
+  batch_line("acme", name, List.filled_by(month_size, i => like_ann("{i}")))
+}
+
+fn late() -> Text { batch_line("acme", "late", [like_ann("bob")]) }
+
+// Sends more lines once a month end is partly answered. Returns the replies that it was still owed,
+// and all that came from then on.
+fn interrupt(line: Str, name: Str, more: Str) -> (List<Text>, List<Text>) {
+  socket = start_sending(line)
+  socket.add(more)
+  Net.shutdown(socket)
+  replies = read_to_end(socket)
+
+  alone =
+    ["accepted {name}"] + ids(month_size).map(id => "result {name} {id}") + ["finished {name}"]
+  done =
+    1 + (replies[1..].find_where(reply => is_verdict(reply)) else panic("nothing more was read"))
+  expect 1 < done < month_size and replies[..done] == alone[..done]
+  (copy alone[done..], copy replies[done..])
+}
+
+test "a leaver goes ahead of the rest of a month end only if her batch is urgent" {
+  is_urgent = each(true, false)
+  with_server(() => {
+    (rest, replies) =
+      interrupt(month_end("month"), "month", urgent(only_ann("leaver"), "{is_urgent}"))
+    hers: List<Text> = ["result leaver ann", "finished leaver"]
+    expect replies == ["accepted leaver"] + if is_urgent { hers + rest } else { rest + hers }
+  })
+}
+
+test "an urgent batch's rejections go first too, and ordinary batches keep their order" {
+  dee = like_ann("dee").replace(`"rates":{"2026-01-01":20,"2026-03-03":21.5},`, "")
+  leavers = urgent(batch_line("acme", "leavers", [like_ann("cy"), "7", dee]))
+  with_server(() => {
+    (rest, replies) = interrupt(month_end("month"), "month", late() + leavers)
+    expect replies
+      == [
+        "accepted late",
+        "accepted leavers",
+        "result leavers cy",
+        "rejected leavers #1",
+        "rejected leavers dee",
+        "finished leavers",
+      ]
+        + rest
+        + ["result late bob", "finished late"]
+  })
+}
+
+test "an urgent batch waits for its employer's earlier urgent one" {
+  with_server(() => {
+    (rest, replies) =
+      interrupt(urgent(month_end("first")), "first", late() + urgent(only_ann("leaver")))
+    expect replies
+      == ["accepted late", "accepted leaver"]
+        + rest
+        + ["result leaver ann", "finished leaver", "result late bob", "finished late"]
+  })
+}
+
+test "a shutdown lists an overtaken batch first, and marks only the urgent one" {
+  with_server(() => {
+    socket = start_sending(month_end("month") + urgent(month_end("first")))
+    var early = List<u8>()
+    while not early.contains(`"batch":"first","employee":`) {
+      expect Net.read(socket, edit early, 4096) is :ok(_)
+    }
+
+    (later, _) = tasks.all(() => {
+      _ = tasks.sleep(1s)
+      read_text(socket)
+    }, send_sigterm)
+
+    text = early.utf8_lossy() + later
+    lines = text.lines()
+    replies = lines.map(summary)
+    expect accounted_for(replies, "month") == ids(month_size)
+    expect accounted_for(replies, "first") == ids(month_size)
+    expect replies.last_items(3).map(reply => reply.first_bytes(12))
+      == ["resend month", "resend first", "closing"]
+    expect lines
+        .filter(line => line.contains("urgent"))
+        .map(line => Text(summary(line).first_bytes(12)))
+      == ["accepted fir", "resend first"]
+    expect lines[lines.size - 2].ends_with(`,"urgent":true}`)
+  })
+}
+
+data Drawn { is_for_cafe: Bool, is_urgent: Bool, entries: List<Entry> }
+
+test "whichever batches are urgent, each is told just what it would have been" (
+  drawn: List<Drawn>,
+) {
+  batches = drawn.first_items(5)
+  var plain = "", marked = ""
+  for number, each in batches {
+    employer = if each.is_for_cafe { "cafe" } else { "acme" }
+    line = batch_line(employer, "b{number}", each.entries.map(entry => entry.json()))
+    plain += line
+    marked += if each.is_urgent { urgent(line) } else { line }
+  }
+
+  with_server(() => {
+    (expected, replies) = (send("plain", plain), send("marked", marked))
+    expect replies.size == expected.size
+    for number, each in batches {
+      expect told(replies, "b{number}") == told(expected, "b{number}")
+      expect told(replies, "b{number}").size == each.entries.size + 1
+    }
+  })
+}
+
+// Returns a batch's replies after its `accepted`, word for word.
+fn told(lines: [Text], batch: Str) -> List<Text> {
+  lines.filter(line => line.contains(`"batch":"` + batch + `"`) and not is_verdict(summary(line)))
 }
