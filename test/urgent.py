@@ -1,0 +1,114 @@
+#!/usr/bin/env python3
+"""Runs urgent batches through the built server, behind a month end and at the largest sizes."""
+from bureau import MAX_LINE_SIZE, MAX_RECORDS, batch, compact, exchange, run, server, zeros
+
+# README.md's first example, who is owed 11.25.
+ANN = {
+    "week_starts": "monday",
+    "rates": {"2026-01-01": 20, "2026-03-03": 21.5},
+    "overtime": {"2026-01-01": {"daily_after": 8, "weekly_after": 40, "multiplier": 1.5}},
+    "hours": {"2026-03-02": 8, "2026-03-03": 10},
+    "paid": {"2026-03-02": [380, 5.25]},
+}
+STAFF = [f"e{n}" for n in range(20_000)]
+
+
+def acme(name, ids):
+    return batch("acme", name, compact(ANN), ids)
+
+
+def urgent(line, value="true"):
+    return f'{{"urgent":{value},{line[1:]}'
+
+
+def summary(reply):
+    assert reply["type"] != "result" or reply["back_pay"] == 11.25
+    return " ".join(str(reply[key]) for key in ["type", "batch", "employee", "position"] if key in reply)
+
+
+def answers(name, ids):
+    return [f"result {name} {each}" for each in ids] + [f"finished {name}"]
+
+
+def after_reading(lines, name):
+    """Returns what the first batch was still owed once the last was accepted, and what came then."""
+    replies = [summary(reply) for reply in exchange(lines)]
+    read = 1 + max(at for at, reply in enumerate(replies) if reply.startswith("accepted"))
+    done = [reply for reply in replies[:read] if not reply.startswith("accepted")]
+    assert len(done) < len(STAFF) and done == answers(name, STAFF)[:len(done)]
+    return answers(name, STAFF)[len(done):], replies[read:]
+
+
+def leaver():
+    month, line = acme("month", STAFF), acme("leaver", ["ann"])
+    rest, replies = after_reading([month, urgent(line)], "month")
+    assert replies == answers("leaver", ["ann"]) + rest
+    rest, replies = after_reading([month, urgent(line, "false")], "month")
+    assert replies == rest + answers("leaver", ["ann"])
+
+
+def leavers_with_mistakes():
+    dee = {"id": "dee", **ANN}
+    del dee["rates"]
+    leavers = compact({"employer": "acme", "batch": "leavers", "employees": [{"id": "cy", **ANN}, 7, dee]})
+    rest, replies = after_reading([acme("month", STAFF), acme("late", ["bob"]), urgent(leavers)], "month")
+    theirs = ["result leavers cy", "rejected leavers 1", "rejected leavers dee", "finished leavers"]
+    assert replies == theirs + rest + answers("late", ["bob"])
+
+
+def two_urgent_batches():
+    lines = [urgent(acme("first", STAFF)), acme("late", ["bob"]), urgent(acme("leaver", ["ann"]))]
+    rest, replies = after_reading(lines, "first")
+    assert replies == rest + answers("leaver", ["ann"]) + answers("late", ["bob"])
+
+
+def most_records():
+    """The largest urgent batch doesn't hold up a small employer."""
+    lines = [urgent(zeros(MAX_RECORDS)).ljust(MAX_LINE_SIZE), batch("bolt", "jan", compact(ANN), ["bob"])]
+    replies = [summary(reply) for reply in exchange(lines)]
+    rejected = [f"rejected zeros {at}" for at in range(MAX_RECORDS)]
+    assert [reply for reply in replies if "zeros" in reply] == ["accepted zeros", *rejected, "finished zeros"]
+    assert replies.index("result jan bob") - replies.index("accepted jan") == 2  # He's worth under two.
+
+
+def many_batches():
+    """Each of many urgent batches overtakes as many ordinary ones."""
+    lines = [acme("month", [each]) for each in STAFF] + [urgent(acme("first", [each])) for each in STAFF]
+    answered, urgent_waiting = {"month": [], "first": []}, 0
+    for reply in exchange(["\n".join(lines)]):
+        if reply["type"] == "accepted":
+            urgent_waiting += reply["batch"] == "first"
+        elif reply["type"] == "result":
+            assert reply["batch"] == ("first" if urgent_waiting else "month")
+            urgent_waiting -= reply["batch"] == "first"
+            answered[reply["batch"]].append(reply["employee"])
+    assert answered == {"month": STAFF, "first": STAFF}
+
+
+def longest_value():
+    depth = MAX_LINE_SIZE // 2 - 50
+    refused, *rest = exchange([urgent(acme("deep", []), "[" * depth + "]" * depth), acme("late", ["bob"])])
+    assert summary(refused) == "refused deep" and "urgent" in refused["reason"]
+    assert [summary(reply) for reply in rest] == ["accepted late"] + answers("late", ["bob"])
+
+
+def shutdown():
+    mentioned, last_fields = {"month": [], "first": []}, []
+    with server() as process:
+        for reply in exchange([acme("month", STAFF), urgent(acme("first", STAFF))]):
+            if reply["type"] == "result":
+                mentioned[reply["batch"]].append(reply["employee"])
+                if summary(reply) == "result first e0":
+                    process.terminate()
+            elif reply["type"] == "resend":
+                mentioned[reply["batch"]] += reply["employees"]
+                last_fields.append((reply["batch"], list(reply)[-1]))
+    assert mentioned == {"month": STAFF, "first": STAFF}
+    assert last_fields == [("month", "employees"), ("first", "urgent")]
+
+
+with server():
+    for each_check in [leaver, leavers_with_mistakes, two_urgent_batches, most_records, many_batches,
+                       longest_value]:
+        run(each_check)
+run(shutdown)
