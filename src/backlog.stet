@@ -36,6 +36,7 @@ type Queue {
   credit: Int = 0,  // how long its first ordinary employee had been there before being overtaken
 }
   claim every open in @batches.items() { not open.waiting.is_empty() }
+  claim is_heap(@batches.items(), goes_before)
 
 // Where a queue stands among the others: when its first employee is due, and for a tie, whether
 // their batch is ordinary, and its number.
@@ -51,8 +52,9 @@ pub type Backlog {
 }
   // So a backlog is empty as soon as nobody is waiting.
   claim every _, queue in @queues { not queue.batches.is_empty() }
+  claim every employer, queue in @queues { queue.is_for(employer) }
 
-pub data Turn { employer: Name, batch: Name, employee: Employee, ends_batch: Bool }
+pub data Turn { employer: Name, batch: Name, is_urgent: Bool, employee: Employee, ends_batch: Bool }
 
 pub fn Backlog.new() -> Backlog {
   claim result.is_empty()
@@ -77,7 +79,7 @@ pub fn Backlog.count_line(edit self, size: Size) {
   @reading_lead = size + if @is_empty() { 0 } else { @reading_lead }
 }
 
-// Queues a batch behind any others from its employer.
+// Queues a batch behind its employer's others, or just the urgent ones if it's urgent too.
 pub fn Backlog.add(edit self, take batch: Batch) {
   claim every who: Ticket {
     @count(who)
@@ -87,8 +89,12 @@ pub fn Backlog.add(edit self, take batch: Batch) {
 
   claim every turn: Turn {
     @turns_owed(turn)
-      == (old self).turns_owed(turn)
-        + turn.count_in((old batch).employer, (old batch).name, (old batch).employees)
+      == (old self).turns_owed(turn) + turn.count_in(
+        (old batch).employer,
+        (old batch).name,
+        (old batch).is_urgent,
+        (old batch).employees,
+      )
   }
 
   Batch { employer, name, employees, is_urgent } = take batch
@@ -129,6 +135,13 @@ pub fn Backlog.next(edit self) -> Turn? {
     (old self).turns_owed(turn) == @turns_owed(turn) + if result == turn { 1 } else { 0 }
   }
 
+  // Nobody in an ordinary batch has a turn while their employer has someone urgent waiting.
+  claim if result is some(turn) and not turn.is_urgent {
+    every other: Turn {
+      if other.is_urgent and other.employer == turn.employer { (old self).turns_owed(other) == 0 }
+    }
+  }
+
   if @is_empty() { return none }
   first = @schedule.pop_first() else panic("every queue has a place")
   employer = first.value
@@ -136,6 +149,7 @@ pub fn Backlog.next(edit self) -> Turn? {
 
   edit queue = @queues[employer]
   turn = queue.next(@clock)
+  proof no_urgent_turn_is_owed(old self, employer)
   if queue.place() is some(place) {
     _ = @schedule.put(place, employer)
   } else {
@@ -148,6 +162,9 @@ pub fn Backlog.next(edit self) -> Turn? {
 }
 
 fn Queue.add(edit self, take open: OpenBatch, now: Int) {
+  proved require not open.waiting.is_empty()
+  claim is_permutation(@batches.items(), (old @batches).items() + [old open])
+
   if @batches.peek() is some(first) and goes_before(open, first) {
     @credit += now - @since
     @since = now
@@ -157,8 +174,26 @@ fn Queue.add(edit self, take open: OpenBatch, now: Int) {
 }
 
 fn Queue.next(edit self, now: Int) -> Turn {
+  claim every who: Ticket {
+    who.count_in_all((old @batches).items())
+      == who.count_in_all(@batches.items())
+        + who.count_in(result.employer, result.batch, [result.employee])
+  }
+
+  claim every turn: Turn {
+    turn.count_in_all((old @batches).items())
+      == turn.count_in_all(@batches.items()) + if result == turn { 1 } else { 0 }
+  }
+
+  claim result.is_urgent or (old self).is_all_ordinary()
+  claim every employer: Name {
+    if (old self).is_for(employer) { result.employer == employer and @is_for(employer) }
+  }
+
   var open = @batches.pop(goes_before) else panic("a queue has a batch")
   spec whole = open
+  spec others = @batches.items()
+  proof counts_include((old @batches).items(), others, whole)
   employee = open.waiting.pop_front() else panic("an open batch has someone waiting")
   @since = now
   if not open.is_urgent { @credit = 0 }
@@ -166,12 +201,18 @@ fn Queue.next(edit self, now: Int) -> Turn {
   turn = Turn {
     employer: open.employer,
     batch: open.name,
+    is_urgent: open.is_urgent,
     employee,
     ends_batch: open.waiting.is_empty(),
   }
 
   proof first_turn_leaves_the_rest(turn, whole.waiting.items(), open.waiting.items())
-  if not turn.ends_batch { @batches.push(open, goes_before) }
+  if not turn.ends_batch {
+    spec rest = open
+    @batches.push(open, goes_before)
+    proof counts_include(@batches.items(), others, rest)
+  }
+
   turn
 }
 
@@ -201,7 +242,13 @@ pub fn Backlog.hand_back(edit self) -> List<Unstarted> {
   }
 
   var batches = List<OpenBatch>()
-  for (_, queue) in take replace(edit self, Backlog()).queues.into_list() {
+  queues = replace(edit self, Backlog()).queues.into_list()
+  for at, (_, queue) in take queues {
+    invariant every who: Ticket {
+      who.count_in_all(batches)
+        == (old @queues).values()[..at].sum(each => who.count_in_all(each.batches.items()))
+    }
+
     batches.append(queue.batches.into_list())
   }
 
@@ -239,6 +286,14 @@ fn OpenBatch.unstarted(self) -> Unstarted {
 data Ticket { employer: Name, batch: Name, label: Label }
 type Label = id(Name) | position(Int)
 
+spec fn Queue.is_for(self, employer: Name) -> Bool {
+  every open in @batches.items() { open.employer == employer }
+}
+
+spec fn Queue.is_all_ordinary(self) -> Bool {
+  every open in @batches.items() { not open.is_urgent }
+}
+
 spec fn label_of(employee: Employee) -> Label {
   match employee.id {
     :usable(name) => :id(name)
@@ -275,12 +330,21 @@ spec fn Backlog.count(self, who: Ticket) -> Int {
 
 // Each of a batch's employees is owed a turn with their own record. The last one's ends the batch,
 // and no other does.
-spec fn Turn.count_in(self, employer: Name, batch: Name, employees: [Employee]) -> Int {
+spec fn Turn.count_in(
+  self,
+  employer: Name,
+  batch: Name,
+  is_urgent: Bool,
+  employees: [Employee],
+) -> Int {
   opaque
 
   claim result >= 0
 
-  if employer != @employer or batch != @batch or employees.is_empty() { return 0 }
+  if (employer, batch, is_urgent) != (@employer, @batch, @is_urgent) or employees.is_empty() {
+    return 0
+  }
+
   last = employees.size - 1
   if @ends_batch {
     if employees[last] == @employee { 1 } else { 0 }
@@ -290,7 +354,7 @@ spec fn Turn.count_in(self, employer: Name, batch: Name, employees: [Employee]) 
 }
 
 spec fn Turn.count_in_all(self, batches: [OpenBatch]) -> Int {
-  batches.sum(open => @count_in(open.employer, open.name, open.waiting.items()))
+  batches.sum(open => @count_in(open.employer, open.name, open.is_urgent, open.waiting.items()))
 }
 
 spec fn Backlog.turns_owed(self, turn: Turn) -> Int {
@@ -300,7 +364,36 @@ spec fn Backlog.turns_owed(self, turn: Turn) -> Int {
 proof fn first_turn_leaves_the_rest(turn: Turn, employees: [Employee], rest: [Employee]) {
   require identical(employees, [turn.employee] + rest), turn.ends_batch == rest.is_empty()
   claim every owed: Turn {
-    owed.count_in(turn.employer, turn.batch, employees)
-      == owed.count_in(turn.employer, turn.batch, rest) + if owed == turn { 1 } else { 0 }
+    owed.count_in(turn.employer, turn.batch, turn.is_urgent, employees)
+      == owed.count_in(turn.employer, turn.batch, turn.is_urgent, rest)
+        + if owed == turn { 1 } else { 0 }
+  }
+}
+
+proof fn counts_include(batches: [OpenBatch], others: [OpenBatch], open: OpenBatch) {
+  require is_permutation(batches, others + [open])
+  claim every who: Ticket {
+    who.count_in_all(batches)
+      == who.count_in_all(others) + who.count_in(open.employer, open.name, open.waiting.items())
+  }
+
+  claim every turn: Turn {
+    turn.count_in_all(batches)
+      == turn.count_in_all(others)
+        + turn.count_in(open.employer, open.name, open.is_urgent, open.waiting.items())
+  }
+}
+
+// An employer's turns are all in its own queue.
+proof fn no_urgent_turn_is_owed(backlog: Backlog, employer: Name) {
+  claim every turn: Turn {
+    if turn.is_urgent
+        and turn.employer == employer
+        and backlog.queues.get(employer) is some(own)
+        and own.is_all_ordinary() {
+      backlog.turns_owed(turn) == 0
+    }
+  } by {
+    prove every name, queue in backlog.queues { turn.count_in_all(queue.batches.items()) == 0 }
   }
 }

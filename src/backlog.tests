@@ -158,6 +158,7 @@ test "everyone is served once, in order, and no employer gets far ahead" (steps:
           queues[Int(employer)].insert(at, Turn {
             employer: employer.name,
             batch: added.name,
+            is_urgent,
             employee,
             ends_batch,
           })

@@ -158,7 +158,7 @@ fn answer_next(edit connection: Connection, edit backlog: Backlog) fails EndReas
     send never failed and send.calls.size == if turn.ends_batch { 2 } else { 1 }
   }
 
-  Turn { employer, batch: name, employee, ends_batch } = backlog.next() else return
+  Turn { employer, batch: name, employee, ends_batch, .. } = backlog.next() else return
   answer = compute(() => reply.for_employee(employer, name, employee))
   prove answer.answers(employer, name, employee.id) and answer.follows_from(employee)
   send(edit connection, answer)
