@@ -393,7 +393,5 @@ proof fn no_urgent_turn_is_owed(backlog: Backlog, employer: Name) {
         and own.is_all_ordinary() {
       backlog.turns_owed(turn) == 0
     }
-  } by {
-    prove every name, queue in backlog.queues { turn.count_in_all(queue.batches.items()) == 0 }
   }
 }
