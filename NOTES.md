@@ -1,7 +1,7 @@
 # Notes
 
 ## Open questions about the spec
-- Should an urgent batch also go ahead of other employers' ordinary batches? The ticket says "the ordinary batches that are waiting", but any batch may be urgent, so a large employer could then hold up a small one, with one urgent batch or many little ones. Rule 6 forbids that. So an urgent batch goes ahead of all its own employer's ordinary batches, and employers still get equal effort. A leaver waits for at most about her own record's worth of each other employer.
+- Should an urgent batch also go ahead of other employers' ordinary batches? The ticket says "the ordinary batches that are waiting", but any batch may be urgent, so a large employer could then hold up a small one, with one urgent batch or many little ones. Rule 6 forbids that. So an urgent batch goes ahead of all its own employer's ordinary batches, and employers still get equal effort. Toward other employers, a leaver stands as a new employer with only her would.
 
 ## Rules that must always hold
 1. My back pay is my recalculated pay minus everything I've been paid, earlier corrections included, to the cent. Once it's been paid, by the week or by the payslip, my record is still accepted, and asking again gives nothing.

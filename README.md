@@ -30,7 +30,7 @@ Each batch is one line of JSON, of at most 16 MiB and 250,000 records. Split a l
       "paid": {"2026-03-02": [380, 5.25]}
     }]}
 
-Names and ids have 1 to 200 bytes. Every field is required, apart from the two thresholds, and a record gives either `paid` or [`payslips`](#payslips). Dates may come in any order, but only once in each field. Numbers are exact decimals, and may be in quotes.
+Names and ids have 1 to 200 bytes. Every field is required, apart from [`urgent`](#urgent-batches) and the two thresholds, and a record gives either `paid` or [`payslips`](#payslips). Dates may come in any order, but only once in each field. Numbers are exact decimals, and may be in quotes.
 
 A record has no usable id if it isn't an object, or its id is missing, given twice, not a valid name, or shared with another record in the batch. It's rejected in its turn, and replies name it by its position in `employees`, counted from 0.
 
@@ -75,6 +75,17 @@ A week comes to the same cents however it's divided. Its running total, with any
 | A payslip's `rounding` | Its `recalculated`, less its lines' amounts |
 | `outside` | The outside days, oldest first. It's there even if it's empty |
 
+## Urgent batches
+If someone can't wait for the rest of a month end, mark their batch:
+
+    {"employer": "acme", "batch": "leaver", "urgent": true, "employees": [...]}
+
+A batch with `false`, or without the field, is ordinary. Any other value, null included, refuses the batch.
+
+Once it's accepted, an urgent batch goes ahead of all its employer's ordinary batches, including one that's partly answered and those that arrive later. They then carry on from where they were. Its `accepted`, and any `resend`, end with `"urgent":true`. Its other replies are just as they would be without the field.
+
+Any batch may be urgent, but that gets its employer no more effort, so other employers' answers still come in between. Nor is it read any sooner: behind more than about 64 MiB of batches, it waits to be read like any other.
+
 ## Replies
 Each reply is a line of JSON with a `type`. Batches are accepted or refused in the order they were sent.
 
@@ -88,10 +99,10 @@ Each reply is a line of JSON with a `type`. Batches are accepted or refused in t
 | `resend` | The server is shutting down, and hasn't started on these `employees` of the batch, or on the records at these `positions`, which have no usable id. `positions` is ascending, and left out if it's empty |
 | `closing` | The server is ending the connection. The `reason` is `shutdown`, `idle`, `too_long` or `full` |
 
-The employers on a connection get equal effort, measured by the size of their records, however many batches each has. One employer's employees are answered in order. The server reads up to 64 lines for each employee that it answers, and about 64 MiB ahead, counting lines that it refuses or skips. So a batch that's further back in the stream has to wait to be read.
+The employers on a connection get equal effort, measured by the size of their records, however many batches each has, and whichever are urgent. An employer's urgent batches are answered in the order they were sent, and so are its ordinary ones, and each batch's records. The server reads up to 64 lines for each employee that it answers, and about 64 MiB ahead, counting lines that it refuses or skips. So a batch that's further back in the stream has to wait to be read.
 
 ## Shutting down
-On SIGTERM or Ctrl-C, each connection finishes the employee in hand, and gets a `resend` for each unfinished batch. Batches that have begun to arrive are accepted and then named in full, so start no more after the first `resend`. Resend the named employees and positions, and any batch that wasn't accepted or refused.
+On SIGTERM or Ctrl-C, each connection finishes the employee in hand, and gets a `resend` for each unfinished batch, in the order they were sent. Batches that have begun to arrive are accepted and then named in full, so start no more after the first `resend`. Resend the named employees and positions, and any batch that wasn't accepted or refused.
 
 The server then sends `closing`, and ends its sending side. It keeps the connection, and discards whatever arrives, until the bureau hangs up or closes its sending side, or about 20 seconds have passed since the signal. It exits with 0 as soon as no connection is left.
 
@@ -119,7 +130,8 @@ For a record with `payslips`:
 For batches and connections:
 - Once a batch's ids have been read, each record that shares one goes by its own position, and no other record is changed.
 - The backlog gives up each employee that it took in exactly once, either for a turn or in the list to resend, by id or by position. A turn carries that employee's own record, and is marked as ending the batch for its last employee and no other.
-- For each turn, the session sends one answer under that employer, batch and id or position: the record's whole statement if it has a usable id and can be read and replayed, and otherwise a rejection. `finished` follows just when the turn ends the batch. Each list to resend is sent once, unchanged. A connection that fails may cut those replies short, and these proofs stop before a reply is written as JSON.
+- The backlog never gives a turn to an ordinary batch while it holds anyone from an urgent batch of the same employer.
+- For each turn, the session sends one answer under that employer, batch and id or position: the record's whole statement if it has a usable id and can be read and replayed, and otherwise a rejection. So being urgent changes neither a statement nor whether there is one. `finished` follows just when the turn ends the batch. Each list to resend is sent once, unchanged. A connection that fails may cut those replies short, and these proofs stop before a reply is written as JSON.
 - The session checks for a shutdown before each employee, and starts nobody if it finds one. Nobody is named to resend unless it did.
 - No `closing` is sent after a session was aborted or stopped, when a line may be half sent.
 
@@ -127,9 +139,10 @@ For batches and connections:
 - Reading and writing JSON, and dates apart from the above. Whole replies are compared with a slow model, on generated histories, and their differences are sent back as payments.
 - Telling a record with `payslips` from one with `paid`, rejecting one with both or neither, and which date a rejection names.
 - Splitting a line into employees, reading their ids, and numbering the records whose ids can't be read.
+- Reading `urgent`, repeating it in `accepted` and `resend`, and that the other replies stay the same word for word.
 - Skipping blank lines, and reading on after a line that's refused.
 - That each reply reaches the bureau, that each accepted batch goes into the backlog, and that the session empties its backlog before it closes. The tests use a simulated network, and real sockets with SIGTERM under load.
-- That employers share effort, that one employer's batches are answered in order, and that a stalled bureau doesn't hold up another.
+- That employers share effort, whichever batches are urgent, that one employer's batches of each kind are answered in order, that the lists to resend are in order, and that a stalled bureau doesn't hold up another.
 - That a shutdown waits for each bureau to hang up.
 - The limits on time, connections, lines and reading ahead.
 - That nothing overflows. Arithmetic is checked as it runs, and the tests use the largest values that fit in a line.
