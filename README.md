@@ -109,39 +109,40 @@ The server then sends `closing`, and ends its sending side. It keeps the connect
 So a bureau has about 20 seconds to read its list. If the bureau takes longer, or the connection breaks, discard any last line that has no newline, and resend everyone who has no answer.
 
 ## What's proved
-These hold for every record whose calculation returns. src/pay_rules.stet and src/period_rules.stet state the pay rules that they refer to.
+The proofs begin once a record has been read, and stop before its reply is written as JSON. They don't rule out an overflow or a failed internal check, which would end the connection rather than give a wrong answer. src/pay_rules.stet and src/period_rules.stet state the pay rules that they refer to.
 
 For a record with `paid`:
 - Back pay is what the record's weeks earn, less every payment in it, to the cent. Each week with a difference is listed once, oldest first, with the right hours and amounts, and those differences add up to the back pay.
-- Once those differences have been paid, the same history is accepted, and has no back pay. The date that names any day's week reads back as that week, so it can be used in `paid`.
+- Once those differences have been paid, the same history is accepted, and has no back pay. Any week's date in a result can be used in `paid`.
 - If the rates change from a date onward, each week that ended before it comes back exactly as it did. In the week of the change, the earlier days earn what they did, before the week is rounded. Rates never change which hours are overtime, and adding or changing one never gets a record rejected.
 - Each day with hours is in exactly one of the weeks that are replayed. A week's regular and overtime hours add up to the hours worked, and no day earns less than its hours at its rate.
-- A record that has a usable id, and has been read, is rejected only for hours with no rate, or a payment for no week that has hours.
+- A record with a usable id is rejected just when hours have no rate, or a date in `paid` isn't the first day of a week with an entry in `hours`.
 
 For a record with `payslips`:
 - Back pay is what the payslips' days earn, less every payment on them, to the cent. Each payslip with a difference is listed once, oldest first, with the right hours, amounts and lines. Its lines and `rounding` add up to its pay, and the differences add up to the back pay.
 - Payslips that cover all the hours total what the same hours do by weeks. Dividing a week's cents moves each day's pay by less than a cent, and never below 0.
-- With the same terms, and the same hours in its weeks, a payslip has the same answer in any two records that are accepted, whichever others they have.
+- A payslip's answer doesn't depend on which other payslips are sent, or on hours outside its weeks, as long as the record isn't rejected.
 - Each day in `hours` is on exactly one payslip, or else is named once in `outside`, which is in order and has no other days.
 - Once each difference has been added to its payslip's `paid`, the same history is accepted, and has no back pay or differences.
 - If the rates change from a date onward, each payslip that ended before it comes back exactly as it did. Adding or changing a rate never gets a record rejected.
-- A record that has a usable id, and has been read, is rejected just when a payslip or an entry in `hours` breaks a rule under Payslips, or hours have no rate.
+- A record with a usable id is rejected just when a payslip or an entry in `hours` breaks a rule under Payslips, or hours have no rate.
 
-For batches and connections:
-- Once a batch's ids have been read, each record that shares one goes by its own position, and no other record is changed.
-- The backlog gives up each employee that it took in exactly once, either for a turn or in the list to resend, by id or by position. A turn carries that employee's own record, and is marked as ending the batch for its last employee and no other.
-- The backlog never gives a turn to an ordinary batch while it holds anyone from an urgent batch of the same employer.
-- For each turn, the session sends one answer under that employer, batch and id or position: the record's whole statement if it has a usable id and can be read and replayed, and otherwise a rejection. So being urgent changes neither a statement nor whether there is one. `finished` follows just when the turn ends the batch. Each list to resend is sent once, unchanged. A connection that fails may cut those replies short, and these proofs stop before a reply is written as JSON.
-- The session checks for a shutdown before each employee, and starts nobody if it finds one. Nobody is named to resend unless it did.
-- No `closing` is sent after a session was aborted or stopped, when a line may be half sent.
+For a connection and its backlog, which holds the employees who are waiting:
+- The check for shared ids makes each record that shares one go by its own position, and changes no other record.
+- An employee who is taken from the backlog is either started, with their own record, or named to resend, and never both or twice. Starting one loses no other, and the lists to resend name everyone who's left.
+- Nobody in an ordinary batch is started while the backlog holds anyone from an urgent batch of the same employer.
+- Each employee who is started gets one answer, under the right employer, batch and id or position. It's the whole result or a rejection, by the rules above, whether or not the batch is urgent. `finished` follows the batch's last answer, and no other.
+- Each list to resend is sent once, unchanged. A connection that fails may cut these lists or the answers short.
+- The server checks for a shutdown before each employee, and starts nobody if it finds one. Only then is anyone named to resend.
+- No `closing` is sent on a connection that failed or was cut off, where a line may be half sent.
 
 ## What's only tested
-- Reading and writing JSON, and dates apart from the above. Whole replies are compared with a slow model, on generated histories, and their differences are sent back as payments.
+- Reading and writing JSON and dates, including that a well-formed record can be read and any other is rejected. Whole replies are compared with a slow model, on generated histories, and their differences are sent back as payments.
 - Telling a record with `payslips` from one with `paid`, rejecting one with both or neither, and which date a rejection names.
-- Splitting a line into employees, reading their ids, and numbering the records whose ids can't be read.
+- Splitting a line into employees, reading their ids, numbering the records whose ids can't be read, and that every batch gets the check for shared ids.
 - Reading `urgent`, repeating it in `accepted` and `resend`, and that the other replies stay the same word for word.
 - Skipping blank lines, and reading on after a line that's refused.
-- That each reply reaches the bureau, that each accepted batch goes into the backlog, and that the session empties its backlog before it closes. The tests use a simulated network, and real sockets with SIGTERM under load.
+- The rest of the rule that everyone is answered or named to resend: each accepted batch goes into the backlog, stays there while more lines are read, and is taken from it before the connection closes, and each reply reaches the bureau. The tests use a simulated network, and real sockets with SIGTERM under load.
 - That employers share effort, whichever batches are urgent, that one employer's batches of each kind are answered in order, that the lists to resend are in order, and that a stalled bureau doesn't hold up another.
 - That a shutdown waits for each bureau to hang up.
 - The limits on time, connections, lines and reading ahead.
