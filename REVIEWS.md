@@ -28,3 +28,31 @@ README.md or NOTES.md allows each of these, but they could hurt. The times are o
 - Lines of 16 MiB and a byte more, single records of nearly that size, and runs of up to 400,000 batches. None took over 18 seconds or 280 MB.
 - A small employer beside a large one, split or whole and urgent or not, and a small bureau beside eight busy ones.
 - Slow readers, a closed sending side, a shutdown partway through a line, and a shutdown with 40 busy bureaus, followed by a restart on the same port.
+
+## 2027-01-07, at 31a6858
+The code hasn't changed since the review above, so this one looked elsewhere. There's one more bug, which also delays answers. No amount was wrong for the record that was sent, and nothing panicked.
+
+### Bug: a line that has only partly arrived makes earlier batches about 40 times slower
+**Input.** A batch for acme has 68,000 copies of ann from examples/march.jsonl, with the ids e0 to e67999, which is 15.3 MiB. On one connection, while reading the replies, send it three times. Leave off the last newline, and keep the connection open. A bureau does that if its upload stalls, or if it joins its lines with newlines.
+
+**Right answer.** The first two batches have been accepted, and owe nothing to the third, so they finish in about 2 seconds. With the last newline, all three take 2.8 seconds.
+
+**What it did.** The first two took 86 seconds in one run and 100 in another, with a core busy throughout. The answers were right. One batch, which takes 1.1 seconds, took 23 with half of the next behind it, and 45 with all but its newline.
+
+A slow link is enough, with nothing wrong in the input. Four such batches were sent at a steady 20 Mbit/s. The first was accepted at 6.6 seconds, but didn't finish until 18.7.
+
+### For the owner to decide
+README.md or NOTES.md allows each of these, but they could hurt. The numbers go on from the list above.
+
+8. **Sending only the weeks that a raise affects gives a false overpayment on a payslip.** Ann worked 8 hours on each weekday from 2026-03-02 to 04-03, and March's payslip paid 3,520. Her rate rose from 20 to 21 on 03-23, so she's owed 56.00. With only the whole weeks from 03-23, her back pay was -2,344.00, with no warning. README.md says to "send only the weeks that a change may affect", and under Payslips, only to "still send whole weeks". Should it say to send every week of each payslip?
+9. **A shutdown can get a record with a shared id answered.** Ann was at the positions 0 and 20,001, and the second copy had no payments. The first was rejected for sharing her id. After SIGTERM, the second was named in `positions`. Resent as README.md says, it no longer shared an id, and got 396.50 of back pay, where the first copy comes to 11.25. Without the shutdown, both are rejected. Should README.md say to mend such records before resending them?
+10. **A slow bureau that sends a leaver can lose its month end's results.** It sent 1,000 employees, read 4 results a second, and sent an urgent batch after 65 seconds. The server had already closed the connection as idle, with results still to deliver. In each of six runs, the bureau got about half of them and then a reset, and the leaver was never accepted. When it sent nothing more, it got all 1,000. At 20 a second, with a 512 KiB receive buffer, one run in six lost 402 of 4,500. Should an idle connection be kept until the bureau hangs up, as it is at a shutdown?
+11. **A bureau that sends everything before it reads works only until it grows.** With 86 MiB of year-long histories, it got every result. With 115 MiB, it got 33, and a reset after a minute. README.md does say to read while sending.
+
+### What was tried, and held
+- 2,598 records, each with one name or value replaced by an odd one, between two good records. Every reply was valid JSON, and no neighbor was spoiled.
+- A byte-order mark, an escaped `urgent`, two batches on one line, a 16 MiB line whose `\r\n` came in two parts, and the server's replies sent back to it.
+- Fifteen kinds of large line, five of each at a time, such as millions of payments, millions of nested lists, a huge name or number, and a new rate on each of 460,000 days. None took over 14 seconds or 370 MB.
+- A bureau with 500 employees, beside as many as 20 that sent huge records, large batches, refused lines or unfinished ones. It never took over 1.1 seconds.
+- Slow readers that had closed their sending side, and 300 bureaus that hung up or reset partway, after which no memory or connection was still held.
+- A shutdown just after connecting, during a slow upload, and after an overlong line, and a server that was suspended for 70 seconds. A second SIGTERM changes nothing. A second Ctrl-C, or SIGHUP, ends the server at once, with no lists.
