@@ -315,3 +315,62 @@ test "payslips may be anywhere in a record, and their name may have escapes" {
     == `"reason":"\"hours.2026-03-02\": appears twice"`
   expect reply_to(record.replace("payslips", `pay\u0073lips`)) == reply_to(record)
 }
+
+// Ann's March payslip paid 22 days at 20, and she has a raise from March 23. She worked 8 hours on
+// each weekday from `first` to April 3.
+fn raised_in_march(first: Str, more_hours: Str = "") -> Text {
+  var hours = List<Text>()
+  for date in Int(calendar.day(first))..=Int(calendar.day("2026-04-03")) {
+    if date - Int(Day(date).week_start(:monday)) < 5 { hours.push("\"{Day(date)}\": 8") }
+  }
+
+  no_overtime(hours.join(",") + more_hours, [march("3520")], raise: `, "2026-03-23": 21`)
+}
+
+fn no_overtime(hours: Str, slips: [Text], raise: Str = "") -> Text {
+  worker(hours, with_payslips(slips), raise)
+    .replace(`"2026-01-01": {"weekly_after": 40, "multiplier": 1.5}`, "")
+}
+
+fn empty_week(from: Str, week: Str) -> Text {
+  "\"reason\":\"the payslip from {from} has no entry in hours for the week of {week}, "
+    + `so send that week's hours, or 0 for a week off"`
+}
+
+test "a payslip is rejected if some of its weeks are left out, and not shown as overpaid" {
+  // Sunday, March 1 is in the week of February 23.
+  expect reply_to(raised_in_march(each("2026-03-23", "2026-03-02")))
+    == empty_week("2026-03-01", "2026-02-23")
+}
+
+test "an entry of 0 hours or an outside day shows that a week was sent" {
+  with_day_off = statement_for(raised_in_march("2026-03-02", `, "2026-03-01": 0`))
+  expect with_day_off.recalculated == 3576 and with_day_off.back_pay == 56
+
+  outside = ["02-23", "02-24", "02-25", "02-26", "02-27", "04-01", "04-02", "04-03"]
+  expect statement_for(raised_in_march("2026-02-23"))
+    == Statement { ..with_day_off, outside: outside.map(date => calendar.day("2026-{date}")) }
+}
+
+test "a payslip's last weeks have to be sent too" {
+  expect reply_to(worker(five_days, with_payslips([april("600")])))
+    == empty_week("2026-04-01", "2026-04-06")
+}
+
+fn cy(hours: Str) -> Text {
+  no_overtime(hours, [
+    slip("2026-03-11", "2026-03-20", "300"),
+    slip("2026-03-03", "2026-03-10", "160"),
+  ])
+}
+
+test "a day on another payslip shows that a week was sent, and an empty week is the last fault" {
+  expect statement_for(cy(`"2026-03-04": 8, "2026-03-12": 8, "2026-03-16": 8`)).back_pay == 20
+
+  record = cy(`"2026-03-04": 8, "2026-03-16": 8`)
+  expect reply_to(record) == empty_week("2026-03-03", "2026-03-09")
+  expect reply_to(record.replace("2026-01-01", "2026-03-10"))
+    == `"reason":"no rate is in force on 2026-03-04"`
+  expect reply_to(cy(`"2026-03-04": 8, "2026-03-16": 8, "2026-03-23": 8`))
+    == `"reason":"there are hours on 2026-03-23, but no payslip covers any of that week"`
+}
