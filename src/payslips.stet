@@ -94,6 +94,13 @@ pub fn statement(record: Record) -> Statement fails BadPayslip | StrayHours | No
     result.outside.is_sorted() and every day in result.outside { record.hours.has(day) }
   }
 
+  // No day of a payslip is answered for unless something was sent for its week.
+  claim if succeeds {
+    every payslip in record.payslips {
+      every date in Int(payslip.from)..=Int(payslip.to) { record.has_week_of(date) }
+    }
+  }
+
   claim succeeds == record.is_acceptable()
 
   in_order = record.payslips.sorted_by(payslip => payslip.from)

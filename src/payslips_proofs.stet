@@ -44,6 +44,12 @@ spec fn Record.reaches(self, payslip: Payslip, day: Day) -> Bool {
   start <= Int(payslip.to) and Int(payslip.from) < start + 7
 }
 
+// Whether `hours` has an entry in this date's week.
+spec fn Record.has_week_of(self, date: Int) -> Bool {
+  start = @work().week_of(date).start
+  any day, _ in @hours { start <= Int(day) < start + 7 }
+}
+
 spec fn Record.is_outside(self, payslips: [Payslip], day: Day) -> Bool {
   @hours.has(day) and not payslips.any(payslip => payslip.covers(day))
 }
