@@ -1,7 +1,7 @@
 # Notes
 
 ## Open questions about the spec
-- Should an urgent batch also go ahead of other employers' ordinary batches? The ticket says "the ordinary batches that are waiting", but any batch may be urgent, so a large employer could then hold up a small one, with one urgent batch or many little ones. Rule 6 forbids that. So an urgent batch goes ahead of all its own employer's ordinary batches, and employers still get equal effort. Toward other employers, a leaver stands as a new employer with only her would.
+None.
 
 ## Rules that must always hold
 1. My back pay is my recalculated pay minus everything I've been paid, earlier corrections included, to the cent. Once it's been paid, by the week or by the payslip, my record is still accepted, and asking again gives nothing.
@@ -14,6 +14,7 @@
 8. How my days are divided never changes what they earn. Payslips that cover all my hours total what my weeks do, and with the same hours in its weeks, a payslip's answer never depends on which others are sent.
 9. Once my urgent batch has been accepted, I don't wait for the rest of my employer's month end: nobody in its ordinary batches is started before me.
 10. Marking my batch urgent changes when I'm answered, and never what I'm told.
+11. I'm never given an answer for a payslip when one of its weeks wasn't sent.
 
 ## Other rules
 - Overtime multiplies the rate of the day on which it was worked, and not the week's average.
@@ -22,7 +23,7 @@
 - Each week is rounded once, on its own, and half a cent goes to the employee. A fraction of a cent never carries into the next week.
 - A record with neither `paid` nor `payslips` is told that `paid` is needed. A null counts as giving the field, so it can't stand for the one that's left out.
 - When two payslips share a day, the reason names the `from` of both.
-- A record with several faults is told of one. A faulty payslip comes first, then an entry in `hours` that's in no payslip's weeks, and then a missing rate, each the earliest of its kind.
+- A record with several faults is told of one. A faulty payslip comes first, then an entry in `hours` that's in no payslip's weeks, then a missing rate, and then a payslip's empty week, each the earliest of its kind.
 - An entry of 0 hours that no payslip covers is like any other: it's named in `outside`, or it rejects the employee.
 - An employee who is sent in two batches is answered twice, and batch names needn't be unique. It's for the bureau to pay only one answer.
 - Bureaus don't share employers: the same name on two connections is two employers.

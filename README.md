@@ -43,17 +43,18 @@ A record has no usable id if it isn't an object, or its id is missing, given twi
 
 For an employee who never gets overtime, send `"overtime": {}`. To end it from a date, send a rule with no threshold, as in `"2026-07-01": {"multiplier": 1}`. Every dated rule needs its `multiplier`, so `"2026-07-01": {}` is rejected.
 
-Every week that has an entry in `hours` is replayed, so send only the weeks that a change may affect, or all of them. An hour is overtime if the day has already had `daily_after` hours, or the week has already had `weekly_after` regular hours. It earns that day's rate, times that day's multiplier if it's overtime. A week's total is rounded to the nearest cent.
+Every week that has an entry in `hours` is replayed. So with `paid`, send only the weeks that a change may affect, or all of them. With `payslips`, send every week of each payslip. An hour is overtime if the day has already had `daily_after` hours, or the week has already had `weekly_after` regular hours. It earns that day's rate, times that day's multiplier if it's overtime. A week's total is rounded to the nearest cent.
 
 ## Payslips
-If pay is fortnightly, monthly or irregular, send `payslips` in place of `paid`. Here is examples/monthly.jsonl, in which April begins on a Wednesday:
+If pay is fortnightly, monthly or irregular, send `payslips` in place of `paid`. Here is examples/monthly.jsonl, in which April begins on a Wednesday, and Bob had the rest of it off after the 3rd:
 
     {"employer": "acme", "batch": "april", "employees": [{
       "id": "bob",
       "week_starts": "monday",
       "rates": {"2026-01-01": 20},
       "overtime": {"2026-01-01": {"weekly_after": 40, "multiplier": 1.5}},
-      "hours": {"2026-03-30": 10, "2026-03-31": 10, "2026-04-01": 10, "2026-04-02": 10, "2026-04-03": 10},
+      "hours": {"2026-03-30": 10, "2026-03-31": 10, "2026-04-01": 10, "2026-04-02": 10, "2026-04-03": 10,
+                "2026-04-06": 0, "2026-04-13": 0, "2026-04-20": 0, "2026-04-27": 0},
       "payslips": [{"from": "2026-04-01", "to": "2026-04-30", "paid": [600]}]
     }]}
 
@@ -62,6 +63,8 @@ Its result is:
     {"type":"result","employer":"acme","batch":"april","employee":"bob","recalculated":700.00,"paid":600.00,"back_pay":100.00,"payslips":[{"from":"2026-04-01","to":"2026-04-30","regular_hours":20.00,"overtime_hours":10.00,"recalculated":700.00,"paid":600.00,"difference":100.00,"lines":[{"rate":20.0000,"multiplier":1.00,"hours":20.00,"amount":400.00},{"rate":20.0000,"multiplier":1.50,"hours":10.00,"amount":300.00}],"rounding":0.00}],"outside":["2026-03-30","2026-03-31"]}
 
 A payslip has just those three fields. It covers 1 to 366 days, counting both `from` and `to`. Its `paid` is like a week's list, so it includes earlier corrections, and may be empty. Payslips may come in any order, differ in length and leave gaps. The employee is rejected if one ends before it begins, is too long, shares a day with another, or covers no entry in `hours`. An entry of 0 hours counts. The reason names the payslip's `from`.
+
+Every week in which a payslip covers a day must have an entry in `hours`, or the employee is rejected. Any entry in that week counts: one of 0 hours, an outside day, or a day on another payslip. The reason names the earliest such payslip's `from`, and the first day of its earliest empty week. Send that week's hours, or 0 for a week off. Days that are missing within a week still can't be noticed. They count as days off, so their pay would show as an overpayment.
 
 Overtime still goes by the day and the week, so still send whole weeks. A day's pay belongs to the payslip that covers it. An entry in `hours` that no payslip covers is an outside day, if a payslip covers some day of its week. It needs a rate and counts toward overtime like any other day, but its pay is in none of the result's amounts. Any other such entry rejects the employee, and the reason names the earliest.
 
@@ -120,7 +123,8 @@ For a record with `paid`:
 
 For a record with `payslips`:
 - Back pay is what the payslips' days earn, less every payment on them, to the cent. Each payslip with a difference is listed once, oldest first, with the right hours, amounts and lines. Its lines and `rounding` add up to its pay, and the differences add up to the back pay.
-- Payslips that cover all the hours total what the same hours do by weeks. Dividing a week's cents moves each day's pay by less than a cent, and never below 0.
+- No payslip is answered unless each week in which it covers a day has an entry in `hours`.
+- Payslips that cover all the hours total what the same hours do by weeks, as long as neither record is rejected. Dividing a week's cents moves each day's pay by less than a cent, and never below 0.
 - A payslip's answer doesn't depend on which other payslips are sent, or on hours outside its weeks, as long as the record isn't rejected.
 - Each day in `hours` is on exactly one payslip, or else is named once in `outside`, which is in order and has no other days.
 - Once each difference has been added to its payslip's `paid`, the same history is accepted, and has no back pay or differences.

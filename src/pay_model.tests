@@ -22,6 +22,7 @@ data History {
   raises: Map<Offset, Rate>,
   rules: Map<Offset, Rule>,
   hours: Map<Offset, Hundredths>,
+  days_off: Set<Edge>,            // Each has an entry of 0 hours, unless it's in `hours`.
   payments: List<(Offset, i32)>,  // Each is for the week of that day, if the day has hours.
 }
 
@@ -34,6 +35,12 @@ fn History.week_of(self, offset: Int) -> Int {
   var start = offset
   while date(start).weekday() != @first_weekday { start -= 1 }
   start
+}
+
+// The days that a record has in `hours`.
+fn History.entries(self) -> List<Int> {
+  @hours.map((day, _) => Int(day))
+    + @days_off.filter(day => not @hours.has(day)).map(day => Int(day))
 }
 
 fn History.paid_for(self, start: Int) -> List<Int> {
@@ -108,7 +115,7 @@ fn History.record_with(self, field: Str, payments: Str) -> Text {
     ("week_starts", json.quote(weekdays[@first_weekday - 1])),
     ("rates", object(rates)),
     ("overtime", object(@rules.map((day, rule) => ("{date(day)}", rule.as_json())))),
-    ("hours", object(@hours.map((day, worked) => ("{date(day)}", decimal(worked))))),
+    ("hours", object(@entries().map(day => ("{date(day)}", decimal(@hours.get(day) else 0))))),
     (field, payments),
   ])
 }
@@ -188,17 +195,41 @@ fn History.is_reached(self, day: Int, slips: [Slip]) -> Bool {
   [0, 1, 2, 3, 4, 5, 6].any(n => slips.any(slip => slip.covers(@week_of(day) + n)))
 }
 
-// Returns the date that a rejection has to name, or none if the payslips fit the hours.
+// Returns the first day that a payslip covers in each week that has no entry, oldest first.
+fn History.unsent_days(self, slip: Slip) -> List<Edge> {
+  var weeks = Set.of(@entries().map(day => @week_of(day))), unsent = List<Edge>()
+  for day in slip.from..=slip.to {
+    if weeks.add(@week_of(day)) { unsent.push(day) }
+  }
+
+  unsent
+}
+
+// Adds an entry of 0 hours to each of the payslips' weeks that has none.
+fn History.with_weeks_off(self, slips: [Slip]) -> History {
+  var whole = self
+  for slip in slips { whole.days_off.extend(whole.unsent_days(slip)) }
+  whole
+}
+
+// Returns the words that a rejection has to have for an empty week, or none if there isn't one.
+fn History.empty_week_in(self, slips: [Slip]) -> Text? {
+  slip = try slips.filter(slip => not @unsent_days(slip).is_empty()).min_by(slip => slip.from)
+  week = @week_of(@unsent_days(slip)[0])
+  "from {date(slip.from)} has no entry in hours for the week of {date(week)}"
+}
+
+// Returns the date that a rejection has to name for any other fault, or none if there isn't one.
 fn History.fault_in(self, slips: [Slip]) -> Int? {
   var covered = Set<Int>()
   for slip in slips.sorted_by(slip => slip.from) {
-    if not @hours.any((day, _) => slip.covers(day)) { return slip.from }
+    if not @entries().any(day => slip.covers(day)) { return slip.from }
     for day in slip.from..=slip.to {
       if not covered.add(day) { return slip.from }
     }
   }
 
-  @hours.keys().filter(day => not @is_reached(day, slips)).map(day => Int(day)).min()
+  @entries().filter(day => not @is_reached(day, slips)).min()
 }
 
 // Returns a payslip's cents, and how a result would list it.
@@ -258,7 +289,7 @@ fn History.expected_for(self, slips: [Slip]) -> Text {
     if earned != slip.cents_paid() { listed.push(written) }
   }
 
-  outside = @hours.keys().sorted().filter(day => not slips.any(slip => slip.covers(day)))
+  outside = @entries().sorted().filter(day => not slips.any(slip => slip.covers(day)))
   object([
     ("type", `"result"`),
     ("employer", `"acme"`),
@@ -282,19 +313,34 @@ fn History.divided_at(self, cuts: Map<Edge, List<i32>>) -> List<Slip> {
       next = starts.keys().filter(other => other > from).min()
       Slip { from, to: if next is some(other) { other - 1 } else { 23 }, paid }
     })
-    .filter(slip => @hours.any((day, _) => slip.covers(day)))
+    .filter(slip => @entries().any(day => slip.covers(day)))
+}
+
+fn History.check_reply(self, slips: [Slip]) {
+  reply = answer(@with_slips(slips))
+  if @fault_in(slips) is some(day) {
+    expect reply.starts_with(`{"type":"rejected"`) and reply.contains("{date(day)}")
+    expect not reply.contains("week off")
+  } else if @empty_week_in(slips) is some(words) {
+    expect reply.starts_with(`{"type":"rejected"`) and reply.contains(words)
+  } else {
+    expect reply == @expected_for(slips) + "\n"
+  }
 }
 
 test "any payslips are answered or rejected as the model says" (
   history: History,
   slips: List<Slip>,
 ) {
-  reply = answer(history.with_slips(slips))
-  if history.fault_in(slips) is some(day) {
-    expect reply.starts_with(`{"type":"rejected"`) and reply.contains("{date(day)}")
-  } else {
-    expect reply == history.expected_for(slips) + "\n"
-  }
+  history.check_reply(slips)
+  history.with_weeks_off(slips).check_reply(slips)
+}
+
+test "payslips that are otherwise right are rejected for their earliest empty week" (
+  history: History,
+  cuts: Map<Edge, List<i32>>,
+) {
+  history.check_reply(history.divided_at(cuts))
 }
 
 data OwedSlips is json.Json { payslips: List<json.RawJson> }
@@ -302,10 +348,11 @@ data OwedSlip is json.Json { from: Text, difference: json.RawJson }
 data Total is json.Json { recalculated: json.RawJson }
 
 test "payslips that cover every hour agree with the model, and total what the weeks do" (
-  history: History,
+  drawn: History,
   cuts: Map<Edge, List<i32>>,
 ) {
-  slips = history.divided_at(cuts)
+  slips = drawn.divided_at(cuts)
+  history = drawn.with_weeks_off(slips)
   reply = answer(history.with_slips(slips))
   expect reply == history.expected_for(slips) + "\n"
   expect json.decode<Total>(reply).recalculated.text()
@@ -313,14 +360,16 @@ test "payslips that cover every hour agree with the model, and total what the we
 }
 
 test "a payslip has the same answer when others are left out" (
-  history: History,
+  drawn: History,
   cuts: Map<Edge, List<i32>>,
   choices: u32,
 ) {
-  slips = history.divided_at(cuts)
+  slips = drawn.divided_at(cuts)
+  history = drawn.with_weeks_off(slips)
   sent = slips.filter(slip => (choices >> (slip.from + 7)) % 2 == 0)
-  var shorter = history
+  var shorter = copy history
   shorter.hours.retain((day, _) => history.is_reached(day, sent))
+  shorter.days_off.retain(day => history.is_reached(day, sent))
   reply = answer(shorter.with_slips(sent))
   expect reply == shorter.expected_for(sent) + "\n"
 
@@ -329,10 +378,11 @@ test "a payslip has the same answer when others are left out" (
 }
 
 test "a bureau that copies each payslip's difference into its `paid` owes nothing more" (
-  history: History,
+  drawn: History,
   cuts: Map<Edge, List<i32>>,
 ) {
-  slips = history.divided_at(cuts)
+  slips = drawn.divided_at(cuts)
+  history = drawn.with_weeks_off(slips)
   owed = json.decode<OwedSlips>(answer(history.with_slips(slips))).payslips
     .map(listed => listed.decode<OwedSlip>())
   corrections = Map.of(owed, slip => (slip.from, Text(slip.difference.text())))

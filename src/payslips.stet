@@ -2,7 +2,7 @@
 part payslips_proofs, payslips_changes
 
 import json { Json }
-import ./calendar { Day, Weekday }
+import ./calendar { Day, WeekStart, Weekday }
 import ./lines { Line }
 import ./pay { DayHours, Hours, Money, NoRate, Overtime, Rate, Terms }
 import ./period
@@ -53,7 +53,11 @@ pub type BadPayslip = backward(Day) | too_long(Day) | overlaps(Day, Day) | no_ho
 // An entry in `hours`, in a week that no payslip reaches.
 pub data StrayHours { day: Day }
 
-pub fn statement(record: Record) -> Statement fails BadPayslip | StrayHours | NoRate {
+// A week of the payslip that begins on `from`, with no entry in `hours`. It may have been left out,
+// and replaying it as a week off would show its pay as an overpayment.
+pub data EmptyWeek { from: Day, week: WeekStart }
+
+pub fn statement(record: Record) -> Statement fails BadPayslip | StrayHours | NoRate | EmptyWeek {
   // Back pay is what every payslip's days earn, less every payment in the record.
   claim if succeeds {
     result.recalculated.units == record.payslips.sum(payslip => record.cents_earned(payslip))
@@ -107,6 +111,7 @@ pub fn statement(record: Record) -> Statement fails BadPayslip | StrayHours | No
   record.check_payslips(in_order)
   outside = record.outside_days(in_order)
   replayed = record.replay_payslips(in_order)
+  for payslip in in_order { record.check_weeks(payslip) }
   proof every_day_counts_once(record, in_order, outside)
   summarize(replayed, outside)
 }
@@ -151,14 +156,33 @@ fn Record.check_payslips(self, in_order: [Payslip]) fails BadPayslip {
       fail BadPayslip.overlaps(in_order[at - 1].from, from)
     }
 
-    if not @has_hours_in(payslip) { fail BadPayslip.no_hours(from) }
+    if not @has_hours_in(from, to) { fail BadPayslip.no_hours(from) }
   }
 }
 
-fn Record.has_hours_in(self, payslip: Payslip) -> Bool {
-  claim result == any day, _ in @hours { payslip.covers(day) }
+fn Record.check_weeks(self, payslip: Payslip) fails EmptyWeek {
+  proved require payslip.from <= payslip.to
+  claim succeeds == @has_weeks_of(payslip)
 
-  for date in Int(payslip.from)..=Int(payslip.to) {
+  var start = payslip.from.week_start(@week_starts).day()
+  while start <= payslip.to {
+    invariant @work().weekday(Int(start)) == 0 and Int(payslip.from) < Int(start) + 7
+    invariant every date in Int(payslip.from)..Int(start) { @has_week_of(date) }
+
+    if not @has_hours_in(start, start + Day(6)) {
+      prove not @has_week_of(max(Int(start), Int(payslip.from)))
+      fail EmptyWeek { from: payslip.from, week: WeekStart(Int(start)) }
+    }
+
+    prove every date in Int(start)..Int(start) + 7 { @work().week_of(date).start == Int(start) }
+    start += Day(7)
+  }
+}
+
+fn Record.has_hours_in(self, first: Day, last: Day) -> Bool {
+  claim result == any day, _ in @hours { first <= day <= last }
+
+  for date in Int(first)..=Int(last) {
     if @hours.has(Day(date)) { return true }
   }
 

@@ -20,8 +20,20 @@ fn bob(payslips: List<Payslip>) -> Record {
   }
 }
 
+// Adds an entry of 0 hours to each payslip on every seventh day, and on its last.
+fn with_weeks_off(take record: Record) -> Record {
+  var hours = record.hours
+  for payslip in record.payslips {
+    for date in Int(payslip.from)..Int(payslip.to) + 7 by 7 {
+      _ = hours.get_or_insert(min(Day(date), payslip.to), 0)
+    }
+  }
+
+  Record { ..record, hours }
+}
+
 fn differences(record: Record) -> List<Text> {
-  statement(record).payslips.map(payslip => "{payslip.from} {payslip.difference}")
+  statement(with_weeks_off(record)).payslips.map(payslip => "{payslip.from} {payslip.difference}")
 }
 
 test "payslips may come in any order, and those that differ are listed oldest first" {
@@ -31,7 +43,7 @@ test "payslips may come in any order, and those that differ are listed oldest fi
 }
 
 test "a day in a gap between payslips is outside, and so is a day off" {
-  var record = bob([march(), slip("04-02", "04-02")])
+  var record = with_weeks_off(bob([march(), slip("04-02", "04-02")]))
   record.hours[day("2026-04-05")] = 0
   record.hours[day("2026-02-23")] = 1  // March's first day is the last of this week.
   expect statement(record).outside
@@ -60,7 +72,8 @@ test "an outside day needs a rate, before or after the payslip" {
 
 test "a payslip covers 1 to 366 days" {
   from = day("2026-04-01")
-  expect statement(bob([Payslip { from, to: from + Day(each(0, 365)), paid: [] }])).paid == 0
+  fitting = Payslip { from, to: from + Day(each(0, 365)), paid: [] }
+  expect statement(with_weeks_off(bob([fitting]))).paid == 0
   expect statement(bob([Payslip { from, to: from - Day(1), paid: [] }])) fails BadPayslip.backward(
     from
   )

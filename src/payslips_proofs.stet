@@ -27,6 +27,7 @@ spec fn Record.is_replayed_as(self, payslip: Payslip, listed: Replayed) -> Bool 
 spec fn Record.is_acceptable(self) -> Bool {
   are_apart(@payslips)
     and (every payslip in @payslips { @fits(payslip) and not @lacks_rate_around(payslip) })
+    and (every payslip in @payslips { @has_weeks_of(payslip) })
     and every day, _ in @hours {
       any payslip in @payslips { @reaches(payslip, day) }
     }
@@ -48,6 +49,10 @@ spec fn Record.reaches(self, payslip: Payslip, day: Day) -> Bool {
 spec fn Record.has_week_of(self, date: Int) -> Bool {
   start = @work().week_of(date).start
   any day, _ in @hours { start <= Int(day) < start + 7 }
+}
+
+spec fn Record.has_weeks_of(self, payslip: Payslip) -> Bool {
+  every date in Int(payslip.from)..=Int(payslip.to) { @has_week_of(date) }
 }
 
 spec fn Record.is_outside(self, payslips: [Payslip], day: Day) -> Bool {

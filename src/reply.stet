@@ -5,7 +5,7 @@ import ./backlog { Unstarted }
 import ./batch { Employee, Id, Name, Refusal }
 import ./calendar { Day }
 import ./pay { Money, NoRate }
-import ./payslips { BadPayslip, Replayed, StrayHours }
+import ./payslips { BadPayslip, EmptyWeek, Replayed, StrayHours }
 import ./replay { StrayPayment, Week }
 
 // Whatever else is wrong with a record is left for the reader of its own kind to explain.
@@ -78,6 +78,9 @@ pub fn for_employee(employer: Name, batch: Name, employee: Employee) -> Reply {
       BadPayslip(:overlaps(first, second)) => "the payslips from {first} and {second} share a day"
       BadPayslip(:no_hours(from)) => "the payslip from {from} covers no entry in hours"
       StrayHours(stray) => "there are hours on {stray.day}, but no payslip covers any of that week"
+      EmptyWeek(empty) =>
+        "the payslip from {empty.from} has no entry in hours for the week of {empty.week}, "
+          + "so send that week's hours, or 0 for a week off"
     }
 
     return :rejected(Rejected { employer, batch, employee: id, reason })

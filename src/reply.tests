@@ -177,26 +177,33 @@ test "a payslip's result says which hours earned which rate" {
 const five_days =
   `"2026-03-30": 10, "2026-03-31": 10, "2026-04-01": 10, "2026-04-02": 10, "2026-04-03": 10`
 
+// Each of these has a day in every week of its month, apart from the week of March 30.
+const march_off =
+  `, "2026-03-01": 0, "2026-03-02": 0, "2026-03-09": 0, "2026-03-16": 0, "2026-03-23": 0`
+
+const april_off = `, "2026-04-06": 0, "2026-04-13": 0, "2026-04-20": 0, "2026-04-27": 0`
+const both_months = five_days + march_off + april_off
+
 const short_april = `{"from":"2026-04-01","to":"2026-04-30","regular_hours":20.00,`
   + `"overtime_hours":10.00,"recalculated":700.00,"paid":600.00,"difference":100.00,"lines":[`
   + `{"rate":20.0000,"multiplier":1.00,"hours":20.00,"amount":400.00},`
   + `{"rate":20.0000,"multiplier":1.50,"hours":10.00,"amount":300.00}],"rounding":0.00}`
 
 test "overtime goes by the week, even if it's split between payslips" {
-  expect reply_to(worker(five_days, with_payslips([april("600"), march("400")])))
+  expect reply_to(worker(both_months, with_payslips([april("600"), march("400")])))
     == `"recalculated":1100.00,"paid":1000.00,"back_pay":100.00,"payslips":[`
       + short_april
       + `],"outside":[]`
-  expect reply_to(worker(five_days, with_payslips([april("600, 100"), march("400")])))
+  expect reply_to(worker(both_months, with_payslips([april("600, 100"), march("400")])))
     == `"recalculated":1100.00,"paid":1100.00,"back_pay":0.00,"payslips":[],"outside":[]`
 }
 
 test "a payslip that's sent alone has the same answer, and the rest of its weeks is outside" {
-  expect reply_to(worker(five_days, with_payslips([april("600")])))
+  expect reply_to(worker(five_days + april_off, with_payslips([april("600")])))
     == `"recalculated":700.00,"paid":600.00,"back_pay":100.00,"payslips":[`
       + short_april
       + `],"outside":["2026-03-30","2026-03-31"]`
-  expect reply_to(worker(five_days, with_payslips([march("400")])))
+  expect reply_to(worker(five_days + march_off, with_payslips([march("400")])))
     == `"recalculated":400.00,"paid":400.00,"back_pay":0.00,"payslips":[],`
       + `"outside":["2026-04-01","2026-04-02","2026-04-03"]`
   expect reply_to(worker(five_days + `, "2026-03-27": 8`, with_payslips([april("600")])))
@@ -205,7 +212,7 @@ test "a payslip that's sent alone has the same answer, and the rest of its weeks
 
 test "a raise in one payslip leaves the one before it alone" {
   slips = with_payslips([april("600"), march("390")])
-  expect reply_to(worker(five_days, slips, raise: `, "2026-04-02": 22`))
+  expect reply_to(worker(both_months, slips, raise: `, "2026-04-02": 22`))
     == `"recalculated":1150.00,"paid":990.00,"back_pay":160.00,"payslips":[`
       + `{"from":"2026-03-01","to":"2026-03-31","regular_hours":20.00,"overtime_hours":0.00,`
       + `"recalculated":400.00,"paid":390.00,"difference":10.00,"lines":[`
@@ -219,7 +226,8 @@ test "a raise in one payslip leaves the one before it alone" {
 }
 
 test "a week that's split between payslips comes to the same cents" {
-  record = worker(`"2026-03-31": 1, "2026-04-01": 1`, "PAID", raise: `, "2026-01-02": 10.005`)
+  hours = `"2026-03-31": 1, "2026-04-01": 1` + march_off + april_off
+  record = worker(hours, "PAID", raise: `, "2026-01-02": 10.005`)
   lines = `"lines":[{"rate":10.0050,"multiplier":1.00,"hours":1.00,"amount":10.01}]`
   in_march = `{"from":"2026-03-01","to":"2026-03-31","regular_hours":1.00,"overtime_hours":0.00,`
     + `"recalculated":10.01,"paid":0.00,"difference":10.01,`
@@ -235,15 +243,15 @@ test "a week that's split between payslips comes to the same cents" {
     == `"recalculated":20.01,"paid":0.00,"back_pay":20.01,"payslips":[`
       + "{in_march},{in_april}"
       + `],"outside":[]`
-  expect reply_to(record.replace("PAID", with_payslips([april("")])))
+  expect reply_to(record.replace(march_off, "").replace("PAID", with_payslips([april("")])))
     == `"recalculated":10.00,"paid":0.00,"back_pay":10.00,"payslips":[`
       + in_april
       + `],"outside":["2026-03-31"]`
 }
 
-test "a payslip's pay is only taken back if it has an entry of 0 hours" {
+test "a payslip's pay is only taken back if each of its weeks has an entry of 0 hours" {
   overpaid = with_payslips([march("160, -60")])
-  expect reply_to(worker(`"2026-03-02": 0`, overpaid))
+  expect reply_to(worker(`"2026-03-30": 0` + march_off, overpaid))
     == `"recalculated":0.00,"paid":100.00,"back_pay":-100.00,"payslips":[{"from":"2026-03-01",`
       + `"to":"2026-03-31","regular_hours":0.00,"overtime_hours":0.00,"recalculated":0.00,`
       + `"paid":100.00,"difference":-100.00,"lines":[],"rounding":0.00}],"outside":[]`

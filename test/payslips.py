@@ -8,12 +8,12 @@ FIRST = datetime.date(1, 1, 1)  # a Monday
 MOST_FOR_A_DAY = 250_000_000
 
 
-def record(hours, payslips, rates=None, daily_after=0):
+def record(hours, payslips, rates=None, daily_after=0, days_off=()):
     return compact({
         "week_starts": "monday",
         "rates": rates or {str(FIRST): 1_000_000},
         "overtime": {str(FIRST): {"daily_after": daily_after, "multiplier": 10}},
-        "hours": {day: 25 for day in hours},
+        "hours": {day: 0 for day in days_off} | {day: 25 for day in hours},
         "payslips": [{"from": first, "to": last, "paid": []} for first, last in payslips],
     })
 
@@ -27,6 +27,11 @@ def longest_payslips(count):
     return list(zip(days(FIRST, count, 366), days(FIRST + datetime.timedelta(365), count, 366)))
 
 
+def sundays(payslips):
+    """Has a day in each week of `longest_payslips`."""
+    return days(FIRST + datetime.timedelta(6), (366 * len(payslips) + 6) // 7, 7)
+
+
 def most_payslips():
     """Every day has a payslip of its own, and they're sent newest first."""
     worked = days(FIRST, 254_000)
@@ -38,8 +43,13 @@ def most_payslips():
 def most_days_covered():
     """The payslips span the calendar, and each has hours on just its last day."""
     payslips = longest_payslips(9978)
-    result = answer(record([last for _, last in payslips], payslips))
+    worked, days_off = [last for _, last in payslips], sundays(payslips)
+    result = answer(record(worked, payslips, days_off=days_off))
     assert result["back_pay"] == len(payslips) * MOST_FOR_A_DAY
+
+    monday = datetime.date.fromisoformat(days_off.pop(-2)) - datetime.timedelta(6)
+    reason = answer(record(worked, payslips, days_off=days_off))["reason"]
+    assert f"from {payslips[-1][0]}" in reason and f"week of {monday}" in reason
 
 
 def most_pay():
@@ -68,8 +78,8 @@ def most_outside_days():
 
 
 def most_payments():
-    count = (MAX_LINE_SIZE - 400) // 5
-    history = record([str(FIRST)], longest_payslips(1))
+    history = record([str(FIRST)], longest_payslips(1), days_off=sundays(longest_payslips(1)))
+    count = (MAX_LINE_SIZE - 100 - len(history)) // 5
     result = answer(history.replace('"paid":[]', f'"paid":[{",".join(["1e10"] * count)}]'))
     assert result["back_pay"] == MOST_FOR_A_DAY - count * 10**10
 
