@@ -1072,3 +1072,41 @@ test "whichever batches are urgent, each is told just what it would have been" (
 fn told(lines: [Text], batch: Str) -> List<Text> {
   lines.filter(line => line.contains(`"batch":"` + batch + `"`) and not is_verdict(summary(line)))
 }
+
+fn copies(count: Int) -> Text {
+  batch_line("acme", "month", List.filled_by(count, i => like_ann("{i}")))
+}
+
+fn month_replies(count: Int) -> List<Text> {
+  ["accepted month"] + ids(count).map(id => "result month {id}") + ["finished month"]
+}
+
+// Reads about `per_second` of the results for `copies` each second.
+fn read_steadily(socket: net.Conn, per_second: Int, seconds: Int) -> Text {
+  var received = List<u8>()
+  for _ in 0..seconds {
+    _ = tasks.sleep(1s)
+    expect Net.read(socket, edit received, 256 * per_second) is :ok(_) | :closed
+  }
+
+  received.utf8_lossy()
+}
+
+const closing_as_idle = `{"type":"closing","reason":"idle"}` + "\n"
+
+// The results for 240 fit in the connection, so it's idle by the time that the leaver is sent.
+test "a slow bureau that sends a leaver after a minute still gets all of its results" {
+  (count, per_second, is_idle) = each((240, 2, true), (1000, 4, false))
+  with_server(() => {
+    socket = start_sending(copies(count))
+    var text = read_steadily(socket, per_second, 65)
+    socket.add(urgent(only_ann("leaver")))
+    text += read_steadily(socket, per_second, count / per_second) + read_text(socket)
+
+    replies = text.lines().map(summary)
+    expect replies.filter(reply => not reply.contains("leaver"))
+      == month_replies(count) + ["closing"]
+    expect replies.count(reply => reply.contains("leaver")) == if is_idle { 0 } else { 3 }
+    expect text.ends_with(closing_as_idle)
+  })
+}
