@@ -1110,3 +1110,37 @@ test "a slow bureau that sends a leaver after a minute still gets all of its res
     expect text.ends_with(closing_as_idle)
   })
 }
+
+type ReadSize = Int where 1 <= it <= 40_000
+type MonthSize = Int where 0 <= it <= 200
+type Act = reads(ReadSize) | sends_a_batch | sends_a_space | sends_a_bad_line
+
+// Six of these take just under 10 minutes at most.
+data Dawdle { pause: Int where 0 <= it <= 99, act: Act }
+
+test "however a bureau dawdles for 10 minutes, and whatever it sends, it gets every reply" (
+  count: MonthSize,
+  sequel: Sequel,
+  dawdles: List<Dawdle>,
+) {
+  set_time_limit(120s)
+  with_server(() => {
+    socket = start_sending(copies(count) + sequel.text())
+    var received = List<u8>()
+    for dawdle in dawdles.first_items(6) {
+      wait(Duration.from_seconds(dawdle.pause))
+      match dawdle.act {
+        :reads(bytes) => expect Net.read(socket, edit received, bytes) is :ok(_) | :closed
+        :sends_a_batch => socket.add(urgent(only_ann("leaver")))
+        :sends_a_space => socket.add(" ")
+        :sends_a_bad_line => socket.add("hello\n")
+      }
+    }
+
+    replies = (received.utf8_lossy() + read_text(socket)).lines().map(summary)
+    expect replies.filter(reply => reply.contains("month")) == month_replies(count)
+    expect accounted_for(replies, "leaver").size
+      == replies.count(reply => reply == "accepted leaver")
+    expect replies.last() == "closing"
+  })
+}
