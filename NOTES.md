@@ -15,6 +15,7 @@ None.
 9. Once my urgent batch has been accepted, I don't wait for the rest of my employer's month end: nobody in its ordinary batches is started before me.
 10. Marking my batch urgent changes when I'm answered, and never what I'm told.
 11. I'm never given an answer for a payslip when one of its weeks wasn't sent.
+12. If I keep reading, within README.md's limits, I get every reply that I'm owed, whatever I send meanwhile.
 
 ## Other rules
 - Overtime multiplies the rate of the day on which it was worked, and not the week's average.
@@ -36,6 +37,5 @@ None.
 - When two employers are equally due for a turn, an urgent batch goes before an ordinary one.
 - Dates run from the year 1 to 9999. The first week may begin in the last days of the year 0, and is listed and paid under that date.
 - A bureau is disconnected after 60 seconds in which it reads none of its replies, or sends nothing while it's owed nothing. TCP only shows reading in large steps, so under a few KB a second may count as none.
-- When the server ends a connection for an overlong line, the bureau has 60 seconds to read what's left, and anything more that it sends is discarded.
 - A bureau that closes its sending side still gets all of its replies, and needn't get a `closing`. A last line with no newline is refused.
-- The server takes as many connections as fit in half of its memory, at 256 MiB each. With no sign-in, anyone who can reach it can take all of them.
+- The server takes as many connections as fit in half of its memory, at 256 MiB each. With no sign-in, anyone who can reach it can take all of them. A connection that's being kept after its `closing` still counts. Only one that has yet to send a whole line may be told `full` to make way for a newcomer.

@@ -579,13 +579,46 @@ test "a bureau whose connection fills just at the last line can still read it la
   })
 }
 
-test "a bureau that stays after an overlong line is dropped once it has been silent for a minute" {
+test "a bureau that never hangs up is let go 10 minutes after its closing, even if it keeps sending" {
+  (sequel, is_sending) = (each(Sequel.all), each(false, true))
   with_server(() => {
-    socket = start_sending(Sequel.overlong_line.text())
-    wait(60s)
-    _ = Net.write(socket, "\n")
-    wait(1s)
-    expect socket.add("\n") fails _
+    socket = start_sending(bolt() + sequel.text())
+    expect read_to_end(socket).last() == "closing"
+    for _ in 0..17 {
+      wait(35s)
+      if is_sending { socket.add(bolt()) }
+    }
+
+    expect not is_reset_by_sending(socket)
+    wait(5s)
+    expect is_reset_by_sending(socket)
+  })
+}
+
+// This takes a second.
+fn is_reset_by_sending(socket: net.Conn) -> Bool {
+  _ = Net.write(socket, "\n")
+  wait(1s)
+  Net.write(socket, "\n") is not :sent
+}
+
+test "a shutdown waits for a bureau that was told it's idle, until it leaves or time's up" {
+  parting = each(Parting.all)
+  with_server(() => {
+    socket = start_sending(bolt())
+    expect read_text(socket).ends_with(closing_as_idle)
+    wait(2m)
+    match parting {
+      :hangs_up => Net.close(socket)
+      :stops_sending => Net.shutdown(socket)
+      :stays => {}
+    }
+
+    since = checkpoint()
+    send_sigterm()
+    expect since.exit_codes() == [0]
+    due = if parting == :stays { 19_400 } else { 0 }
+    expect due <= checkpoint().at - since.at <= due + 600
   })
 }
 
@@ -681,26 +714,55 @@ test "a bureau that reads nothing for a minute is reset, so nothing follows a br
   })
 }
 
-test "a bureau that finds the server full is told so" {
+fn with_room_for_one(scenario: fn()) {
   serve_one = listener.Options { ..session.options, max_connections: 1 }
-  scenarios.run(
-    () => {
-      _ = listener.serve(
-        "127.0.0.1",
-        8090,
-        serve_one,
-        _ => {},
-        connection => session.serve(edit connection),
-        session.send_goodbye,
-      )
-      0
-    },
-    () => {
-      expect send("first", staff("acme", "jan", 1)).size == 3
-      expect send("second", staff("cafe", "jan", 1)) == [`{"type":"closing","reason":"full"}`]
-      expect send("first", staff("acme", "feb", 1)).size == 3
-    },
-  )
+  scenarios.run(() => {
+    _ = listener.serve(
+      "127.0.0.1",
+      8090,
+      serve_one,
+      _ => {},
+      connection => session.serve(edit connection),
+      session.send_goodbye,
+    )
+    0
+  }, scenario)
+}
+
+test "a bureau that finds the server full is told so" {
+  with_room_for_one(() => {
+    expect send("first", staff("acme", "jan", 1)).size == 3
+    expect send("second", staff("cafe", "jan", 1)) == [`{"type":"closing","reason":"full"}`]
+    expect send("first", staff("acme", "feb", 1)).size == 3
+  })
+}
+
+test "a connection that was never used gives way to a bureau at once" {
+  with_room_for_one(() => {
+    unused = start_sending(each("", `{"employer":`))
+    wait(10s)
+    socket = start_sending(bolt())
+    Net.shutdown(socket)
+    since = checkpoint()
+    expect read_to_end(socket) == ["accepted feb", "result feb bob", "finished feb"]
+    expect checkpoint().at - since.at < 1000
+    expect read_to_end(unused) == ["closing"]
+  })
+}
+
+test "a bureau with replies to read isn't put out of a full server, however slow its next line is" {
+  with_room_for_one(() => {
+    socket = start_sending(copies(100))
+    for _ in 0..8 {
+      socket.add(" ")
+      wait(30s)
+    }
+
+    expect send("newcomer", bolt()) == [`{"type":"closing","reason":"full"}`]
+    wait(9m)
+    expect not is_reset_by_sending(socket)
+    expect read_to_end(socket) == month_replies(100) + ["closing"]
+  })
 }
 
 test "an employee who is sent in two batches of one name is counted and answered in each" {

@@ -13,14 +13,12 @@ const max_read_ahead = 64 << 20  // Reading pauses while it's this far ahead of 
 const max_lines_per_turn = 64    // Reading gives way to answering after this many.
 const blank = ascii_set(" \t\r")
 const never_woken = tasks.Notify.new()
+const hang_up_timeout = 10m
 const shutdown_timeout = 20s
 const shutdown_is_over = tasks.Notify.new()
 
 pub const options: listener.Options = listener.Options {
   shutdown_timeout,
-  // A bureau that's behind with its reading may still be sending. Once the socket has closed, that
-  // would reset the connection and lose the last replies.
-  close_wait: 60s,
   // Otherwise a stray first line that looked like HTTP, TLS or STUN would end the connection. So a
   // web page can send batches, but it can't read the replies, and nothing is kept for it to change.
   http: true,
@@ -61,6 +59,7 @@ fn read_batches(edit connection: Connection, edit backlog: Backlog) fails EndRea
     }
 
     line = arrived else return
+    connection.evict_when_full = :never  // Making way for a newcomer could lose its replies.
     backlog.count_line(line.size)
     if not line.all(byte => blank.has(byte)) {
       accept_or_refuse(edit connection, edit backlog, line)
@@ -194,21 +193,26 @@ pub fn send_goodbye(socket: net.Conn, end: EndReason) {
   }
 
   goodbye = Reply.closing(Closing { reason }).line()
-  if end is :too_long or listener.is_draining() { return see_off(socket, goodbye) }
+  is_turned_away = end is :full and Net.bytes_written(socket) == 0
+  if not is_turned_away or listener.is_draining() { return see_off(socket, goodbye) }
   _ = Net.write(socket, goodbye)
 }
 
-// Sends a last line, and then discards input until the bureau hangs up. The listener's own wait has
-// the same limits, but a shutdown cuts it short, even if the bureau hasn't read its replies yet.
+// Sends a last line, and then discards input until the bureau hangs up. A bureau that's behind with
+// its reading may still be sending. Once the socket has closed, that would reset the connection and
+// lose the last replies. The listener's own wait is too short, and a shutdown cuts it shorter.
 fn see_off(socket: net.Conn, goodbye: Str) {
-  tasks.uncanceled(4 * options.close_wait, () => tasks.cancel_on_wake(shutdown_is_over, () => {
-    _ = tasks.all(
+  tasks.uncanceled(forever, () => tasks.cancel_on_wake(shutdown_is_over, () => {
+    _ = tasks.cancel_when(
+      () => tasks.idle_write_timeout(options.write_timeout, () => Net.write(socket, goodbye)),
       () => {
-        _ = tasks.idle_write_timeout(options.write_timeout, () => Net.write(socket, goodbye))
-        Net.shutdown(socket)
+        discard_input(socket)
+        _ = tasks.sleep(forever)  // A bureau that has stopped sending may still be reading.
       },
-      () => discard_input(socket),
     )
+
+    Net.shutdown(socket)
+    tasks.limit_waits(hang_up_timeout, () => discard_input(socket))
   }))
 
   Net.close(socket)
@@ -216,10 +220,7 @@ fn see_off(socket: net.Conn, goodbye: Str) {
 
 fn discard_input(socket: net.Conn) {
   var input = List<u8>()
-  while tasks.limit_waits(options.close_wait, () => Net.read(socket, edit input, 64 << 10))
-      is :ok(_) {
-    input.clear()
-  }
+  while Net.read(socket, edit input, 64 << 10) is :ok(_) { input.clear() }
 }
 
 // Ends every wait in `see_off` just before a shutdown's time is up. The listener cancels this once
