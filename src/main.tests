@@ -1206,3 +1206,15 @@ test "however a bureau dawdles for 10 minutes, and whatever it sends, it gets ev
     expect replies.last() == "closing"
   })
 }
+
+// A real connection only shows reading in large steps, so to the server, a bureau that reads 5
+// results a second is one that pauses for minutes. slow/patience.py has that case.
+test "a bureau that isn't seen to read for three minutes still gets all of its results" {
+  with_server(() => {
+    socket = start_sending(copies(8000))
+    var text = read_steadily(socket, 5, 180)
+    wait(3m)
+    text += read_text(socket)
+    expect text.lines().map(summary) == month_replies(8000) + ["closing"]
+  })
+}

@@ -53,6 +53,10 @@ def batch(employer, name, history, ids):
     return f'{{"employer":"{employer}","batch":"{name}","employees":[{records}]}}'
 
 
+def urgent(line, value="true"):
+    return f'{{"urgent":{value},{line[1:]}'
+
+
 def zeros(count):
     return f'{{"employer":"acme","batch":"zeros","employees":[{",".join("0" * count)}]}}'
 
@@ -71,6 +75,19 @@ YEAR = compact({
     "paid": {day: [950] for day in days(MONDAY, 52, 7)},
 })
 YEAR_BACK_PAY = 1235
+
+# README.md's first example, who is owed 11.25.
+ANN = {
+    "week_starts": "monday",
+    "rates": {"2026-01-01": 20, "2026-03-03": 21.5},
+    "overtime": {"2026-01-01": {"daily_after": 8, "weekly_after": 40, "multiplier": 1.5}},
+    "hours": {"2026-03-02": 8, "2026-03-03": 10},
+    "paid": {"2026-03-02": [380, 5.25]},
+}
+
+
+def copies(name, count, history=ANN):
+    return batch("acme", name, compact(history), (f"e{n}" for n in range(count)))
 
 
 def run(check):

@@ -1,24 +1,12 @@
 #!/usr/bin/env python3
 """Runs urgent batches through the built server, behind a month end and at the largest sizes."""
-from bureau import MAX_LINE_SIZE, MAX_RECORDS, batch, compact, exchange, run, server, zeros
+from bureau import ANN, MAX_LINE_SIZE, MAX_RECORDS, batch, compact, exchange, run, server, urgent, zeros
 
-# README.md's first example, who is owed 11.25.
-ANN = {
-    "week_starts": "monday",
-    "rates": {"2026-01-01": 20, "2026-03-03": 21.5},
-    "overtime": {"2026-01-01": {"daily_after": 8, "weekly_after": 40, "multiplier": 1.5}},
-    "hours": {"2026-03-02": 8, "2026-03-03": 10},
-    "paid": {"2026-03-02": [380, 5.25]},
-}
 STAFF = [f"e{n}" for n in range(20_000)]
 
 
 def acme(name, ids):
     return batch("acme", name, compact(ANN), ids)
-
-
-def urgent(line, value="true"):
-    return f'{{"urgent":{value},{line[1:]}'
 
 
 def summary(reply):
