@@ -4,18 +4,20 @@
     PROGRAM=tmp/main PORT=9000 PYTHONPATH=test slow/patience.py
 """
 import concurrent.futures
+import itertools
 import json
 import socket
 import time
 
-from bureau import PORT, copies, run, server, urgent
+from bureau import MAX_LINE_SIZE, PORT, copies, run, server, urgent
 
 LEAVER = urgent(copies("leaver", 1)).encode() + b"\n"
+ENDINGS = [b"", b" " * (MAX_LINE_SIZE + 2)]
 
 
-def start_sending(count):
+def start_sending(count, ending=b""):
     connection = socket.create_connection(("127.0.0.1", PORT), timeout=120)
-    connection.sendall(copies("month", count).encode() + b"\n")
+    connection.sendall(copies("month", count).encode() + b"\n" + ending)
     return connection, map(json.loads, connection.makefile("rb"))
 
 
@@ -53,10 +55,17 @@ def steady_reader():
     check_month(read_steadily(replies, 5, 180) + list(replies), 8000)
 
 
-def long_pause():
-    _connection, replies = start_sending(8000)
-    time.sleep(590)
-    check_month(replies, 8000)
+def long_pauses():
+    """The results for 1,000 can all be written before any is read, and those for 8,000 can't."""
+    bureaus = []
+    for count, ending, stops_sending in itertools.product([1000, 8000], ENDINGS, [False, True]):
+        connection, replies = start_sending(count, ending)
+        if stops_sending:
+            connection.shutdown(socket.SHUT_WR)
+        bureaus.append((connection, replies, count))
+    time.sleep(580)
+    for connection, replies, count in bureaus:
+        check_month(itertools.islice(replies, count + 2), count)
 
 
 def never_hanging_up():
@@ -76,6 +85,6 @@ def never_reading():
     assert is_reset_by_sending(connection)
 
 
-CHECKS = [late_leaver, steady_reader, long_pause, never_hanging_up, never_reading]
+CHECKS = [late_leaver, steady_reader, long_pauses, never_hanging_up, never_reading]
 with server(), concurrent.futures.ThreadPoolExecutor(len(CHECKS)) as pool:
     list(pool.map(run, CHECKS))

@@ -1174,7 +1174,7 @@ test "a slow bureau that sends a leaver after a minute still gets all of its res
 }
 
 type ReadSize = Int where 1 <= it <= 40_000
-type MonthSize = Int where 0 <= it <= 200
+type MonthSize = Int where 0 <= it <= 600  // About 250 results fit in the connection.
 type Act = reads(ReadSize) | sends_a_batch | sends_a_space | sends_a_bad_line
 
 // Six of these take just under 10 minutes at most.
