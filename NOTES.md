@@ -36,6 +36,5 @@ None.
 - A line that gives `urgent` twice isn't a batch, like one that repeats any of the other three, so its refusal has no names. A batch with a bad `urgent` and too many records is told of `urgent`.
 - When two employers are equally due for a turn, an urgent batch goes before an ordinary one.
 - Dates run from the year 1 to 9999. The first week may begin in the last days of the year 0, and is listed and paid under that date.
-- A bureau is disconnected after 60 seconds in which it reads none of its replies, or sends nothing while it's owed nothing. TCP only shows reading in large steps, so under a few KB a second may count as none.
 - A bureau that closes its sending side still gets all of its replies, and needn't get a `closing`. A last line with no newline is refused.
 - The server takes as many connections as fit in half of its memory, at 256 MiB each. With no sign-in, anyone who can reach it can take all of them. A connection that's being kept after its `closing` still counts. Only one that has yet to send a whole line may be told `full` to make way for a newcomer.

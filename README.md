@@ -105,9 +105,13 @@ Each reply is a line of JSON with a `type`. Batches are accepted or refused in t
 The employers on a connection get equal effort, measured by the size of their records, however many batches each has, and whichever are urgent. An employer's urgent batches are answered in the order they were sent, and so are its ordinary ones, and each batch's records. The server reads up to 64 lines for each employee that it answers, and about 64 MiB ahead, counting lines that it refuses or skips. So a batch that's further back in the stream has to wait to be read.
 
 ## Time limits
-A connection is idle after 60 seconds in which the bureau sends nothing, and the server has no more replies to write. Some may still be on their way.
+A bureau is disconnected, with no `closing`, after 10 minutes in which it's seen to read none of its replies. TCP only shows reading in steps, of up to about 360 KB, so read at least that much every 10 minutes. That's about 3 short results a second.
+
+A connection is idle after 60 seconds in which the bureau sends nothing, and the server has no more replies to write. Some may still be on their way, and while they're seen to move, it may get up to 150 seconds more.
 
 After a `closing` for `idle` or `too_long`, the server ends its sending side. It keeps the connection, and discards whatever arrives, until the bureau hangs up or closes its sending side, or 10 minutes have passed. So read the rest within those 10 minutes, and resend any batch that wasn't accepted or refused.
+
+A shutdown ends each of these waits after about 20 seconds.
 
 ## Shutting down
 On SIGTERM or Ctrl-C, each connection finishes the employee in hand, and gets a `resend` for each unfinished batch, in the order they were sent. Batches that have begun to arrive are accepted and then named in full, so start no more after the first `resend`. Resend the named employees and positions, and any batch that wasn't accepted or refused.

@@ -9,7 +9,7 @@ import json
 import socket
 import time
 
-from bureau import MAX_LINE_SIZE, PORT, copies, run, server, urgent
+from bureau import MAX_LINE_SIZE, PORT, copies, open_files, run, server, urgent
 
 LEAVER = urgent(copies("leaver", 1)).encode() + b"\n"
 ENDINGS = [b"", b" " * (MAX_LINE_SIZE + 2)]
@@ -86,5 +86,11 @@ def never_reading():
 
 
 CHECKS = [late_leaver, steady_reader, long_pauses, never_hanging_up, never_reading]
-with server(), concurrent.futures.ThreadPoolExecutor(len(CHECKS)) as pool:
+with server() as process, concurrent.futures.ThreadPoolExecutor(len(CHECKS)) as pool:
+    stalled, _ = start_sending(1000)
+    stalled.shutdown(socket.SHUT_WR)
+    time.sleep(1)
+    with_stalled = open_files(process)
     list(pool.map(run, CHECKS))
+    time.sleep(1)
+    assert open_files(process) == with_stalled - 1, "a bureau that never read was kept"

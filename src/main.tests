@@ -624,7 +624,9 @@ test "a shutdown waits for a bureau that was told it's idle, until it leaves or 
 
 test "a bureau that never reads can't stop a shutdown" {
   with_server(() => {
-    _stalled = start_sending(staff("acme", "big", 300))
+    stalled = start_sending(staff("acme", "big", each(100, 300)))
+    if each(false, true) { Net.shutdown(stalled) }
+    wait(each(0s, 5m))
     since = checkpoint()
     send_sigterm()
     expect since.exit_codes() == [0]
@@ -701,13 +703,13 @@ test "at a shutdown each bureau gets its own list, even if another has hung up" 
 }
 
 // The size of the empty batches' names decides which kind of reply is left half sent.
-test "a bureau that reads nothing for a minute is reset, so nothing follows a broken line" {
+test "a bureau that reads nothing for 10 minutes is reset, so nothing follows a broken line" {
   empty = batch_line("cafe", "x".repeat(each(1, 50, 100, 150, 200)), [])
   text = staff("acme", "big", 300) + empty.repeat(200)
   with_server(() => {
     (slow, stalled) = (start_sending(text), start_sending(text))
     Net.shutdown(slow)
-    wait(55s)
+    wait(595s)
     expect accounted_for(read_to_end(slow), "big") == ids(300)
     wait(10s)
     expect stalled.next() fails _

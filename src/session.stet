@@ -19,6 +19,7 @@ const shutdown_is_over = tasks.Notify.new()
 
 pub const options: listener.Options = listener.Options {
   shutdown_timeout,
+  write_timeout: 10m,  // TCP only shows reading in large steps, which take a slow bureau minutes.
   // Otherwise a stray first line that looked like HTTP, TLS or STUN would end the connection. So a
   // web page can send batches, but it can't read the replies, and nothing is kept for it to change.
   http: true,
@@ -188,7 +189,7 @@ pub fn send_goodbye(socket: net.Conn, end: EndReason) {
     :full => :full
     :idle => :idle
     :too_long => :too_long
-    :closed => return                 // The bureau has had all of its replies.
+    :closed => return tasks.uncanceled(forever, () => finish_delivering(socket))
     :stopped(_) | :aborted => return  // A line may be half sent.
   }
 
@@ -212,7 +213,10 @@ fn see_off(socket: net.Conn, goodbye: Str) {
     )
 
     Net.shutdown(socket)
-    tasks.limit_waits(hang_up_timeout, () => discard_input(socket))
+    tasks.limit_waits(hang_up_timeout, () => {
+      discard_input(socket)
+      finish_delivering(socket)
+    })
   }))
 
   Net.close(socket)
@@ -221,6 +225,20 @@ fn see_off(socket: net.Conn, goodbye: Str) {
 fn discard_input(socket: net.Conn) {
   var input = List<u8>()
   while Net.read(socket, edit input, 64 << 10) is :ok(_) { input.clear() }
+}
+
+// A bureau that has closed its sending side may still be reading. The system would only go on
+// delivering for a few minutes once the socket had closed. A shutdown has to make do with that.
+fn finish_delivering(socket: net.Conn) {
+  Net.shutdown(socket)
+  var left = Net.unacked_bytes(socket), last_read = Clock.monotonic(), pause = 1ms
+  while left > 0 and Clock.monotonic() - last_read < options.write_timeout {
+    if listener.is_draining() or Net.peek(socket) is :broken { return }
+    if tasks.sleep(pause) is not :woke { return }
+    pause = min(pause * 2, 250ms)
+    before = replace(edit left, Net.unacked_bytes(socket))
+    if left < before { last_read = Clock.monotonic() }
+  }
 }
 
 // Ends every wait in `see_off` just before a shutdown's time is up. The listener cancels this once

@@ -27,6 +27,10 @@ def server():
         process.kill()
 
 
+def open_files(process):
+    return len(os.listdir(f"/proc/{process.pid}/fd"))
+
+
 def exchange(lines):
     """Sends lines on one connection, and yields the replies as they arrive."""
     with socket.create_connection(("127.0.0.1", PORT), timeout=120) as connection:

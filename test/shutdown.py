@@ -4,7 +4,7 @@ import json
 import socket
 import time
 
-from bureau import MAX_LINE_SIZE, PORT, YEAR, YEAR_BACK_PAY, batch, exchange, run, server
+from bureau import MAX_LINE_SIZE, PORT, YEAR, YEAR_BACK_PAY, batch, exchange, open_files, run, server
 
 
 def shutdown_and_resend():
@@ -103,7 +103,27 @@ def every_ending():
             assert accounted_for(connection) == sorted(map(str, range(30)))
 
 
+def stopping_early():
+    """A bureau that has stopped sending is kept until it has read, or hung up, or a shutdown."""
+    with server() as process:
+        reader, quitter, stalled = connections = [behind_with_reading() for _ in range(3)]
+        time.sleep(1)
+        before = open_files(process)
+        for connection in connections:
+            connection.shutdown(socket.SHUT_WR)
+        time.sleep(2)
+        assert open_files(process) == before
+        assert accounted_for(reader) == sorted(map(str, range(30)))
+        quitter.close()
+        time.sleep(2)
+        assert open_files(process) == before - 2
+        process.terminate()
+        assert process.wait(5) == 0
+        assert accounted_for(stalled) == sorted(map(str, range(30)))
+
+
 run(shutdown_and_resend)
 run(sending_after_shutdown)
 run(waiting_for_hangup)
 run(every_ending)
+run(stopping_early)
