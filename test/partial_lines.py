@@ -1,0 +1,66 @@
+#!/usr/bin/env python3
+"""Checks that a line that has only partly arrived doesn't slow the batches before it."""
+import contextlib
+import socket
+import threading
+import time
+
+from bureau import PORT, copies, run, server
+
+STAFF = 68_000
+MONTH = copies("month", STAFF).encode() + b"\n"  # 15.3 MiB
+
+
+@contextlib.contextmanager
+def sending(pieces):
+    """Yields a connection and its replies, while a thread sends the pieces."""
+    with socket.create_connection(("127.0.0.1", PORT), timeout=120) as connection:
+        connection.setsockopt(socket.IPPROTO_TCP, socket.TCP_NODELAY, 1)
+
+        def send():
+            with contextlib.suppress(OSError):  # The check may be over first.
+                for piece in pieces:
+                    connection.sendall(piece)
+
+        sender = threading.Thread(target=send, daemon=True)
+        sender.start()
+        with connection.makefile("rb") as replies:
+            yield connection, replies, sender
+        connection.shutdown(socket.SHUT_RDWR)
+        sender.join()
+
+
+def seconds_to_finish(replies, batches):
+    started, results = time.monotonic(), 0
+    for _ in range(batches):
+        while b'"finished"' not in (reply := next(replies)):
+            results += b'"back_pay":11.25' in reply
+    assert results == batches * STAFF
+    return time.monotonic() - started
+
+
+def check_speed(batches, sequel, afterward=lambda *_: None):
+    """Other scripts share the machine, so it has a few tries at twice the time that it takes alone."""
+    times = []
+    for _ in range(4):
+        with sending([MONTH] * batches) as (_, replies, _):
+            alone = seconds_to_finish(replies, batches)
+        with sending(piece for part in [[MONTH] * batches, sequel()] for piece in part) as bureau:
+            times.append((alone, seconds_to_finish(bureau[1], batches)))
+            if times[-1][1] <= 2 * alone:
+                return afterward(*bureau)
+    raise AssertionError(times)
+
+
+def missing_newline():
+    def send_newline(connection, replies, sender):
+        sender.join()
+        connection.sendall(b"\n")
+        assert b'"accepted"' in next(replies)
+        seconds_to_finish(replies, 1)
+
+    check_speed(2, lambda: [MONTH[:-1]], send_newline)
+
+
+with server():
+    run(missing_newline)
