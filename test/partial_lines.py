@@ -5,7 +5,7 @@ import socket
 import threading
 import time
 
-from bureau import PORT, copies, run, server
+from bureau import MAX_LINE_SIZE, PORT, copies, run, server
 
 STAFF = 68_000
 MONTH = copies("month", STAFF).encode() + b"\n"  # 15.3 MiB
@@ -62,5 +62,25 @@ def missing_newline():
     check_speed(2, lambda: [MONTH[:-1]], send_newline)
 
 
+def trickle(line, at_once, step, pause):
+    yield line[:at_once]
+    for start in range(at_once, len(line), step):
+        time.sleep(pause)
+        yield line[start:start + step]
+
+
+def any_part_at_any_pace():
+    half = len(MONTH) // 2
+    for line, at_once, step, pause in [
+        (MONTH[:half], half, 1, 0),                      # It stalls halfway.
+        (b" " * MAX_LINE_SIZE, MAX_LINE_SIZE, 1, 0),     # It's as long as it may be, and blank.
+        (MONTH[:-1], 0, 1, 0.01),                        # It has barely begun.
+        (MONTH[:-1], 0, 64 << 10, 0.005),                # It's on a slow link.
+        (MONTH[:-1], half, 1, 0.0001),                   # Every turn or so finds one more byte.
+    ]:
+        check_speed(1, lambda: trickle(line, at_once, step, pause))
+
+
 with server():
     run(missing_newline)
+    run(any_part_at_any_pace)
