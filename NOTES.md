@@ -16,6 +16,7 @@ None.
 10. Marking my batch urgent changes when I'm answered, and never what I'm told.
 11. I'm never given an answer for a payslip when one of its weeks wasn't sent.
 12. If I keep reading, within README.md's limits, I get every reply that I'm owed, whatever I send meanwhile.
+13. What I've only begun to send doesn't hold up what has been accepted.
 
 ## Other rules
 - Overtime multiplies the rate of the day on which it was worked, and not the week's average.

@@ -154,7 +154,7 @@ For a connection and its backlog, which holds the employees who are waiting:
 - Telling a record with `payslips` from one with `paid`, rejecting one with both or neither, and which date a rejection names.
 - Splitting a line into employees, reading their ids, numbering the records whose ids can't be read, and that every batch gets the check for shared ids.
 - Reading `urgent`, repeating it in `accepted` and `resend`, and that the other replies stay the same word for word.
-- Skipping blank lines, and reading on after a line that's refused.
+- Skipping blank lines, reading on after a line that's refused, and that an unfinished line doesn't slow the batches before it.
 - The rest of the rule that everyone is answered or named to resend: each accepted batch goes into the backlog, stays there while more lines are read, and is taken from it before the connection closes, and each reply reaches the bureau. The tests use a simulated network, and real sockets with SIGTERM under load.
 - That employers share effort, whichever batches are urgent, that one employer's batches of each kind are answered in order, that the lists to resend are in order, and that a stalled bureau doesn't hold up another.
 - That a shutdown waits for each bureau to hang up.

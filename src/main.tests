@@ -1220,3 +1220,34 @@ test "a bureau that isn't seen to read for three minutes still gets all of its r
     expect text.lines().map(summary) == month_replies(8000) + ["closing"]
   })
 }
+
+test "an unfinished line at the size limit holds up no answer, and is judged as it would be alone" {
+  (extra, is_too_long) = each(("", false), ("\r", false), (" ", true), ("\r ", true))
+  with_server(() => {
+    socket = start_sending(copies(600) + bolt().trim_end().pad_start(16 << 20) + extra)
+    since = checkpoint()
+    var received = List<u8>()
+    while not received.contains(`"finished"`) {
+      expect Net.read(socket, edit received, 64 << 10) is :ok(_)
+    }
+
+    expect checkpoint().at - since.at < 100
+    socket.add("\n")
+    Net.shutdown(socket)
+    replies = (received.utf8_lossy() + read_text(socket)).lines().map(summary)
+    expect replies
+      == month_replies(600)
+        + if is_too_long { ["closing"] } else { ["accepted feb", "result feb bob", "finished feb"] }
+  })
+}
+
+test "a bureau has a minute to finish a line once its last result has been written" {
+  with_server(() => {
+    socket = start_sending(staff("acme", "jan", 1200) + bolt()[..50])
+    expect read_slowly(socket).size == 1202
+    wait(15s)
+    socket.add(bolt()[50..])
+    Net.shutdown(socket)
+    expect read_to_end(socket) == ["accepted feb", "result feb bob", "finished feb"]
+  })
+}

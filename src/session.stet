@@ -34,9 +34,9 @@ pub fn serve(edit connection: Connection) fails EndReason {
   claim before Backlog.hand_back(_) { last listener.is_draining returned true }
   claim never uses Backlog.next except [work]
 
-  var backlog = Backlog()
+  var backlog = Backlog(), finder = LineFinder {}
   loop {
-    read_batches(edit connection, edit backlog) catch end {
+    read_batches(edit connection, edit finder, edit backlog) catch end {
       // However the input ended, what was accepted is still owed.
       while not backlog.is_empty() { work(edit connection, edit backlog) }
       connection.mark_idle()  // or the listener would reset it, and the last replies could be lost
@@ -49,9 +49,9 @@ pub fn serve(edit connection: Connection) fails EndReason {
 
 // Accepts or refuses the batches that have arrived, while there's room for them. Employers only
 // share effort once they're in the backlog, so reading has to run well ahead of answering.
-fn read_batches(edit connection: Connection, edit backlog: Backlog) fails EndReason {
+fn read_batches(edit connection: Connection, edit finder: LineFinder, edit backlog: Backlog) fails EndReason {
   for _ in 0..max_lines_per_turn {
-    arrived = next_line(edit connection, backlog) catch :closed {
+    arrived = next_line(edit connection, edit finder, backlog) catch :closed {
       if not connection.buffered().trim().is_empty() {
         send(edit connection, :refused(Refusal { reason: "a batch has to end with a newline" }))
       }
@@ -80,16 +80,38 @@ fn accept_or_refuse(edit connection: Connection, edit backlog: Backlog, line: [u
 }
 
 // Waits for a line only if there's nothing else to do.
-fn next_line(edit connection: Connection, backlog: Backlog) -> List<u8>? fails EndReason {
+fn next_line(edit connection: Connection, edit finder: LineFinder, backlog: Backlog) -> List<u8>? fails EndReason {
   // A bureau that's still owed results has good reason to be silent.
   connection.idle_timeout = if backlog.is_empty() { options.idle_timeout } else { forever }
   if backlog.is_empty() {
     connection.mark_idle()
-    return connection.read_line(max_line_size)
+    return finder.read_line(edit connection)
   }
 
   if max(backlog.effort_left, backlog.reading_lead) >= max_read_ahead { return none }
-  connection.read_line_or(max_line_size, never_woken, () => true)
+  if finder.has_line(edit connection) { finder.read_line(edit connection) } else { none }
+}
+
+// The connection's own `read_line_or` searches an unfinished line from its start on every call,
+// which can cost far more than the employee who is answered in between.
+type LineFinder { searched: Size = 0 }  // This much of the buffered input has no newline.
+
+// Takes in what has arrived, and returns whether a line can now be read without waiting.
+fn LineFinder.has_line(edit self, edit connection: Connection) -> Bool fails EndReason {
+  while connection.buffered()[@searched..].find('\n') is none {
+    @searched = connection.buffered_size()
+    if @searched >= max_line_size + "\r\n".size { return true }  // Reading it fails at once.
+    if connection.wait_for_more_input_or(never_woken, forever, () => true) is not :input {
+      return false
+    }
+  }
+
+  true
+}
+
+fn LineFinder.read_line(edit self, edit connection: Connection) -> List<u8> fails EndReason {
+  @searched = 0
+  connection.read_line(max_line_size)
 }
 
 fn accept(edit connection: Connection, edit backlog: Backlog, take received: Batch)
