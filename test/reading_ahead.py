@@ -1,6 +1,23 @@
 #!/usr/bin/env python3
 """Checks how far the built server reads ahead of its answers."""
-from bureau import MAX_LINE_SIZE, MAX_RECORDS, YEAR, batch, compact, exchange, run, server, zeros
+from bureau import (ANN, MAX_LINE_SIZE, MAX_RECORDS, YEAR, batch, compact, copies, exchange, run,
+                    server, urgent, zeros)
+
+SHORT = {"week_starts": "monday", "rates": {"2026-01-01": 20}, "overtime": {},
+         "hours": {"2026-03-02": 8}, "paid": {}}
+
+
+def behind_a_month_end():
+    """A last batch is answered before the first has finished, behind 58 MiB or 475,000 records."""
+    for batches, count, history, back_pay in [(13, 20_000, ANN, 11.25), (19, 25_000, SHORT, 160)]:
+        month = [copies(f"part {n}", count, history) for n in range(batches)]
+        for last in [urgent(copies("last", 1)), batch("cafe", "last", compact(ANN), ["ann"])]:
+            for reply in exchange(["\n".join([*month, last])]):
+                assert reply["type"] != "finished", "the last batch waited for the first"
+                if reply["type"] == "result" and reply["batch"] == "last":
+                    break
+                assert reply.get("back_pay", back_pay) == back_pay
+            assert reply["back_pay"] == 11.25
 
 
 def reading_ahead():
@@ -35,5 +52,6 @@ def reading_ahead_of_nobody():
 
 
 with server():
+    run(behind_a_month_end)
     run(reading_ahead)
     run(reading_ahead_of_nobody)
