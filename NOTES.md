@@ -1,7 +1,7 @@
 # Notes
 
 ## Open questions about the spec
-None.
+- Should a batch wait behind more than 64 MiB of refused, blank or padded lines? Once they're refused or answered, they aren't "lines that aren't yet fully answered", so the ticket's limits of 60 MiB and 500,000 records would let it through. But reading them takes time, so an endless run would hold up a small employer, against rule 6, and the ticket wants them bounded too. So it waits, but those lines have 64 MiB of their own, which accepted records don't use up.
 
 ## Rules that must always hold
 1. My back pay is my recalculated pay minus everything I've been paid, earlier corrections included, to the cent. Once it's been paid, by the week or by the payslip, my record is still accepted, and asking again gives nothing.

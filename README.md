@@ -87,7 +87,7 @@ A batch with `false`, or without the field, is ordinary. Any other value, null i
 
 Once it's accepted, an urgent batch goes ahead of all its employer's ordinary batches, including one that's partly answered and those that arrive later. They then carry on from where they were. Its `accepted`, and any `resend`, end with `"urgent":true`. Its other replies are just as they would be without the field.
 
-Any batch may be urgent, but that gets its employer no more effort, so other employers' answers still come in between. Nor is it read any sooner: behind more than about 64 MiB of batches, it waits to be read like any other.
+Any batch may be urgent, but that gets its employer no more effort, so other employers' answers still come in between. Nor is it read any sooner: past the limits on [reading ahead](#reading-ahead), it waits to be read like any other.
 
 ## Replies
 Each reply is a line of JSON with a `type`. Batches are accepted or refused in the order they were sent.
@@ -102,7 +102,13 @@ Each reply is a line of JSON with a `type`. Batches are accepted or refused in t
 | `resend` | The server is shutting down, and hasn't started on these `employees` of the batch, or on the records at these `positions`, which have no usable id. `positions` is ascending, and left out if it's empty |
 | `closing` | The server is ending the connection. The `reason` is `shutdown`, `idle`, `too_long` or `full` |
 
-The employers on a connection get equal effort, measured by the size of their records, however many batches each has, and whichever are urgent. An employer's urgent batches are answered in the order they were sent, and so are its ordinary ones, and each batch's records. The server reads up to 64 lines for each employee that it answers, and about 64 MiB ahead, counting lines that it refuses or skips. So a batch that's further back in the stream has to wait to be read.
+The employers on a connection get equal effort, measured by the size of their records, however many batches each has, and whichever are urgent. An employer's urgent batches are answered in the order they were sent, and so are its ordinary ones, and each batch's records.
+
+## Reading ahead
+The server reads up to 64 lines for each employee that it answers. It reads another only while all of these hold, so a batch that's further back in the stream has to wait:
+- Fewer than 500,000 records are waiting for an answer.
+- Those records, and their batches' names, come to less than 64 MiB.
+- It has read less than 64 MiB that it didn't keep: lines that it refused or skipped, and whatever else is around a batch's names and records. Each answer takes its record's size and 256 bytes off that count, which starts again whenever nobody is waiting.
 
 ## Time limits
 A bureau is disconnected, with no `closing`, after 10 minutes in which it's seen to read none of its replies. TCP only shows reading in steps, of up to about 360 KB, so read at least that much every 10 minutes. That's about 3 short results a second.
@@ -161,7 +167,7 @@ For a connection and its backlog, which holds the employees who are waiting:
 - The limits on time, connections, lines and reading ahead.
 - That nothing overflows. Arithmetic is checked as it runs, and the tests use the largest values that fit in a line.
 
-On four cores, a connection answers about 8,000 employees a second, each with a year of history, or about a third fewer with monthly payslips. It then holds about 130 MB, and the worst input that was tried took 470 MB.
+On four cores, a connection answers about 8,000 employees a second, each with a year of history, or about a third fewer with monthly payslips. It then holds about 130 MB, and the worst input that was tried took 830 MB.
 
 ## The code
 In src/, `session` serves a connection, `batch` reads a line, `backlog` decides whose turn it is, and `reply` builds the answer. `replay` compares an employee's weeks with their payments, using `pay`, `timeline` and `calendar`. `payslips` does the same by payslip, using `period` for what a run of days earns and `lines` to break it down.

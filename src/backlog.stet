@@ -14,6 +14,11 @@ import ./batch { Batch, Employee, Name }
 // What even the smallest record costs, in the same units as a byte of one.
 const effort_per_employee = 256
 
+// Reading pauses at any of these.
+const max_records_waiting = 500_000
+const max_bytes_kept = 64 << 20
+const max_reading_lead = 64 << 20
+
 // Reading the record is most of the work, and the rest grows in step with it.
 fn effort(employee: Employee) -> Int { effort_per_employee + employee.record.size }
 
@@ -47,8 +52,9 @@ pub type Backlog {
   schedule: SortedMap<Place, Name> = SortedMap(),  // each queue's employer, under its place
   batches_added: Int = 0,
   clock: Int = 0,
-  pub readonly effort_left: Int = 0,
-  pub readonly reading_lead: Int = 0,  // bytes that were read, less the effort of the turns since
+  records_waiting: Int = 0,
+  bytes_kept: Int = 0,    // in those records, and in their batches' names
+  reading_lead: Int = 0,  // bytes that were read and not kept, less the effort of the turns since
 }
   // So a backlog is empty as soon as nobody is waiting.
   claim every _, queue in @queues { not queue.batches.is_empty() }
@@ -74,7 +80,15 @@ pub fn Backlog.is_empty(self) -> Bool {
   @queues.is_empty()
 }
 
-// Reading a line makes everyone wait, even if it adds nobody.
+// Whether another line may be read. What's kept takes memory, and reading the rest takes time from
+// those who are waiting. The two are limited apart, so that neither uses up the other's room.
+pub fn Backlog.has_room(self) -> Bool {
+  @records_waiting < max_records_waiting
+    and @bytes_kept < max_bytes_kept
+    and @reading_lead < max_reading_lead
+}
+
+// Counts a line as not kept. If it's a batch, `add` then takes off the part that is.
 pub fn Backlog.count_line(edit self, size: Size) {
   @reading_lead = size + if @is_empty() { 0 } else { @reading_lead }
 }
@@ -99,7 +113,10 @@ pub fn Backlog.add(edit self, take batch: Batch) {
 
   Batch { employer, name, employees, is_urgent } = take batch
   if employees.is_empty() { return }
-  @effort_left += employees.sum(employee => effort(employee))
+  kept = employer.size + name.size + employees.sum(employee => employee.record.size)
+  @records_waiting += employees.size
+  @bytes_kept += kept
+  @reading_lead -= kept
   @batches_added += 1
 
   open = OpenBatch {
@@ -156,7 +173,9 @@ pub fn Backlog.next(edit self) -> Turn? {
     @queues.swap_remove(employer)
   }
 
-  @effort_left -= effort(turn.employee)
+  @records_waiting -= 1
+  @bytes_kept -= turn.employee.record.size
+  if turn.ends_batch { @bytes_kept -= turn.employer.size + turn.batch.size }
   @reading_lead = max(@reading_lead - effort(turn.employee), 0)
   turn
 }

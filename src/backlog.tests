@@ -78,7 +78,7 @@ test "a long history that's overtaken keeps the waiting that it has done, and do
 test "reading's lead is worked off by turns, and doesn't build up while nobody is waiting" {
   var backlog = Backlog()
   backlog.count_line(9000)
-  backlog.count_line(1000)
+  backlog.count_line(1000 + "acme".size + "a".size + 44 + 44 + 2000)
   backlog.add(batch_of("acme", "a", [44, 44, 2000]))
   backlog.count_line(500)
   expect backlog.reading_lead == 1500
@@ -86,6 +86,17 @@ test "reading's lead is worked off by turns, and doesn't build up while nobody i
   expect backlog.reading_lead == 900
   _ = backlog.next()
   expect backlog.reading_lead == 0
+}
+
+test "there's room until 500,000 records or 64 MiB are waiting, and again after one turn" {
+  (count, size) = each((500_000, 1), (4096, 16 << 10))
+  var backlog = Backlog()
+  backlog.add(batch_of("acme", "a", List.filled(count - 1, size)))
+  expect backlog.has_room()
+  backlog.add(batch_of("acme", "b", [size]))
+  expect not backlog.has_room()
+  _ = backlog.next()
+  expect backlog.has_room()
 }
 
 test "handing back names exactly those who haven't had a turn" {
@@ -189,12 +200,15 @@ test "everyone is served once, in order, and no employer gets far ahead" (steps:
       }
     }
 
-    expect backlog.effort_left
-      == queues.sum(queue => queue.map(turn => 256 + turn.employee.record.size).sum())
+    waiting = queues.flat_map(queue => queue.map(turn => turn))
+    expect backlog.records_waiting == waiting.size
+    expect backlog.bytes_kept
+      == waiting.sum(turn => turn.employee.record.size)
+        + waiting.filter(turn => turn.ends_batch).sum(turn => turn.employer.size + turn.batch.size)
   }
 
   // Nothing is kept for an employer that has gone.
   if backlog.is_empty() {
-    expect backlog.queues.is_empty() and backlog.schedule.is_empty() and backlog.effort_left == 0
+    expect backlog.queues.is_empty() and backlog.schedule.is_empty() and backlog.bytes_kept == 0
   }
 }

@@ -1251,43 +1251,3 @@ test "a bureau has a minute to finish a line once its last result has been writt
     expect read_to_end(socket) == ["accepted feb", "result feb bob", "finished feb"]
   })
 }
-
-// Sends the lines and then a leaver, and counts the answers that come before she's accepted.
-fn answers_before_leaver(lines: Str) -> Int {
-  socket = net.connect("127.0.0.1", 8090)
-  var received = List<u8>(), searched = 0
-  _ = tasks.all(
-    () => {
-      while not received[searched..].contains("leaver") {
-        searched = max(received.size - "leaver".size, 0)
-        expect Net.read(socket, edit received, 64 << 10) is :ok(_)
-      }
-    },
-    () => socket.add(lines + urgent(only_ann("leaver"))),
-  )
-
-  replies = received.utf8_lossy().cut_text("leaver").0
-  replies.count(`"type":"result"`) + replies.count(`"type":"rejected"`)
-}
-
-// Each shape comes to just under 60 MiB or 500,000 records, or both. Reading gives way to an answer
-// after every 64 lines, and whenever the connection's 64 KB has been emptied.
-test "whatever its shape, a month end within the limits doesn't make a leaver wait for room" {
-  set_time_limit(120s)
-  (record_size, per_batch, padding) = each(
-    (1, 249_999, 0),
-    (124, 99_999, 0),
-    (124, 20, 0),
-    (230, 5000, 0),
-    (4000, 100, 0),
-    (1, 49_999, 5 << 20),
-  )
-  record = if record_size == 1 { "0" } else { "[{" ".repeat(record_size - 2)}]" }
-  line = " ".repeat(padding) + batch_line("acme", "month", List.filled(per_batch, record))
-  count = min(((60 << 20) - 1) / line.size, 499_999 / per_batch)
-  refused = "x".repeat((16 << 20) - 1) + "\n"  // Once it has been refused, it doesn't count.
-  lines = line.repeat(count) + refused
-  with_server(() => {
-    expect answers_before_leaver(lines) <= count / 64 + lines.size / (64 << 10) + 2
-  })
-}

@@ -9,8 +9,7 @@ import ./batch { Batch, Refusal }
 import ./reply { Accepted, CloseReason, Closing, Finished, Reply }
 
 const max_line_size = 16 << 20
-const max_read_ahead = 64 << 20  // Reading pauses while it's this far ahead of answering.
-const max_lines_per_turn = 64    // Reading gives way to answering after this many.
+const max_lines_per_turn = 64  // Reading gives way to answering after this many.
 const blank = ascii_set(" \t\r")
 const never_woken = tasks.Notify.new()
 const hang_up_timeout = 10m
@@ -49,7 +48,8 @@ pub fn serve(edit connection: Connection) fails EndReason {
 
 // Accepts or refuses the batches that have arrived, while there's room for them. Employers only
 // share effort once they're in the backlog, so reading has to run well ahead of answering.
-fn read_batches(edit connection: Connection, edit finder: LineFinder, edit backlog: Backlog) fails EndReason {
+fn read_batches(edit connection: Connection, edit finder: LineFinder, edit backlog: Backlog)
+    fails EndReason {
   for _ in 0..max_lines_per_turn {
     arrived = next_line(edit connection, edit finder, backlog) catch :closed {
       if not connection.buffered().trim().is_empty() {
@@ -80,7 +80,8 @@ fn accept_or_refuse(edit connection: Connection, edit backlog: Backlog, line: [u
 }
 
 // Waits for a line only if there's nothing else to do.
-fn next_line(edit connection: Connection, edit finder: LineFinder, backlog: Backlog) -> List<u8>? fails EndReason {
+fn next_line(edit connection: Connection, edit finder: LineFinder, backlog: Backlog) -> List<u8>?
+    fails EndReason {
   // A bureau that's still owed results has good reason to be silent.
   connection.idle_timeout = if backlog.is_empty() { options.idle_timeout } else { forever }
   if backlog.is_empty() {
@@ -88,8 +89,8 @@ fn next_line(edit connection: Connection, edit finder: LineFinder, backlog: Back
     return finder.read_line(edit connection)
   }
 
-  if max(backlog.effort_left, backlog.reading_lead) >= max_read_ahead { return none }
-  if finder.has_line(edit connection) { finder.read_line(edit connection) } else { none }
+  if not backlog.has_room() or not finder.has_line(edit connection) { return none }
+  finder.read_line(edit connection)
 }
 
 // The connection's own `read_line_or` searches an unfinished line from its start on every call,

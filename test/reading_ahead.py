@@ -20,17 +20,51 @@ def behind_a_month_end():
             assert reply["back_pay"] == 11.25
 
 
-def reading_ahead():
-    """A batch is read as soon as less than 64 MiB of effort is waiting, and no sooner."""
-    records = [compact({"id": f"{n:06}"}) for n in range(MAX_RECORDS)]
-    large = f'{{"employer":"acme","batch":"large","employees":[{",".join(records)}]}}'
-    most_waiting = ((64 << 20) - 1) // (256 + len(records[0]))
-    waiting = len(records)
-    for reply in exchange([large, batch("cafe", "small", YEAR, ["ann"])]):
+def answers_before_leaver(lines):
+    answers = 0
+    for reply in exchange(["\n".join([*lines, urgent(copies("leaver", 1))])]):
+        if reply.get("batch") == "leaver":
+            return answers
+        answers += reply["type"] == "rejected"
+
+
+def any_shape():
+    """Each month end comes to just under 60 MiB or 500,000 records, or both."""
+    for record_size, per_batch, padding in [(1, 249_999, 0), (124, 99_999, 0), (124, 20, 0),
+                                            (230, 5000, 0), (4000, 100, 0), (1, 49_999, 5 << 20)]:
+        line = " " * padding + bad_records("0" if record_size == 1 else f"[{' ' * (record_size - 2)}]", per_batch)
+        count = min(((60 << 20) - 1) // (len(line) + 1), 499_999 // per_batch)
+
+        # A refused line takes no room from records, but it shares 64 MiB with padding.
+        refused = "x" * min(MAX_LINE_SIZE, (63 << 20) - count * padding)
+
+        # Reading gives way to an answer after 64 lines, and whenever it has caught up with the
+        # sender. A busy machine may hold the sender up, but a wait for room is in every try.
+        allowed = count // 64 + (count * len(line) + len(refused)) // (64 << 10) + 2
+        tries = (answers_before_leaver([line] * count + [refused]) for _ in range(5))
+        assert any(answers <= allowed for answers in tries), (record_size, per_batch, padding)
+
+
+def bad_records(record, count):
+    return f'{{"employer":"acme","batch":"large","employees":[{",".join([record] * count)}]}}'
+
+
+def waiting_when_read(record, sizes):
+    """Sends batches of one bad record, and counts those left when a small employer is accepted."""
+    lines = [bad_records(record, size) for size in sizes]
+    waiting = sum(sizes)
+    for reply in exchange(["\n".join([*lines, batch("cafe", "small", YEAR, ["ann"])])]):
         if reply["employer"] == "cafe":
-            break
+            return waiting
         waiting -= reply["type"] == "rejected"
-    assert waiting == most_waiting, waiting
+
+
+def reading_ahead():
+    """A batch is read as soon as under 500,000 records and 64 MiB are waiting, and no sooner."""
+    assert waiting_when_read("0", [MAX_RECORDS, MAX_RECORDS - 1, 50_000]) == 499_999
+    record = compact("x" * 254)
+    names = 5 * len("acme" + "large")
+    assert waiting_when_read(record, [60_000] * 5) == ((64 << 20) - 1 - names) // len(record)
 
 
 def lines_read_before_small_employer(line):
@@ -53,5 +87,6 @@ def reading_ahead_of_nobody():
 
 with server():
     run(behind_a_month_end)
+    run(any_shape)
     run(reading_ahead)
     run(reading_ahead_of_nobody)
