@@ -164,6 +164,7 @@ For a connection and its backlog, which holds the employees who are waiting:
 - The rest of the rule that everyone is answered or named to resend: each accepted batch goes into the backlog, stays there while more lines are read, and is taken from it before the connection closes, and each reply reaches the bureau. The tests use a simulated network, and real sockets with SIGTERM under load.
 - That employers share effort, whichever batches are urgent, that one employer's batches of each kind are answered in order, that the lists to resend are in order, and that a stalled bureau doesn't hold up another.
 - That a shutdown waits for each bureau to hang up.
+- That a slow bureau gets every reply, whatever it sends meanwhile. slow/patience.py runs the 10-minute waits on real sockets, and isn't part of `stet test`.
 - The limits on time, connections, lines and reading ahead.
 - That nothing overflows. Arithmetic is checked as it runs, and the tests use the largest values that fit in a line.
 
