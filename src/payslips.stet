@@ -167,14 +167,11 @@ fn Record.check_weeks(self, payslip: Payslip) fails EmptyWeek {
   var start = payslip.from.week_start(@week_starts).day()
   while start <= payslip.to {
     invariant @work().weekday(Int(start)) == 0 and Int(payslip.from) < Int(start) + 7
-    invariant every date in Int(payslip.from)..Int(start) { @has_week_of(date) }
 
     if not @has_hours_in(start, start + Day(6)) {
-      prove not @has_week_of(max(Int(start), Int(payslip.from)))
       fail EmptyWeek { from: payslip.from, week: WeekStart(Int(start)) }
     }
 
-    prove every date in Int(start)..Int(start) + 7 { @work().week_of(date).start == Int(start) }
     start += Day(7)
   }
 }

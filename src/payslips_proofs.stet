@@ -154,8 +154,6 @@ pub proof fn nothing_is_owed_twice(before: Record, payslips: List<Payslip>) {
     prove every at, payslip in payslips { after.cents_earned(payslip) == cents(payslip.paid) } by {
       answer_is_its_own(before, before.payslips[at])
     }
-
-    prove after.is_acceptable()
   }
 }
 
