@@ -1251,3 +1251,18 @@ test "a bureau has a minute to finish a line once its last result has been writt
     expect read_to_end(socket) == ["accepted feb", "result feb bob", "finished feb"]
   })
 }
+
+test "someone in two batches is answered in each, and only a lowercase urgent marks one" {
+  month = urgent(only_ann("month")).replace("urgent", "Urgent").replace("\n", "\r\n")
+  with_server(() => {
+    replies = send("bureau", month + urgent(only_ann("leaver")))
+    expect replies.filter(reply => is_verdict(summary(reply))) == [
+      `{"type":"accepted","employer":"acme","batch":"month","employees":1}`,
+      `{"type":"accepted","employer":"acme","batch":"leaver","employees":1,"urgent":true}`,
+    ]
+    for name in ["month", "leaver"] {
+      expect told(replies, name).map(summary) == ["result {name} ann", "finished {name}"]
+      expect told(replies, name)[0].contains(`"back_pay":11.25`)
+    }
+  })
+}

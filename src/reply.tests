@@ -382,3 +382,48 @@ test "a day on another payslip shows that a week was sent, and an empty week is 
   expect reply_to(cy(`"2026-03-04": 8, "2026-03-16": 8, "2026-03-23": 8`))
     == `"reason":"there are hours on 2026-03-23, but no payslip covers any of that week"`
 }
+
+test "a holiday's rule holds for its one day, and its overtime isn't counted toward the week" {
+  rules = `{"weekly_after": 40, "multiplier": 1.5}`
+  hours = `"2026-03-02": 10, "2026-03-03": 10, "2026-03-04": 10, "2026-03-05": 10, `
+    + `"2026-03-06": 10, "2026-03-08": 0`
+  record = worker(hours, with_payslips([slip("2026-03-01", "2026-03-14", "1100")]))
+    .replace("monday", "sunday")
+    .replace(
+      rules,
+      rules + `, "2026-03-04": {"daily_after": 0, "multiplier": 2}, "2026-03-05": ` + rules,
+    )
+  expect reply_to(record)
+    == `"recalculated":1200.00,"paid":1100.00,"back_pay":100.00,"payslips":[`
+      + `{"from":"2026-03-01","to":"2026-03-14","regular_hours":40.00,"overtime_hours":10.00,`
+      + `"recalculated":1200.00,"paid":1100.00,"difference":100.00,"lines":[`
+      + `{"rate":20.0000,"multiplier":1.00,"hours":40.00,"amount":800.00},`
+      + `{"rate":20.0000,"multiplier":2.00,"hours":10.00,"amount":400.00}],"rounding":0.00}],`
+      + `"outside":[]`
+}
+
+test "a backdated cut in the rate gives negative back pay" {
+  record = worker(
+    `"2026-03-02": 8, "2026-03-03": 8`,
+    `, "paid": {"2026-03-02": [320]}`,
+    raise: `, "2026-03-03": 18`,
+  )
+  expect statement_for(record).recalculated == 304 and statement_for(record).back_pay == -16
+}
+
+test "a payslip may begin before the first rate, if those days have no hours" {
+  record = no_overtime(`"2026-03-02": 0, "2026-03-09": 8`, [
+    slip("2026-03-02", "2026-03-15", "150"),
+  ]).replace("2026-01-01", "2026-03-09")
+  expect statement_for(record).back_pay == 10
+  expect reply_to(record.replace(": 0,", ": 0.01,"))
+    == `"reason":"no rate is in force on 2026-03-02"`
+}
+
+test "a payslip's first week has to be sent, even if it begins in the year 0" {
+  record = no_overtime(`"0001-01-07": 8`, [slip("0001-01-01", "0001-01-07")])
+    .replace("2026-01-01", "0001-01-01")
+    .replace("monday", "sunday")
+  expect reply_to(record) == empty_week("0001-01-01", "0000-12-31")
+  expect statement_for(record.replace(": 8", `: 8, "0001-01-01": 0`)).back_pay == 160
+}
