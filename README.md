@@ -171,4 +171,4 @@ For a connection and its backlog, which holds the employees who are waiting:
 On four cores, a connection answers about 8,000 employees a second, each with a year of history, or about a third fewer with monthly payslips. It then holds about 130 MB, and the worst input that was tried took 830 MB.
 
 ## The code
-In src/, `session` serves a connection, `batch` reads a line, `backlog` decides whose turn it is, and `reply` builds the answer. `replay` compares an employee's weeks with their payments, using `pay`, `timeline` and `calendar`. `payslips` does the same by payslip, using `period` for what a run of days earns and `lines` to break it down.
+In src/, `session` serves a connection, `batch` reads a line, `backlog` decides whose turn it is, and `reply` builds the answer. `weeks` compares an employee's weeks with their payments, using `pay`, `timeline` and `calendar`. `payslips` does the same by payslip, using `period` for what a run of days earns and `lines` to break it down.

@@ -7,7 +7,7 @@ import ./lines { Line }
 import ./pay { DayHours, Hours, Money, NoRate, Overtime, Rate, Terms }
 import ./period
 import ./period_rules { Work }
-import ./replay { Payment, cents }
+import ./weeks { Payment, cents }
 import ./timeline { Timeline }
 
 pub const max_days = 366
@@ -15,7 +15,7 @@ pub const max_days = 366
 // It covers both `from` and `to`.
 pub data Payslip { from: Day, to: Day, paid: List<Payment> }
 
-// This is replay's Record, with `payslips` in place of `paid`.
+// This is weeks.Record, with `payslips` in place of `paid`.
 pub data Record is Json {
   id: Text,
   week_starts: Weekday,

@@ -100,17 +100,17 @@ proof fn every_day_counts_once(record: Record, in_order: [Payslip], outside: [Da
 }
 
 // Payslips that cover all of an employee's hours total what the same hours do by weeks.
-pub proof fn payslips_total_what_weeks_do(record: Record, weekly: replay.Record) {
+pub proof fn payslips_total_what_weeks_do(record: Record, weekly: weeks.Record) {
   require identical(record.work(), weekly.work())
   require every day, _ in record.hours {
     any payslip in record.payslips { payslip.covers(day) }
   }
 
-  claim if statement(record) succeeds and replay.statement(weekly) succeeds {
-    statement(record).recalculated == replay.statement(weekly).recalculated
+  claim if statement(record) succeeds and weeks.statement(weekly) succeeds {
+    statement(record).recalculated == weeks.statement(weekly).recalculated
   }
 
-  replay.weeks_total_their_days(weekly)
+  weeks.weeks_total_their_days(weekly)
   if statement(record) succeeds { payslips_total_their_days(record) }
 }
 

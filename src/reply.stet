@@ -6,7 +6,7 @@ import ./batch { Employee, Id, Name, Refusal }
 import ./calendar { Day }
 import ./pay { Money, NoRate }
 import ./payslips { BadPayslip, EmptyWeek, Replayed, StrayHours }
-import ./replay { StrayPayment, Week }
+import ./weeks { StrayPayment, Week }
 
 // Whatever else is wrong with a record is left for the reader of its own kind to explain.
 const only_for_names = json.Options { allow_duplicates: true, keep_deeper_raw: true }
@@ -51,7 +51,7 @@ pub data Rejected {
 
 pub type CloseReason = shutdown | full | idle | too_long
 
-type Record = by_week(replay.Record) | by_payslip(payslips.Record)
+type Record = by_week(weeks.Record) | by_payslip(payslips.Record)
 type BothFields {}
 
 pub fn Reply.line(self) -> Text { json.encode(self) + "\n" }
@@ -92,7 +92,7 @@ pub fn for_employee(employer: Name, batch: Name, employee: Employee) -> Reply {
 // This tries `paid` first, so such a record is read only once, and the reasons for rejecting it
 // don't mention payslips unless it does.
 fn read_record(text: Str) -> Record fails json.Error | BothFields {
-  weekly = json.decode_strict<replay.Record>(text) catch not_weekly {
+  weekly = json.decode_strict<weeks.Record>(text) catch not_weekly {
     fields = json.parse_with(text, only_for_names) catch _ { fail not_weekly }
     if fields.root().get("payslips") is none { fail not_weekly }
     if fields.root().get("paid") is not none { fail BothFields {} }
@@ -105,8 +105,8 @@ fn read_record(text: Str) -> Record fails json.Error | BothFields {
 fn Record.statement(self) -> Statement {
   match self {
     :by_week(record) => {
-      replay.Statement { recalculated, paid, back_pay, weeks } = replay.statement(record)
-      Statement { recalculated, paid, back_pay, weeks }
+      weeks.Statement { recalculated, paid, back_pay, weeks: listed } = weeks.statement(record)
+      Statement { recalculated, paid, back_pay, weeks: listed }
     }
     :by_payslip(record) => {
       payslips.Statement { recalculated, paid, back_pay, payslips: listed, outside } =
@@ -132,8 +132,8 @@ pub spec fn Reply.answers(self, employer: Name, batch: Name, id: Id) -> Bool {
 // is rejected.
 pub spec fn Reply.follows_from(self, employee: Employee) -> Bool {
   if employee.id is not :usable(_) { return self is :rejected(_) }
-  if json.decode_strict<replay.Record>(employee.record) returns record
-      and replay.statement(record) returns expected {
+  if json.decode_strict<weeks.Record>(employee.record) returns record
+      and weeks.statement(record) returns expected {
     self is :result(answer) and answer.statement.value.has_weeks_of(expected)
   } else if read_record(employee.record) returns :by_payslip(record)
       and payslips.statement(record) returns expected {
@@ -143,7 +143,7 @@ pub spec fn Reply.follows_from(self, employee: Employee) -> Bool {
   }
 }
 
-spec fn Statement.has_weeks_of(self, given: replay.Statement) -> Bool {
+spec fn Statement.has_weeks_of(self, given: weeks.Statement) -> Bool {
   (@recalculated, @paid, @back_pay) == (given.recalculated, given.paid, given.back_pay)
     and @weeks == given.weeks
     and @payslips is none

@@ -1,5 +1,5 @@
-// The terms that replay.stet's claims use, and its lemmas. Amounts are in cents.
-part of replay
+// The terms that weeks.stet's claims use, and its lemmas. Amounts are in cents.
+part of weeks
 
 pub spec fn cents(payments: [Payment]) -> Int { payments.sum(payment => payment.units) }
 

@@ -1,5 +1,5 @@
 // What a change of rates does to an employee's statement.
-part of replay
+part of weeks
 
 // Whatever is done to the rates from `effective` onward, the weeks that ended before then come back
 // exactly as they did.

@@ -1,5 +1,5 @@
 // Replays an employee's past weeks, and compares them with what was paid.
-part replay_proofs, replay_raises
+part weeks_proofs, weeks_raises
 
 import json { Json }
 import ./calendar { Day, WeekStart, Weekday }
