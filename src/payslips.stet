@@ -4,26 +4,17 @@ part payslips_proofs, payslips_changes
 import json { Json }
 import ./calendar { Day, WeekStart, Weekday }
 import ./lines { Line }
-import ./pay { DayHours, Hours, Money, NoRate, Overtime, Rate, Terms }
+import ./pay { Hours, Money, NoRate, Rate, Terms }
 import ./period
-import ./period_rules { Work }
-import ./weeks { Payment, cents }
-import ./timeline { Timeline }
+import ./replay { Payment, cents }
+import ./weeks
 
 pub const max_days = 366
 
 // It covers both `from` and `to`.
 pub data Payslip { from: Day, to: Day, paid: List<Payment> }
 
-// This is weeks.Record, with `payslips` in place of `paid`.
-pub data Record is Json {
-  id: Text,
-  week_starts: Weekday,
-  rates: Map<Day, Rate>,
-  overtime: Map<Day, Overtime>,
-  hours: Map<Day, DayHours>,
-  payslips: List<Payslip>,
-}
+pub type Record = replay.Record<List<Payslip>>
 
 pub data Replayed is Json {
   from: Day,
@@ -60,8 +51,8 @@ pub data EmptyWeek { from: Day, week: WeekStart }
 pub fn statement(record: Record) -> Statement fails BadPayslip | StrayHours | NoRate | EmptyWeek {
   // Back pay is what every payslip's days earn, less every payment in the record.
   claim if succeeds {
-    result.recalculated.units == record.payslips.sum(payslip => record.cents_earned(payslip))
-      and result.paid.units == record.payslips.sum(payslip => cents(payslip.paid))
+    result.recalculated.units == record.payments.sum(payslip => cents_earned(record, payslip))
+      and result.paid.units == record.payments.sum(payslip => cents(payslip.paid))
       and result.back_pay.units == result.recalculated.units - result.paid.units
   }
 
@@ -69,14 +60,14 @@ pub fn statement(record: Record) -> Statement fails BadPayslip | StrayHours | No
   claim if succeeds {
     every listed in result.payslips {
       listed.difference != 0
-        and any payslip in record.payslips { record.is_replayed_as(payslip, listed) }
+        and any payslip in record.payments { is_replayed_as(record, payslip, listed) }
     }
   }
 
   claim if succeeds {
-    every payslip in record.payslips {
-      record.cents_earned(payslip) == cents(payslip.paid)
-        or any listed in result.payslips { record.is_replayed_as(payslip, listed) }
+    every payslip in record.payments {
+      cents_earned(record, payslip) == cents(payslip.paid)
+        or any listed in result.payslips { is_replayed_as(record, payslip, listed) }
     }
   }
 
@@ -90,7 +81,7 @@ pub fn statement(record: Record) -> Statement fails BadPayslip | StrayHours | No
   // Every day's hours are on exactly one payslip, or else the day is named once in `outside`.
   claim if succeeds {
     every day, _ in record.hours {
-      record.payslips.count(payslip => payslip.covers(day)) + result.outside.count_of(day) == 1
+      record.payments.count(payslip => payslip.covers(day)) + result.outside.count_of(day) == 1
     }
   }
 
@@ -100,18 +91,18 @@ pub fn statement(record: Record) -> Statement fails BadPayslip | StrayHours | No
 
   // No day of a payslip is answered for unless something was sent for its week.
   claim if succeeds {
-    every payslip in record.payslips {
-      every date in Int(payslip.from)..=Int(payslip.to) { record.has_week_of(date) }
+    every payslip in record.payments {
+      every date in Int(payslip.from)..=Int(payslip.to) { has_week_of(record, date) }
     }
   }
 
-  claim succeeds == record.is_acceptable()
+  claim succeeds == is_acceptable(record)
 
-  in_order = record.payslips.sorted_by(payslip => payslip.from)
-  record.check_payslips(in_order)
-  outside = record.outside_days(in_order)
-  replayed = record.replay_payslips(in_order)
-  for payslip in in_order { record.check_weeks(payslip) }
+  in_order = record.payments.sorted_by(payslip => payslip.from)
+  check_payslips(record, in_order)
+  outside = outside_days(record, in_order)
+  replayed = replay_payslips(record, in_order)
+  for payslip in in_order { check_weeks(record, payslip) }
   proof every_day_counts_once(record, in_order, outside)
   summarize(replayed, outside)
 }
@@ -140,12 +131,12 @@ fn summarize(replayed: [Replayed], take outside: List<Day>) -> Statement {
   }
 }
 
-fn Record.check_payslips(self, in_order: [Payslip]) fails BadPayslip {
+fn check_payslips(record: Record, in_order: [Payslip]) fails BadPayslip {
   proved require every later in 0..in_order.size {
     every earlier in 0..later { in_order[earlier].from <= in_order[later].from }
   }
 
-  claim succeeds == (are_apart(in_order) and every payslip in in_order { @fits(payslip) })
+  claim succeeds == (are_apart(in_order) and every payslip in in_order { fits(record, payslip) })
   claim if succeeds { are_in_order(in_order) }
 
   for at, payslip in in_order {
@@ -156,19 +147,19 @@ fn Record.check_payslips(self, in_order: [Payslip]) fails BadPayslip {
       fail BadPayslip.overlaps(in_order[at - 1].from, from)
     }
 
-    if not @has_hours_in(from, to) { fail BadPayslip.no_hours(from) }
+    if not has_hours_in(record, from, to) { fail BadPayslip.no_hours(from) }
   }
 }
 
-fn Record.check_weeks(self, payslip: Payslip) fails EmptyWeek {
+fn check_weeks(record: Record, payslip: Payslip) fails EmptyWeek {
   proved require payslip.from <= payslip.to
-  claim succeeds == @has_weeks_of(payslip)
+  claim succeeds == has_every_week_of(record, payslip)
 
-  var start = payslip.from.week_start(@week_starts).day()
+  var start = payslip.from.week_start(record.week_starts).day()
   while start <= payslip.to {
-    invariant @work().weekday(Int(start)) == 0 and Int(payslip.from) < Int(start) + 7
+    invariant record.work().weekday(Int(start)) == 0 and Int(payslip.from) < Int(start) + 7
 
-    if not @has_hours_in(start, start + Day(6)) {
+    if not has_hours_in(record, start, start + Day(6)) {
       fail EmptyWeek { from: payslip.from, week: WeekStart(Int(start)) }
     }
 
@@ -176,50 +167,50 @@ fn Record.check_weeks(self, payslip: Payslip) fails EmptyWeek {
   }
 }
 
-fn Record.has_hours_in(self, first: Day, last: Day) -> Bool {
-  claim result == any day, _ in @hours { first <= day <= last }
+fn has_hours_in(record: Record, first: Day, last: Day) -> Bool {
+  claim result == any day, _ in record.hours { first <= day <= last }
 
   for date in Int(first)..=Int(last) {
-    if @hours.has(Day(date)) { return true }
+    if record.hours.has(Day(date)) { return true }
   }
 
   false
 }
 
-fn Record.outside_days(self, in_order: [Payslip]) -> List<Day> fails StrayHours {
+fn outside_days(record: Record, in_order: [Payslip]) -> List<Day> fails StrayHours {
   proved require are_in_order(in_order)
-  claim succeeds == every day, _ in @hours {
-    any payslip in in_order { @reaches(payslip, day) }
+  claim succeeds == every day, _ in record.hours {
+    any payslip in in_order { reaches(record, payslip, day) }
   }
 
   claim if succeeds {
     result.is_sorted() and every day: Day {
-      result.count_of(day) == if @is_outside(in_order, day) { 1 } else { 0 }
+      result.count_of(day) == if is_outside(record, in_order, day) { 1 } else { 0 }
     }
   }
 
   var outside = List<Day>()
-  for day, _ in @hours {
+  for day, _ in record.hours {
     invariant every each: Day {
       outside.count_of(each)
-        == if @is_outside(in_order, each) and not _rest.has(each) { 1 } else { 0 }
+        == if is_outside(record, in_order, each) and not _rest.has(each) { 1 } else { 0 }
     }
 
     if not covers_any(in_order, day, day) { outside.push(day) }
   }
 
   outside.sort()
-  prove every day: Day { outside.has(day) == @is_outside(in_order, day) }
-  prove every day, _ in @hours {
-    outside.has(day) or any payslip in in_order { @reaches(payslip, day) }
+  prove every day: Day { outside.has(day) == is_outside(record, in_order, day) }
+  prove every day, _ in record.hours {
+    outside.has(day) or any payslip in in_order { reaches(record, payslip, day) }
   }
 
   for at, day in outside {
     invariant every earlier in outside[..at] {
-      any payslip in in_order { @reaches(payslip, earlier) }
+      any payslip in in_order { reaches(record, payslip, earlier) }
     }
 
-    start = day.week_start(@week_starts).day()
+    start = day.week_start(record.week_starts).day()
     if not covers_any(in_order, start, start + Day(6)) { fail StrayHours { day } }
   }
 
@@ -235,33 +226,33 @@ fn covers_any(in_order: [Payslip], first: Day, last: Day) -> Bool {
   in_order.get(ended) is some(next) and next.from <= last
 }
 
-fn Record.replay_payslips(self, in_order: [Payslip]) -> List<Replayed> fails NoRate {
+fn replay_payslips(record: Record, in_order: [Payslip]) -> List<Replayed> fails NoRate {
   proved require are_in_order(in_order)
-  claim succeeds == every payslip in in_order { not @lacks_rate_around(payslip) }
+  claim succeeds == every payslip in in_order { not lacks_rate_around(record, payslip) }
   claim if succeeds {
     result.size == in_order.size
-      and (every at, payslip in in_order { @is_replayed_as(payslip, result[at]) })
+      and (every at, payslip in in_order { is_replayed_as(record, payslip, result[at]) })
       and is_oldest_first(result)
   }
 
   claim if succeeds {
     result.sum(listed => listed.recalculated.units)
-        == in_order.sum(payslip => @cents_earned(payslip))
+        == in_order.sum(payslip => cents_earned(record, payslip))
       and result.sum(listed => listed.paid.units) == in_order.sum(payslip => cents(payslip.paid))
   }
 
-  terms = Terms { rates: Timeline.of(@rates), overtime: Timeline.of(@overtime) }
-  in_order.map(payslip => @replay_payslip(terms, payslip))
+  terms = record.terms()
+  in_order.map(payslip => replay_payslip(record, terms, payslip))
 }
 
-fn Record.replay_payslip(self, terms: Terms, payslip: Payslip) -> Replayed fails NoRate {
-  proved require identical(terms.rates.changes, @rates)
-    and identical(terms.overtime.changes, @overtime)
+fn replay_payslip(record: Record, terms: Terms, payslip: Payslip) -> Replayed fails NoRate {
+  proved require identical(terms.rates.changes, record.rates)
+    and identical(terms.overtime.changes, record.overtime)
   proved require payslip.from <= payslip.to
-  claim fails == @lacks_rate_around(payslip)
-  claim if succeeds { @is_replayed_as(payslip, result) }
+  claim fails == lacks_rate_around(record, payslip)
+  claim if succeeds { is_replayed_as(record, payslip, result) }
 
-  due = period.replay(terms, @hours, @week_starts, payslip.from, payslip.to)
+  due = period.replay(terms, record.hours, record.week_starts, payslip.from, payslip.to)
   paid: Money = payslip.paid.sum()
   rounding = due.amount - due.lines.sum(line => line.amount)
   Replayed {

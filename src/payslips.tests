@@ -1,4 +1,5 @@
 import ./calendar { day }
+import ./pay { Overtime }
 
 fn slip(from: Str, to: Str, paid: List<Payment> = []) -> Payslip {
   Payslip { from: day("2026-{from}"), to: day("2026-{to}"), paid }
@@ -16,14 +17,14 @@ fn bob(payslips: List<Payslip>) -> Record {
     rates: Map.of_pairs([(day("2026-01-01"), 20)]),
     overtime: Map.of_pairs([(day("2026-01-01"), Overtime { weekly_after: 40, multiplier: 1.5 })]),
     hours: Map.of(["03-30", "03-31", "04-01", "04-02", "04-03"], date => (day("2026-{date}"), 10)),
-    payslips,
+    payments: payslips,
   }
 }
 
 // Adds an entry of 0 hours to each payslip on every seventh day, and on its last.
 fn with_weeks_off(take record: Record) -> Record {
   var hours = record.hours
-  for payslip in record.payslips {
+  for payslip in record.payments {
     for date in Int(payslip.from)..Int(payslip.to) + 7 by 7 {
       _ = hours.get_or_insert(min(Day(date), payslip.to), 0)
     }

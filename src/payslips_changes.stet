@@ -2,15 +2,15 @@
 part of payslips
 
 pub proof fn other_payslips_are_ignored(a: Record, b: Record, payslip: Payslip) {
-  require a.payslips.has(payslip), b.payslips.has(payslip)
+  require a.payments.has(payslip), b.payments.has(payslip)
   require a.week_starts == b.week_starts,
     identical(a.rates, b.rates),
     identical(a.overtime, b.overtime)
   require every day: Day {
-    if a.reaches(payslip, day) { a.hours.get(day) == b.hours.get(day) }
+    if reaches(a, payslip, day) { a.hours.get(day) == b.hours.get(day) }
   }
 
-  claim a.cents_earned(payslip) == b.cents_earned(payslip)
+  claim cents_earned(a, payslip) == cents_earned(b, payslip)
   claim if statement(a) succeeds and statement(b) succeeds {
     statement(a).answer_to(payslip) == statement(b).answer_to(payslip)
   }
@@ -26,7 +26,7 @@ pub proof fn raise_leaves_earlier_payslips_alone(
   effective: Day,
   payslip: Payslip,
 ) {
-  require before.payslips.has(payslip), payslip.to < effective
+  require before.payments.has(payslip), payslip.to < effective
   require every from: Day {
     if from < effective { rates.get(from) == before.rates.get(from) }
   }
@@ -50,8 +50,8 @@ pub proof fn raise_is_accepted(before: Record, rates: Map<Day, Rate>) {
     if after.work().lacks_rate_on(date) { before.work().lacks_rate_on(date) }
   }
 
-  prove every payslip in before.payslips {
-    if after.lacks_rate_around(payslip) { before.lacks_rate_around(payslip) }
+  prove every payslip in before.payments {
+    if lacks_rate_around(after, payslip) { lacks_rate_around(before, payslip) }
   }
 }
 
@@ -59,9 +59,9 @@ proof fn agreeing_records_answer_alike(a: Record, b: Record, payslip: Payslip) {
   spec from = Int(payslip.from)
   spec to = Int(payslip.to)
 
-  require a.payslips.has(payslip), b.payslips.has(payslip), a.work().agrees_on(b.work(), from, to)
+  require a.payments.has(payslip), b.payments.has(payslip), a.work().agrees_on(b.work(), from, to)
 
-  claim a.cents_earned(payslip) == b.cents_earned(payslip)
+  claim cents_earned(a, payslip) == cents_earned(b, payslip)
   claim if statement(a) succeeds and statement(b) succeeds {
     statement(a).answer_to(payslip) == statement(b).answer_to(payslip)
   }

@@ -1,66 +1,66 @@
 // The terms that payslips.stet's claims use, and its lemmas. Amounts are in cents.
 part of payslips
 
-spec fn Record.work(self) -> Work {
-  Work { rates: @rates, rules: @overtime, hours: @hours, week_starts: @week_starts }
-}
+import ./period_rules
 
 spec fn Payslip.covers(self, day: Day) -> Bool { @from <= day <= @to }
 
-spec fn Record.cents_earned(self, payslip: Payslip) -> Int {
-  @work().cents_in(Int(payslip.from), Int(payslip.to))
+spec fn cents_earned(record: Record, payslip: Payslip) -> Int {
+  record.work().cents_in(Int(payslip.from), Int(payslip.to))
 }
 
-spec fn Record.is_replayed_as(self, payslip: Payslip, listed: Replayed) -> Bool {
+spec fn is_replayed_as(record: Record, payslip: Payslip, listed: Replayed) -> Bool {
   listed.from == payslip.from
     and listed.to == payslip.to
-    and listed.regular_hours.units == @work().regular_in(Int(payslip.from), Int(payslip.to))
-    and listed.overtime_hours.units == @work().overtime_in(Int(payslip.from), Int(payslip.to))
-    and listed.recalculated.units == @cents_earned(payslip)
+    and listed.regular_hours.units == record.work().regular_in(Int(payslip.from), Int(payslip.to))
+    and listed.overtime_hours.units == record.work().overtime_in(Int(payslip.from), Int(payslip.to))
+    and listed.recalculated.units == cents_earned(record, payslip)
     and listed.paid.units == cents(payslip.paid)
-    and listed.difference.units == @cents_earned(payslip) - cents(payslip.paid)
-    and @work().has_lines(Int(payslip.from), Int(payslip.to), listed.lines)
+    and listed.difference.units == cents_earned(record, payslip) - cents(payslip.paid)
+    and record.work().has_lines(Int(payslip.from), Int(payslip.to), listed.lines)
     and listed.lines.sum(line => line.amount.units) + listed.rounding.units
       == listed.recalculated.units
 }
 
-spec fn Record.is_acceptable(self) -> Bool {
-  are_apart(@payslips)
-    and (every payslip in @payslips { @fits(payslip) and not @lacks_rate_around(payslip) })
-    and (every payslip in @payslips { @has_weeks_of(payslip) })
-    and every day, _ in @hours {
-      any payslip in @payslips { @reaches(payslip, day) }
+spec fn is_acceptable(record: Record) -> Bool {
+  are_apart(record.payments)
+    and (every payslip in record.payments {
+      fits(record, payslip) and not lacks_rate_around(record, payslip)
+    })
+    and (every payslip in record.payments { has_every_week_of(record, payslip) })
+    and every day, _ in record.hours {
+      any payslip in record.payments { reaches(record, payslip, day) }
     }
 }
 
 // Whether it has 1 to 366 days, and an entry for one of them.
-spec fn Record.fits(self, payslip: Payslip) -> Bool {
+spec fn fits(record: Record, payslip: Payslip) -> Bool {
   1 <= Int(payslip.to) - Int(payslip.from) + 1 <= 366
-    and any day, _ in @hours { payslip.covers(day) }
+    and any day, _ in record.hours { payslip.covers(day) }
 }
 
 // Whether the payslip covers some day of this day's week.
-spec fn Record.reaches(self, payslip: Payslip, day: Day) -> Bool {
-  start = @work().week_of(Int(day)).start
+spec fn reaches(record: Record, payslip: Payslip, day: Day) -> Bool {
+  start = record.work().week_of(Int(day)).start
   start <= Int(payslip.to) and Int(payslip.from) < start + 7
 }
 
 // Whether `hours` has an entry in this date's week.
-spec fn Record.has_week_of(self, date: Int) -> Bool {
-  start = @work().week_of(date).start
-  any day, _ in @hours { start <= Int(day) < start + 7 }
+spec fn has_week_of(record: Record, date: Int) -> Bool {
+  start = record.work().week_of(date).start
+  any day, _ in record.hours { start <= Int(day) < start + 7 }
 }
 
-spec fn Record.has_weeks_of(self, payslip: Payslip) -> Bool {
-  every date in Int(payslip.from)..=Int(payslip.to) { @has_week_of(date) }
+spec fn has_every_week_of(record: Record, payslip: Payslip) -> Bool {
+  every date in Int(payslip.from)..=Int(payslip.to) { has_week_of(record, date) }
 }
 
-spec fn Record.is_outside(self, payslips: [Payslip], day: Day) -> Bool {
-  @hours.has(day) and not payslips.any(payslip => payslip.covers(day))
+spec fn is_outside(record: Record, payslips: [Payslip], day: Day) -> Bool {
+  record.hours.has(day) and not payslips.any(payslip => payslip.covers(day))
 }
 
-spec fn Record.lacks_rate_around(self, payslip: Payslip) -> Bool {
-  @work().lacks_rate_around(Int(payslip.from), Int(payslip.to))
+spec fn lacks_rate_around(record: Record, payslip: Payslip) -> Bool {
+  record.work().lacks_rate_around(Int(payslip.from), Int(payslip.to))
 }
 
 spec fn are_apart(payslips: [Payslip]) -> Bool {
@@ -87,13 +87,13 @@ spec fn is_oldest_first(listed: [Replayed]) -> Bool {
 }
 
 proof fn every_day_counts_once(record: Record, in_order: [Payslip], outside: [Day]) {
-  require is_permutation(in_order, record.payslips), are_apart(in_order)
+  require is_permutation(in_order, record.payments), are_apart(in_order)
   require every day: Day {
-    outside.count_of(day) == if record.is_outside(in_order, day) { 1 } else { 0 }
+    outside.count_of(day) == if is_outside(record, in_order, day) { 1 } else { 0 }
   }
 
   claim every day, _ in record.hours {
-    record.payslips.count(payslip => payslip.covers(day)) + outside.count_of(day) == 1
+    record.payments.count(payslip => payslip.covers(day)) + outside.count_of(day) == 1
   }
 
   claim every day in outside { record.hours.has(day) }
@@ -103,7 +103,7 @@ proof fn every_day_counts_once(record: Record, in_order: [Payslip], outside: [Da
 pub proof fn payslips_total_what_weeks_do(record: Record, weekly: weeks.Record) {
   require identical(record.work(), weekly.work())
   require every day, _ in record.hours {
-    any payslip in record.payslips { payslip.covers(day) }
+    any payslip in record.payments { payslip.covers(day) }
   }
 
   claim if statement(record) succeeds and weeks.statement(weekly) succeeds {
@@ -115,27 +115,27 @@ pub proof fn payslips_total_what_weeks_do(record: Record, weekly: weeks.Record) 
 }
 
 proof fn payslips_total_their_days(record: Record) {
-  require are_apart(record.payslips)
+  require are_apart(record.payments)
   require every day, _ in record.hours {
-    any payslip in record.payslips { payslip.covers(day) }
+    any payslip in record.payments { payslip.covers(day) }
   }
 
-  claim record.payslips.sum(payslip => record.cents_earned(payslip)) == record.work().cents()
+  claim record.payments.sum(payslip => cents_earned(record, payslip)) == record.work().cents()
 
   spec work = record.work()
   spec days = record.hours.keys()
-  prove every payslip in record.payslips {
-    record.cents_earned(payslip)
+  prove every payslip in record.payments {
+    cents_earned(record, payslip)
       == days.sum(day => work.cents_between(day, Int(payslip.from), Int(payslip.to)))
   } by {
     period_rules.only_entries_earn(work, Int(payslip.from), Int(payslip.to))
   }
 
   sum_by_rows_or_columns(
-    record.payslips,
+    record.payments,
     days,
     (payslip, day) => work.cents_between(day, Int(payslip.from), Int(payslip.to)),
-    payslip => record.cents_earned(payslip),
+    payslip => cents_earned(record, payslip),
     day => work.cents_on(Int(day)),
   )
 }
@@ -143,16 +143,16 @@ proof fn payslips_total_their_days(record: Record) {
 // Once each listed payslip's difference has been added to its `paid`, the same history is accepted,
 // and has none left.
 pub proof fn nothing_is_owed_twice(before: Record, payslips: List<Payslip>) {
-  spec after = Record { ..before, payslips }
-  claim if statement(before) returns owed and owed.is_settled_by(before.payslips, payslips) {
+  spec after = Record { ..before, payments: payslips }
+  claim if statement(before) returns owed and owed.is_settled_by(before.payments, payslips) {
     statement(after) succeeds
       and statement(after).payslips.is_empty()
       and statement(after).back_pay == 0
   }
 
-  if statement(before) returns owed and owed.is_settled_by(before.payslips, payslips) {
-    prove every at, payslip in payslips { after.cents_earned(payslip) == cents(payslip.paid) } by {
-      answer_is_its_own(before, before.payslips[at])
+  if statement(before) returns owed and owed.is_settled_by(before.payments, payslips) {
+    prove every at, payslip in payslips { cents_earned(after, payslip) == cents(payslip.paid) } by {
+      answer_is_its_own(before, before.payments[at])
     }
   }
 }
@@ -172,12 +172,12 @@ spec fn Statement.is_settled_by(self, before: [Payslip], after: [Payslip]) -> Bo
 }
 
 proof fn answer_is_its_own(record: Record, payslip: Payslip) {
-  require record.payslips.has(payslip)
+  require record.payments.has(payslip)
   claim if statement(record) returns owed {
     if owed.answer_to(payslip) is some(listed) {
-      record.is_replayed_as(payslip, listed) and listed.difference != 0
+      is_replayed_as(record, payslip, listed) and listed.difference != 0
     } else {
-      record.cents_earned(payslip) == cents(payslip.paid)
+      cents_earned(record, payslip) == cents(payslip.paid)
     }
   }
 }

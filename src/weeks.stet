@@ -3,24 +3,13 @@ part weeks_proofs, weeks_raises
 
 import json { Json }
 import ./calendar { Day, WeekStart, Weekday }
-import ./pay { DayHours, Hours, Money, NoRate, Overtime, Rate, Terms }
+import ./pay { Hours, Money, NoRate, Rate, Terms }
 import ./pay_rules { WorkWeek }
 import ./period_rules { Work }
-import ./timeline { Timeline }
+import ./replay { Payment, cents }
 
-// An amount that was paid, or taken back if it's negative.
-pub type Payment = Money where -10_000_000_000 <= it <= 10_000_000_000
-
-// An employee's history as it's now known. No field has a default, because one that was left out by
-// mistake, such as `paid`, would change what's owed.
-pub data Record is Json {
-  id: Text,
-  week_starts: Weekday,
-  rates: Map<Day, Rate>,
-  overtime: Map<Day, Overtime>,
-  hours: Map<Day, DayHours>,
-  paid: Map<WeekStart, List<Payment>>,  // by the week that they were for
-}
+// Each payment is under the week that it was for.
+pub type Record = replay.Record<Map<WeekStart, List<Payment>>>
 
 pub data Week is Json {
   week: WeekStart,
@@ -38,25 +27,25 @@ pub data Statement is Json { recalculated: Money, paid: Money, back_pay: Money, 
 pub type StrayPayment = not_a_week_start(WeekStart) | no_hours(WeekStart)
 
 pub fn statement(record: Record) -> Statement fails NoRate | StrayPayment {
-  spec worked = record.week_starts_worked()
+  spec worked = week_starts_worked(record)
 
   // Back pay is what every week earns, less every payment in the record.
   claim if succeeds {
-    result.recalculated.units == worked.keys().sum(start => record.cents_earned(start))
-      and result.paid.units == record.paid.values().sum(payments => cents(payments))
+    result.recalculated.units == worked.keys().sum(start => cents_earned(record, start))
+      and result.paid.units == record.payments.values().sum(payments => cents(payments))
       and result.back_pay.units == result.recalculated.units - result.paid.units
   }
 
   // A week is listed if it has a difference, with the right amounts, and the list adds up.
   claim if succeeds {
     every week in result.weeks {
-      worked.has(week.week) and record.is_replayed_in(week) and week.difference != 0
+      worked.has(week.week) and is_replayed_in(record, week) and week.difference != 0
     }
   }
 
   claim if succeeds {
     every start in worked {
-      record.cents_earned(start) == record.cents_paid(start)
+      cents_earned(record, start) == cents_paid(record, start)
         or result.weeks.any(week => week.week == start)
     }
   }
@@ -70,13 +59,13 @@ pub fn statement(record: Record) -> Statement fails NoRate | StrayPayment {
 
   // A record is rejected only for a missing rate or a stray payment.
   claim succeeds
-    == ((every start, _ in record.paid { worked.has(start) })
-      and every start in worked { not record.work_week(start).lacks_rate() })
+    == ((every start, _ in record.payments { worked.has(start) })
+      and every start in worked { not work_week(record, start).lacks_rate() })
 
-  starts = record.week_starts_worked()
-  record.check_payments(starts)
+  starts = week_starts_worked(record)
+  check_payments(record, starts)
   in_order = starts.keys().sorted()
-  weeks = record.replay_weeks(in_order)
+  weeks = replay_weeks(record, in_order)
 
   // Sorting and replaying add no week.
   prove every week in weeks { worked.has(week.week) }
@@ -107,57 +96,61 @@ fn summarize(weeks: [Week]) -> Statement {
   }
 }
 
-fn Record.check_payments(self, worked: Set<WeekStart>) fails StrayPayment {
-  claim succeeds == every start, _ in @paid { worked.has(start) }
+fn check_payments(record: Record, worked: Set<WeekStart>) fails StrayPayment {
+  claim succeeds == every start, _ in record.payments { worked.has(start) }
 
-  for start, _ in @paid {
+  for start, _ in record.payments {
     if worked.has(start) { continue }
-    if start.day().week_start(@week_starts) != start { fail StrayPayment.not_a_week_start(start) }
+    if start.day().week_start(record.week_starts) != start {
+      fail StrayPayment.not_a_week_start(start)
+    }
+
     fail StrayPayment.no_hours(start)
   }
 }
 
-fn Record.week_starts_worked(self) -> Set<WeekStart> {
-  claim every day, _ in @hours { result.has(day.week_start(@week_starts)) }
+fn week_starts_worked(record: Record) -> Set<WeekStart> {
+  claim every day, _ in record.hours { result.has(day.week_start(record.week_starts)) }
   claim every start in result {
-    any day, _ in @hours { day.week_start(@week_starts) == start }
+    any day, _ in record.hours { day.week_start(record.week_starts) == start }
   }
 
-  claim every start in result { falls_on(start, @week_starts) }
+  claim every start in result { falls_on(start, record.week_starts) }
 
   // No day's hours are in a second of these weeks.
-  claim every day, _ in @hours {
+  claim every day, _ in record.hours {
     every start in result {
-      (Int(start) <= Int(day) < Int(start) + 7) == (start == day.week_start(@week_starts))
+      (Int(start) <= Int(day) < Int(start) + 7) == (start == day.week_start(record.week_starts))
     }
   }
 
   var starts = Set<WeekStart>()
-  for day, _ in @hours { starts.add(day.week_start(@week_starts)) }
+  for day, _ in record.hours { starts.add(day.week_start(record.week_starts)) }
   starts
 }
 
-fn Record.replay_weeks(self, starts: [WeekStart]) -> List<Week> fails NoRate {
-  claim succeeds == every start in starts { not @work_week(start).lacks_rate() }
+fn replay_weeks(record: Record, starts: [WeekStart]) -> List<Week> fails NoRate {
+  claim succeeds == every start in starts { not work_week(record, start).lacks_rate() }
   claim if succeeds {
     result.map(week => week.week) == starts
-      and (every week in result { @is_replayed_in(week) })
-      and result.sum(week => week.recalculated.units) == starts.sum(start => @cents_earned(start))
-      and result.sum(week => week.paid.units) == starts.sum(start => @cents_paid(start))
+      and (every week in result { is_replayed_in(record, week) })
+      and result.sum(week => week.recalculated.units)
+        == starts.sum(start => cents_earned(record, start))
+      and result.sum(week => week.paid.units) == starts.sum(start => cents_paid(record, start))
   }
 
-  terms = Terms { rates: Timeline.of(@rates), overtime: Timeline.of(@overtime) }
-  starts.map(start => @replay_week(terms, start))
+  terms = record.terms()
+  starts.map(start => replay_week(record, terms, start))
 }
 
-fn Record.replay_week(self, terms: Terms, start: WeekStart) -> Week fails NoRate {
-  proved require identical(terms.rates.changes, @rates)
-    and identical(terms.overtime.changes, @overtime)
-  claim fails == @work_week(start).lacks_rate()
-  claim if succeeds { result.week == start and @is_replayed_in(result) }
+fn replay_week(record: Record, terms: Terms, start: WeekStart) -> Week fails NoRate {
+  proved require identical(terms.rates.changes, record.rates)
+    and identical(terms.overtime.changes, record.overtime)
+  claim fails == work_week(record, start).lacks_rate()
+  claim if succeeds { result.week == start and is_replayed_in(record, result) }
 
-  due = pay.for_week(terms, @hours, start.day())
-  paid: Money = if @paid.get(start) is some(payments) { payments.sum() } else { 0 }
+  due = pay.for_week(terms, record.hours, start.day())
+  paid: Money = if record.payments.get(start) is some(payments) { payments.sum() } else { 0 }
   Week {
     week: start,
     regular_hours: due.regular_hours,

@@ -41,8 +41,8 @@ test "a week that ended before a raise comes back as it did, even with a differe
 test "earlier corrections count as paid" {
   var record = ann()
   record.rates[day("2026-03-10")] = 21
-  record.paid[week_of("2026-03-09")] = [320, 10, -2]
-  record.paid[week_of("2026-03-16")] = [320, 15.99]
+  record.payments[week_of("2026-03-09")] = [320, 10, -2]
+  record.payments[week_of("2026-03-16")] = [320, 15.99]
   expect differences(record) == ["2026-03-16 0.01"]
 }
 
@@ -50,7 +50,7 @@ test "back pay that has been paid isn't owed again" {
   var record = ann()
   record.rates[day("2026-03-10")] = 21.3337
   record.hours[day("2026-03-02")] = 7.33
-  for week in statement(record).weeks { record.paid[week.week].push(week.difference) }
+  for week in statement(record).weeks { record.payments[week.week].push(week.difference) }
   expect statement(record).weeks.is_empty() and statement(record).back_pay == 0
 }
 
@@ -77,7 +77,7 @@ test "differences that cancel out are still listed" {
 
 test "a payment is never ignored, or taken back for want of hours" {
   var record = ann()
-  record.paid[week_of("2026-02-23")] = [320]
+  record.payments[week_of("2026-02-23")] = [320]
   expect statement(record) fails StrayPayment.no_hours(week_of("2026-02-23"))
   expect statement(Record { ..ann(), week_starts: :sunday }) fails StrayPayment.not_a_week_start(
     week_of("2026-03-02")

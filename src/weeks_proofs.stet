@@ -1,24 +1,23 @@
 // The terms that weeks.stet's claims use, and its lemmas. Amounts are in cents.
 part of weeks
 
-pub spec fn cents(payments: [Payment]) -> Int { payments.sum(payment => payment.units) }
-
-spec fn Record.work_week(self, start: WeekStart) -> WorkWeek {
-  WorkWeek { rates: @rates, rules: @overtime, hours: @hours, start: Int(start) }
+spec fn work_week(record: Record, start: WeekStart) -> WorkWeek {
+  WorkWeek { rates: record.rates, rules: record.overtime, hours: record.hours, start: Int(start) }
 }
 
-spec fn Record.cents_earned(self, start: WeekStart) -> Int { @work_week(start).cents() }
+spec fn cents_earned(record: Record, start: WeekStart) -> Int { work_week(record, start).cents() }
 
-spec fn Record.cents_paid(self, start: WeekStart) -> Int {
-  if @paid.get(start) is some(payments) { cents(payments) } else { 0 }
+spec fn cents_paid(record: Record, start: WeekStart) -> Int {
+  if record.payments.get(start) is some(payments) { cents(payments) } else { 0 }
 }
 
-spec fn Record.is_replayed_in(self, week: Week) -> Bool {
-  week.regular_hours.units == @work_week(week.week).regular_in(7)
-    and week.regular_hours.units + week.overtime_hours.units == @work_week(week.week).hours_in(7)
-    and week.recalculated.units == @cents_earned(week.week)
-    and week.paid.units == @cents_paid(week.week)
-    and week.difference.units == @cents_earned(week.week) - @cents_paid(week.week)
+spec fn is_replayed_in(record: Record, week: Week) -> Bool {
+  week.regular_hours.units == work_week(record, week.week).regular_in(7)
+    and week.regular_hours.units + week.overtime_hours.units
+      == work_week(record, week.week).hours_in(7)
+    and week.recalculated.units == cents_earned(record, week.week)
+    and week.paid.units == cents_paid(record, week.week)
+    and week.difference.units == cents_earned(record, week.week) - cents_paid(record, week.week)
 }
 
 spec fn falls_on(start: WeekStart, weekday: Weekday) -> Bool {
@@ -35,7 +34,7 @@ spec fn is_oldest_first(weeks: [Week]) -> Bool {
 // Once the differences in a statement have been paid, the same history is accepted, and has none
 // left.
 pub proof fn nothing_is_owed_twice(before: Record, paid: Map<WeekStart, List<Payment>>) {
-  spec after = Record { ..before, paid }
+  spec after = Record { ..before, payments: paid }
   claim if statement(before) succeeds and adds_only(statement(before).weeks, before, after) {
     statement(after) succeeds
   }
@@ -46,10 +45,10 @@ pub proof fn nothing_is_owed_twice(before: Record, paid: Map<WeekStart, List<Pay
     statement(after).weeks.is_empty() and statement(after).back_pay == 0
   }
 
-  prove every start: WeekStart { after.cents_earned(start) == before.cents_earned(start) }
+  prove every start: WeekStart { cents_earned(after, start) == cents_earned(before, start) }
   prove if statement(before) succeeds and settles(statement(before).weeks, before, after) {
-    every start in before.week_starts_worked() {
-      after.cents_paid(start) == before.cents_earned(start)
+    every start in week_starts_worked(before) {
+      cents_paid(after, start) == cents_earned(before, start)
     }
   }
 
@@ -62,18 +61,19 @@ pub proof fn nothing_is_owed_twice(before: Record, paid: Map<WeekStart, List<Pay
 
 // Whether every week that's new in `paid` is a listed one.
 spec fn adds_only(listed: [Week], before: Record, after: Record) -> Bool {
-  every start, _ in after.paid {
-    before.paid.has(start) or listed.any(week => week.week == start)
+  every start, _ in after.payments {
+    before.payments.has(start) or listed.any(week => week.week == start)
   }
 }
 
 // Whether each listed week's difference has been paid, and nothing else has.
 spec fn settles(listed: [Week], before: Record, after: Record) -> Bool {
   (every week in listed {
-    after.cents_paid(week.week) == before.cents_paid(week.week) + week.difference.units
+    cents_paid(after, week.week) == cents_paid(before, week.week) + week.difference.units
   })
     and every start: WeekStart {
-      listed.any(week => week.week == start) or after.cents_paid(start) == before.cents_paid(start)
+      listed.any(week => week.week == start)
+        or cents_paid(after, start) == cents_paid(before, start)
     }
 }
 
@@ -87,11 +87,11 @@ proof fn sorted_weeks_do_not_overlap(starts: Set<WeekStart>, weekday: Weekday, w
 }
 
 proof fn every_payment_counts_once(record: Record, starts: Set<WeekStart>) {
-  require every start, _ in record.paid { starts.has(start) }
-  claim starts.keys().sum(start => record.cents_paid(start))
-    == record.paid.values().sum(payments => cents(payments))
+  require every start, _ in record.payments { starts.has(start) }
+  claim starts.keys().sum(start => cents_paid(record, start))
+    == record.payments.values().sum(payments => cents(payments))
 
-  spec entries = record.paid.entry_list()
+  spec entries = record.payments.entry_list()
   spec days = starts.keys()
 
   // Each entry of `paid` belongs to exactly one of the weeks.
@@ -103,13 +103,9 @@ proof fn every_payment_counts_once(record: Record, starts: Set<WeekStart>) {
     days,
     entries,
     (start, entry) => if entry.key == start { cents(entry.value) } else { 0 },
-    start => record.cents_paid(start),
+    start => cents_paid(record, start),
     entry => cents(entry.value),
   )
-}
-
-pub spec fn Record.work(self) -> Work {
-  Work { rates: @rates, rules: @overtime, hours: @hours, week_starts: @week_starts }
 }
 
 pub proof fn weeks_total_their_days(record: Record) {
@@ -119,10 +115,10 @@ pub proof fn weeks_total_their_days(record: Record) {
 
   if statement(record) succeeds {
     spec work = record.work()
-    spec starts = record.week_starts_worked().keys()
+    spec starts = week_starts_worked(record).keys()
     spec days = record.hours.keys()
     prove every start in starts {
-      record.cents_earned(start)
+      cents_earned(record, start)
         == days.sum(day => work.cents_between(day, Int(start), Int(start) + 6))
     } by {
       period_rules.days_add_up_to_their_week(work, Int(start), 7)
@@ -135,7 +131,7 @@ pub proof fn weeks_total_their_days(record: Record) {
     } by {
       one_week_has_the_day(
         work,
-        record.week_starts_worked(),
+        week_starts_worked(record),
         day,
         day.week_start(record.week_starts),
       )
@@ -145,7 +141,7 @@ pub proof fn weeks_total_their_days(record: Record) {
       starts,
       days,
       (start, day) => work.cents_between(day, Int(start), Int(start) + 6),
-      start => record.cents_earned(start),
+      start => cents_earned(record, start),
       day => work.cents_on(Int(day)),
     )
   }

@@ -21,7 +21,7 @@ pub proof fn raise_leaves_earlier_weeks_alone(
   prove every start: WeekStart {
     if Int(start) + 7 <= Int(effective) { is_same_week(before, after, start) }
   } by {
-    pay_rules.raise_does_not_reach_back(before.work_week(start), rates, effective, 7)
+    pay_rules.raise_does_not_reach_back(work_week(before, start), rates, effective, 7)
   }
 
   if statement(before) succeeds and statement(after) succeeds {
@@ -46,10 +46,10 @@ pub proof fn raise_is_accepted(before: Record, rates: Map<Day, Rate>) {
   spec after = Record { ..before, rates }
   claim if statement(before) succeeds { statement(after) succeeds }
 
-  prove every start in before.week_starts_worked() { after.week_starts_worked().has(start) }
-  prove every start in after.week_starts_worked() { before.week_starts_worked().has(start) }
+  prove every start in week_starts_worked(before) { week_starts_worked(after).has(start) }
+  prove every start in week_starts_worked(after) { week_starts_worked(before).has(start) }
   prove every start: WeekStart {
-    if after.work_week(start).lacks_rate() { before.work_week(start).lacks_rate() }
+    if work_week(after, start).lacks_rate() { work_week(before, start).lacks_rate() }
   }
 }
 
@@ -60,10 +60,10 @@ spec fn ended_before(weeks: [Week], day: Day) -> [Week] {
 }
 
 spec fn is_same_week(a: Record, b: Record, start: WeekStart) -> Bool {
-  a.work_week(start).hours_in(7) == b.work_week(start).hours_in(7)
-    and a.work_week(start).regular_in(7) == b.work_week(start).regular_in(7)
-    and a.cents_earned(start) == b.cents_earned(start)
-    and a.cents_paid(start) == b.cents_paid(start)
+  work_week(a, start).hours_in(7) == work_week(b, start).hours_in(7)
+    and work_week(a, start).regular_in(7) == work_week(b, start).regular_in(7)
+    and cents_earned(a, start) == cents_earned(b, start)
+    and cents_paid(a, start) == cents_paid(b, start)
 }
 
 proof fn same_week_is_listed(a: Record, b: Record, week: Week) {
@@ -73,7 +73,7 @@ proof fn same_week_is_listed(a: Record, b: Record, week: Week) {
   }
 
   if statement(a) succeeds and statement(b) succeeds and statement(a).weeks.has(week) {
-    prove b.week_starts_worked().has(week.week)
+    prove week_starts_worked(b).has(week.week)
     prove statement(b).weeks.any(other => other.week == week.week)
   }
 }
