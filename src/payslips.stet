@@ -6,7 +6,7 @@ import ./calendar { Day, WeekStart, Weekday }
 import ./lines { Line }
 import ./pay { Hours, Money, NoRate, Rate, Terms }
 import ./period
-import ./replay { Payment, cents }
+import ./replay { Amounts, Compared, Payment, cents }
 import ./weeks
 
 pub const max_days = 366
@@ -28,15 +28,17 @@ pub data Replayed is Json {
   rounding: Money,  // what the lines lack, to add up to `recalculated`
 }
 
-// The totals cover every payslip, but only those with a difference are listed. `outside` has the
-// days in `hours` that no payslip covers. Both lists are oldest first.
-pub data Statement {
-  recalculated: Money,
-  paid: Money,
-  back_pay: Money,
-  payslips: List<Replayed>,
-  outside: List<Day>,
+pub Replayed is Compared {
+  field = "payslips"
+
+  fn amounts(self) -> Amounts {
+    Amounts { recalculated: @recalculated, paid: @paid, difference: @difference }
+  }
 }
+
+// The days in `hours` that no payslip covers, oldest first.
+pub data Outside is Json { outside: List<Day> }
+pub type Statement = replay.Statement<Replayed, Outside>
 
 // A payslip that can't be replayed, named by its `from`.
 pub type BadPayslip = backward(Day) | too_long(Day) | overlaps(Day, Day) | no_hours(Day)
@@ -58,7 +60,7 @@ pub fn statement(record: Record) -> Statement fails BadPayslip | StrayHours | No
 
   // A payslip is listed if it has a difference, with the right amounts, and the list adds up.
   claim if succeeds {
-    every listed in result.payslips {
+    every listed in result.listed {
       listed.difference != 0
         and any payslip in record.payments { is_replayed_as(record, payslip, listed) }
     }
@@ -67,26 +69,29 @@ pub fn statement(record: Record) -> Statement fails BadPayslip | StrayHours | No
   claim if succeeds {
     every payslip in record.payments {
       cents_earned(record, payslip) == cents(payslip.paid)
-        or any listed in result.payslips { is_replayed_as(record, payslip, listed) }
+        or any listed in result.listed { is_replayed_as(record, payslip, listed) }
     }
   }
 
   claim if succeeds {
-    result.payslips.sum(listed => listed.difference.units) == result.back_pay.units
+    result.listed.sum(listed => listed.difference.units) == result.back_pay.units
   }
 
   // They're oldest first and don't overlap, so each is listed once.
-  claim if succeeds { is_oldest_first(result.payslips) }
+  claim if succeeds { is_oldest_first(result.listed) }
 
   // Every day's hours are on exactly one payslip, or else the day is named once in `outside`.
   claim if succeeds {
     every day, _ in record.hours {
-      record.payments.count(payslip => payslip.covers(day)) + result.outside.count_of(day) == 1
+      record.payments.count(payslip => payslip.covers(day))
+          + result.extra.value.outside.count_of(day)
+        == 1
     }
   }
 
   claim if succeeds {
-    result.outside.is_sorted() and every day in result.outside { record.hours.has(day) }
+    result.extra.value.outside.is_sorted()
+      and every day in result.extra.value.outside { record.hours.has(day) }
   }
 
   // No day of a payslip is answered for unless something was sent for its week.
@@ -104,31 +109,7 @@ pub fn statement(record: Record) -> Statement fails BadPayslip | StrayHours | No
   replayed = replay_payslips(record, in_order)
   for payslip in in_order { check_weeks(record, payslip) }
   proof every_day_counts_once(record, in_order, outside)
-  summarize(replayed, outside)
-}
-
-fn summarize(replayed: [Replayed], take outside: List<Day>) -> Statement {
-  proved require every payslip in replayed {
-    payslip.difference.units == payslip.recalculated.units - payslip.paid.units
-  }
-
-  claim result.recalculated.units == replayed.sum(payslip => payslip.recalculated.units)
-  claim result.paid.units == replayed.sum(payslip => payslip.paid.units)
-  claim result.back_pay.units == result.recalculated.units - result.paid.units
-  claim result.payslips == replayed.filter(payslip => payslip.difference != 0)
-  claim result.payslips.sum(payslip => payslip.difference.units) == result.back_pay.units
-  claim if is_oldest_first(replayed) { is_oldest_first(result.payslips) }
-  claim result.outside == old outside
-
-  recalculated = replayed.sum(payslip => payslip.recalculated)
-  paid = replayed.sum(payslip => payslip.paid)
-  Statement {
-    recalculated,
-    paid,
-    back_pay: recalculated - paid,
-    payslips: replayed.filter(payslip => payslip.difference != 0),
-    outside,
-  }
+  replay.summarize(replayed, Outside { outside })
 }
 
 fn check_payslips(record: Record, in_order: [Payslip]) fails BadPayslip {

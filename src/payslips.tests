@@ -34,7 +34,7 @@ fn with_weeks_off(take record: Record) -> Record {
 }
 
 fn differences(record: Record) -> List<Text> {
-  statement(with_weeks_off(record)).payslips.map(payslip => "{payslip.from} {payslip.difference}")
+  statement(with_weeks_off(record)).listed.map(payslip => "{payslip.from} {payslip.difference}")
 }
 
 test "payslips may come in any order, and those that differ are listed oldest first" {
@@ -47,7 +47,7 @@ test "a day in a gap between payslips is outside, and so is a day off" {
   var record = with_weeks_off(bob([march(), slip("04-02", "04-02")]))
   record.hours[day("2026-04-05")] = 0
   record.hours[day("2026-02-23")] = 1  // March's first day is the last of this week.
-  expect statement(record).outside
+  expect statement(record).extra.value.outside
     == ["02-23", "04-01", "04-03", "04-05"].map(date => day("2026-{date}"))
   expect statement(record).recalculated == 600
 }

@@ -12,7 +12,7 @@ pub proof fn other_payslips_are_ignored(a: Record, b: Record, payslip: Payslip) 
 
   claim cents_earned(a, payslip) == cents_earned(b, payslip)
   claim if statement(a) succeeds and statement(b) succeeds {
-    statement(a).answer_to(payslip) == statement(b).answer_to(payslip)
+    answer_to(statement(a), payslip) == answer_to(statement(b), payslip)
   }
 
   agreeing_records_answer_alike(a, b, payslip)
@@ -33,7 +33,7 @@ pub proof fn raise_leaves_earlier_payslips_alone(
 
   spec after = Record { ..before, rates }
   claim if statement(before) succeeds and statement(after) succeeds {
-    statement(after).answer_to(payslip) == statement(before).answer_to(payslip)
+    answer_to(statement(after), payslip) == answer_to(statement(before), payslip)
   }
 
   agreeing_records_answer_alike(after, before, payslip)
@@ -63,7 +63,7 @@ proof fn agreeing_records_answer_alike(a: Record, b: Record, payslip: Payslip) {
 
   claim cents_earned(a, payslip) == cents_earned(b, payslip)
   claim if statement(a) succeeds and statement(b) succeeds {
-    statement(a).answer_to(payslip) == statement(b).answer_to(payslip)
+    answer_to(statement(a), payslip) == answer_to(statement(b), payslip)
   }
 
   period_rules.agreeing_runs_earn_the_same(a.work(), b.work(), from, to)
@@ -71,8 +71,8 @@ proof fn agreeing_records_answer_alike(a: Record, b: Record, payslip: Payslip) {
   answer_is_its_own(b, payslip)
   if statement(a) succeeds
       and statement(b) succeeds
-      and statement(a).answer_to(payslip) is some(in_a)
-      and statement(b).answer_to(payslip) is some(in_b) {
+      and answer_to(statement(a), payslip) is some(in_a)
+      and answer_to(statement(b), payslip) is some(in_b) {
     prove a.work().has_lines(from, to, in_b.lines)
     period_rules.there_is_one_set_of_lines(a.work(), from, to, in_a.lines, in_b.lines)
   }

@@ -144,13 +144,13 @@ proof fn payslips_total_their_days(record: Record) {
 // and has none left.
 pub proof fn nothing_is_owed_twice(before: Record, payslips: List<Payslip>) {
   spec after = Record { ..before, payments: payslips }
-  claim if statement(before) returns owed and owed.is_settled_by(before.payments, payslips) {
+  claim if statement(before) returns owed and is_settled_by(owed, before.payments, payslips) {
     statement(after) succeeds
-      and statement(after).payslips.is_empty()
+      and statement(after).listed.is_empty()
       and statement(after).back_pay == 0
   }
 
-  if statement(before) returns owed and owed.is_settled_by(before.payments, payslips) {
+  if statement(before) returns owed and is_settled_by(owed, before.payments, payslips) {
     prove every at, payslip in payslips { cents_earned(after, payslip) == cents(payslip.paid) } by {
       answer_is_its_own(before, before.payments[at])
     }
@@ -158,23 +158,23 @@ pub proof fn nothing_is_owed_twice(before: Record, payslips: List<Payslip>) {
 }
 
 // How a statement lists a payslip, or none if it has no difference.
-spec fn Statement.answer_to(self, payslip: Payslip) -> Replayed? {
-  @payslips[try @payslips.find_where(listed => listed.from == payslip.from)]
+spec fn answer_to(owed: Statement, payslip: Payslip) -> Replayed? {
+  owed.listed[try owed.listed.find_where(listed => listed.from == payslip.from)]
 }
 
-spec fn Statement.is_settled_by(self, before: [Payslip], after: [Payslip]) -> Bool {
+spec fn is_settled_by(owed: Statement, before: [Payslip], after: [Payslip]) -> Bool {
   after.size == before.size and every at, payslip in before {
     after[at].from == payslip.from
       and after[at].to == payslip.to
       and cents(after[at].paid)
-        == cents(payslip.paid) + (@answer_to(payslip)?.difference.units else 0)
+        == cents(payslip.paid) + (answer_to(owed, payslip)?.difference.units else 0)
   }
 }
 
 proof fn answer_is_its_own(record: Record, payslip: Payslip) {
   require record.payments.has(payslip)
   claim if statement(record) returns owed {
-    if owed.answer_to(payslip) is some(listed) {
+    if answer_to(owed, payslip) is some(listed) {
       is_replayed_as(record, payslip, listed) and listed.difference != 0
     } else {
       cents_earned(record, payslip) == cents(payslip.paid)

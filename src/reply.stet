@@ -3,10 +3,9 @@ import format
 import json { Json }
 import ./backlog { Unstarted }
 import ./batch { Employee, Id, Name, Refusal }
-import ./calendar { Day }
-import ./pay { Money, NoRate }
-import ./payslips { BadPayslip, EmptyWeek, Replayed, StrayHours }
-import ./weeks { StrayPayment, Week }
+import ./pay { NoRate }
+import ./payslips { BadPayslip, EmptyWeek, StrayHours }
+import ./weeks { StrayPayment }
 
 // Whatever else is wrong with a record is left for the reader of its own kind to explain.
 const only_for_names = json.Options { allow_duplicates: true, keep_deeper_raw: true }
@@ -14,31 +13,20 @@ const only_for_names = json.Options { allow_duplicates: true, keep_deeper_raw: t
 pub type Reply =
   | accepted(Accepted)
   | refused(Refusal)
-  | result(Result)
+  | result_by_week(Result<weeks.Statement>)
+  | result_by_payslip(Result<payslips.Statement>)
   | rejected(Rejected)
   | finished(Finished)
   | resend(Unstarted)
   | closing(Closing)
 
-pub Reply is Json { tag = :member("type") }
-
 pub data Accepted { employer: Name, batch: Name, employees: Int, urgent: Bool = false }
 
 pub Accepted is Json { omits_defaults = true }
 
-pub data Result { employer: Name, batch: Name, employee: Name, statement: format.Flat<Statement> }
+pub data Result<S> { employer: Name, batch: Name, employee: Name, statement: format.Flat<S> }
 pub data Finished { employer: Name, batch: Name }
 pub data Closing { reason: CloseReason }
-
-// It has `weeks` if the record has `paid`, and otherwise `payslips` and `outside`.
-pub data Statement {
-  recalculated: Money,
-  paid: Money,
-  back_pay: Money,
-  weeks: List<Week>? = none,
-  payslips: List<Replayed>? = none,
-  outside: List<Day>? = none,
-}
 
 // It has a `position` in place of an `employee` if the record has no usable id.
 pub data Rejected {
@@ -51,10 +39,30 @@ pub data Rejected {
 
 pub type CloseReason = shutdown | full | idle | too_long
 
-type Record = by_week(weeks.Record) | by_payslip(payslips.Record)
+type AnyRecord = by_week(weeks.Record) | by_payslip(payslips.Record)
 type BothFields {}
 
-pub fn Reply.line(self) -> Text { json.encode(self) + "\n" }
+// Two cases have the same "type", which json's own `tag` doesn't allow.
+pub fn Reply.line(take self) -> Text {
+  match take self {
+    :accepted(body) => tagged("accepted", body)
+    :refused(body) => tagged("refused", body)
+    :result_by_week(body) => tagged("result", body)
+    :result_by_payslip(body) => tagged("result", body)
+    :rejected(body) => tagged("rejected", body)
+    :finished(body) => tagged("finished", body)
+    :resend(body) => tagged("resend", body)
+    :closing(body) => tagged("closing", body)
+  }
+}
+
+data Tagged<T> { tag: Str, body: format.Flat<T> }
+
+Tagged<T: Json> is Json { tag as "type" }
+
+fn tagged<T: Json>(tag: Str, take body: T) -> Text {
+  json.encode(Tagged { tag, body: format.Flat(body) }) + "\n"
+}
 
 // Does all of one employee's work. The answer is a single reply, so it's whole or it's nothing.
 pub fn for_employee(employer: Name, batch: Name, employee: Employee) -> Reply {
@@ -66,7 +74,13 @@ pub fn for_employee(employer: Name, batch: Name, employee: Employee) -> Reply {
     :unusable(position, reason) => return :rejected(Rejected { employer, batch, position, reason })
   }
 
-  statement = read_record(employee.record).statement() catch e {
+  {
+    match read_record(employee.record) {
+      :by_week(record) => :result_by_week(Result(employer, batch, id, weeks.statement(record)))
+      :by_payslip(record) =>
+        :result_by_payslip(Result(employer, batch, id, payslips.statement(record)))
+    }
+  } catch e {
     reason = match e {
       json.Error(error) => error.public_message()
       BothFields(_) => "a record can't have both paid and payslips"
@@ -83,15 +97,17 @@ pub fn for_employee(employer: Name, batch: Name, employee: Employee) -> Reply {
           + "so send that week's hours, or 0 for a week off"
     }
 
-    return :rejected(Rejected { employer, batch, employee: id, reason })
+    :rejected(Rejected { employer, batch, employee: id, reason })
   }
+}
 
-  :result(Result { employer, batch, employee: id, statement: format.Flat(statement) })
+fn Result.new<S>(employer: Name, batch: Name, employee: Name, take statement: S) -> Result<S> {
+  Result { employer, batch, employee, statement: format.Flat(statement) }
 }
 
 // This tries `paid` first, so such a record is read only once, and the reasons for rejecting it
 // don't mention payslips unless it does.
-fn read_record(text: Str) -> Record fails json.Error | BothFields {
+fn read_record(text: Str) -> AnyRecord fails json.Error | BothFields {
   weekly = json.decode_strict<weeks.Record>(text) catch not_weekly {
     fields = json.parse_with(text, only_for_names) catch _ { fail not_weekly }
     if fields.root().get("payslips") is none { fail not_weekly }
@@ -102,24 +118,10 @@ fn read_record(text: Str) -> Record fails json.Error | BothFields {
   :by_week(weekly)
 }
 
-fn Record.statement(self) -> Statement {
-  match self {
-    :by_week(record) => {
-      weeks.Statement { recalculated, paid, back_pay, weeks: listed } = weeks.statement(record)
-      Statement { recalculated, paid, back_pay, weeks: listed }
-    }
-    :by_payslip(record) => {
-      payslips.Statement { recalculated, paid, back_pay, payslips: listed, outside } =
-        payslips.statement(record)
-      Statement { recalculated, paid, back_pay, payslips: listed, outside }
-    }
-  }
-}
-
 pub spec fn Reply.answers(self, employer: Name, batch: Name, id: Id) -> Bool {
   match self {
-    :result(answer) =>
-      (answer.employer, answer.batch) == (employer, batch) and id == :usable(answer.employee)
+    :result_by_week(answer) => answer.is_for(employer, batch, id)
+    :result_by_payslip(answer) => answer.is_for(employer, batch, id)
     :rejected(answer) => (answer.employer, answer.batch) == (employer, batch) and match id {
       :usable(name) => answer.employee == name and answer.position is none
       :unusable(position, _) => answer.position == position and answer.employee is none
@@ -128,31 +130,21 @@ pub spec fn Reply.answers(self, employer: Name, batch: Name, id: Id) -> Bool {
   }
 }
 
+spec fn Result.is_for(self, employer: Name, batch: Name, id: Id) -> Bool {
+  (@employer, @batch) == (employer, batch) and id == :usable(@employee)
+}
+
 // A record that has a usable id, and can be read and replayed, gets its whole statement. Any other
 // is rejected.
 pub spec fn Reply.follows_from(self, employee: Employee) -> Bool {
   if employee.id is not :usable(_) { return self is :rejected(_) }
   if json.decode_strict<weeks.Record>(employee.record) returns record
       and weeks.statement(record) returns expected {
-    self is :result(answer) and answer.statement.value.has_weeks_of(expected)
+    self is :result_by_week(answer) and answer.statement.value == expected
   } else if read_record(employee.record) returns :by_payslip(record)
       and payslips.statement(record) returns expected {
-    self is :result(answer) and answer.statement.value.has_payslips_of(expected)
+    self is :result_by_payslip(answer) and answer.statement.value == expected
   } else {
     self is :rejected(_)
   }
-}
-
-spec fn Statement.has_weeks_of(self, given: weeks.Statement) -> Bool {
-  (@recalculated, @paid, @back_pay) == (given.recalculated, given.paid, given.back_pay)
-    and @weeks == given.weeks
-    and @payslips is none
-    and @outside is none
-}
-
-spec fn Statement.has_payslips_of(self, given: payslips.Statement) -> Bool {
-  (@recalculated, @paid, @back_pay) == (given.recalculated, given.paid, given.back_pay)
-    and @weeks is none
-    and @payslips == given.payslips
-    and @outside == given.outside
 }

@@ -1,4 +1,4 @@
-import ./calendar { Weekday }
+import ./calendar { Day, Weekday }
 
 const ann = `{"id":"ann","week_starts":"monday","rates":{"2026-01-01":20,"2026-03-03":21.5},`
   + `"overtime":{"2026-01-01":{"daily_after":8,"multiplier":1.5}},`
@@ -60,7 +60,7 @@ test "each range ends exactly where README.md says" {
     (`"daily_after":8`, `"weekly_after":0`, `"weekly_after":-0.01`),
     (`"daily_after":8`, `"weekly_after":175`, `"weekly_after":175.01`),
   )
-  expect answer(ann.replace(field, inside)) is :result(_)
+  expect answer(ann.replace(field, inside)) is :result_by_week(_)
   expect answer(ann.replace(field, outside)) is :rejected(_)
 }
 
@@ -72,8 +72,7 @@ test "there's no overtime without a rule, or from the date of one that has no th
     `{"2026-03-04":{"daily_after":8,"multiplier":1.5}}`,
     `{"2026-01-01":{"daily_after":8,"multiplier":1.5},"2026-03-03":{"multiplier":1}}`,
   )
-  some([week]) =
-    statement_for(ann.replace(ann_overtime, overtime)).weeks else panic("one week differs")
+  [week] = by_week(ann.replace(ann_overtime, overtime)).listed else panic("one week differs")
   expect week.overtime_hours == 0 and week.recalculated == 375
 }
 
@@ -96,17 +95,22 @@ fn one_day(date: Str, week_starts: Weekday, paid: Str) -> Text {
     """
 }
 
-fn statement_for(record: Str) -> Statement {
-  reply = answer(record)
-  :result(answered) = reply else panic("that isn't a result: {reply.line()}")
+fn by_week(record: Str) -> weeks.Statement {
+  :result_by_week(answered) = answer(record) else panic("it's {answer(record).line()}")
   answered.statement.value
 }
 
+fn by_payslip(record: Str) -> payslips.Statement {
+  :result_by_payslip(answered) = answer(record) else panic("it's {answer(record).line()}")
+  answered.statement.value
+}
+
+const settled = `"recalculated":160.00,"paid":160.00,"back_pay":0.00,"weeks":[]`
+
 test "the first and last weeks can be paid, under the names that their results give them" {
   (date, week_starts) = (each("0001-01-01", "0001-01-06", "9999-12-31"), each(Weekday.all))
-  some([owed]) = statement_for(one_day(date, week_starts, "")).weeks else panic("one week is owed")
-  expect statement_for(one_day(date, week_starts, "\"{owed.week}\": [{owed.difference}]"))
-    == Statement { recalculated: 160, paid: 160, back_pay: 0, weeks: [] }
+  [owed] = by_week(one_day(date, week_starts, "")).listed else panic("one week is owed")
+  expect reply_to(one_day(date, week_starts, "\"{owed.week}\": [{owed.difference}]")) == settled
 }
 
 test "the year 0 has no hours, so it has no other week to pay" {
@@ -120,9 +124,8 @@ test "the year 0 has no hours, so it has no other week to pay" {
 
 test "a difference that's too large for one payment is settled by several" {
   overpaid = `"2026-03-02": [1e10, 1e10`
-  expect statement_for(one_day("2026-03-02", :monday, overpaid + "]")).back_pay == -19_999_999_840
-  expect statement_for(one_day("2026-03-02", :monday, overpaid + ", -1e10, -9999999840]"))
-    == Statement { recalculated: 160, paid: 160, back_pay: 0, weeks: [] }
+  expect by_week(one_day("2026-03-02", :monday, overpaid + "]")).back_pay == -19_999_999_840
+  expect reply_to(one_day("2026-03-02", :monday, overpaid + ", -1e10, -9999999840]")) == settled
 }
 
 // A record for Ann at 20 an hour, with overtime after 40 a week. `rest` says what she was paid.
@@ -238,7 +241,7 @@ test "a week that's split between payslips comes to the same cents" {
     + lines
     + `,"rounding":-0.01}`
 
-  expect statement_for(record.replace("PAID", `, "paid": {}`)).back_pay == 20.01
+  expect by_week(record.replace("PAID", `, "paid": {}`)).back_pay == 20.01
   expect reply_to(record.replace("PAID", with_payslips([march(""), april("")])))
     == `"recalculated":20.01,"paid":0.00,"back_pay":20.01,"payslips":[`
       + "{in_march},{in_april}"
@@ -279,7 +282,7 @@ test "the longest payslip is exact at the top of every range, and a day more is 
 test "the first and last dates can be on a payslip" {
   (date, week_starts) = (each("0001-01-01", "9999-12-31"), each(Weekday.all))
   record = one_day(date, week_starts, "").replace(`, "paid": {}`, with_payslips([slip(date, date)]))
-  expect statement_for(record).back_pay == 160 and statement_for(record).outside == some([])
+  expect by_payslip(record).back_pay == 160 and by_payslip(record).extra.value.outside.is_empty()
 }
 
 fn reason_for(rest: Str) -> Text {
@@ -352,12 +355,14 @@ test "a payslip is rejected if some of its weeks are left out, and not shown as 
 }
 
 test "an entry of 0 hours or an outside day shows that a week was sent" {
-  with_day_off = statement_for(raised_in_march("2026-03-02", `, "2026-03-01": 0`))
+  with_day_off = by_payslip(raised_in_march("2026-03-02", `, "2026-03-01": 0`))
   expect with_day_off.recalculated == 3576 and with_day_off.back_pay == 56
 
-  outside = ["02-23", "02-24", "02-25", "02-26", "02-27", "04-01", "04-02", "04-03"]
-  expect statement_for(raised_in_march("2026-02-23"))
-    == Statement { ..with_day_off, outside: outside.map(date => calendar.day("2026-{date}")) }
+  outside = ["02-23", "02-24", "02-25", "02-26", "02-27", "04-01", "04-02", "04-03"].map(
+    date => calendar.day("2026-{date}")
+  )
+  expect by_payslip(raised_in_march("2026-02-23"))
+    == payslips.Statement { ..with_day_off, extra: format.Flat(payslips.Outside { outside }) }
 }
 
 test "a payslip's last weeks have to be sent too" {
@@ -373,7 +378,7 @@ fn cy(hours: Str) -> Text {
 }
 
 test "a day on another payslip shows that a week was sent, and an empty week is the last fault" {
-  expect statement_for(cy(`"2026-03-04": 8, "2026-03-12": 8, "2026-03-16": 8`)).back_pay == 20
+  expect by_payslip(cy(`"2026-03-04": 8, "2026-03-12": 8, "2026-03-16": 8`)).back_pay == 20
 
   record = cy(`"2026-03-04": 8, "2026-03-16": 8`)
   expect reply_to(record) == empty_week("2026-03-03", "2026-03-09")
@@ -408,14 +413,14 @@ test "a backdated cut in the rate gives negative back pay" {
     `, "paid": {"2026-03-02": [320]}`,
     raise: `, "2026-03-03": 18`,
   )
-  expect statement_for(record).recalculated == 304 and statement_for(record).back_pay == -16
+  expect by_week(record).recalculated == 304 and by_week(record).back_pay == -16
 }
 
 test "a payslip may begin before the first rate, if those days have no hours" {
   record = no_overtime(`"2026-03-02": 0, "2026-03-09": 8`, [
     slip("2026-03-02", "2026-03-15", "150"),
   ]).replace("2026-01-01", "2026-03-09")
-  expect statement_for(record).back_pay == 10
+  expect by_payslip(record).back_pay == 10
   expect reply_to(record.replace(": 0,", ": 0.01,"))
     == `"reason":"no rate is in force on 2026-03-02"`
 }
@@ -425,5 +430,5 @@ test "a payslip's first week has to be sent, even if it begins in the year 0" {
     .replace("2026-01-01", "0001-01-01")
     .replace("monday", "sunday")
   expect reply_to(record) == empty_week("0001-01-01", "0000-12-31")
-  expect statement_for(record.replace(": 8", `: 8, "0001-01-01": 0`)).back_pay == 160
+  expect by_payslip(record.replace(": 8", `: 8, "0001-01-01": 0`)).back_pay == 160
 }

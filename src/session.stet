@@ -196,7 +196,7 @@ fn compute<R: Copy + Owned, E: Copy>(job: pure fn() -> R fails E) -> R fails E |
 }
 
 // It keeps reading, because a bureau may finish writing a batch before it reads anything.
-fn send(edit connection: Connection, message: Reply) fails EndReason {
+fn send(edit connection: Connection, take message: Reply) fails EndReason {
   // The claims above count a reply as sent if this succeeds, so it mustn't hide a failed write.
   claim if succeeds { Connection.send_while_reading returned _ }
 

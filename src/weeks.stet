@@ -6,7 +6,7 @@ import ./calendar { Day, WeekStart, Weekday }
 import ./pay { Hours, Money, NoRate, Rate, Terms }
 import ./pay_rules { WorkWeek }
 import ./period_rules { Work }
-import ./replay { Payment, cents }
+import ./replay { Amounts, Compared, Payment, cents }
 
 // Each payment is under the week that it was for.
 pub type Record = replay.Record<Map<WeekStart, List<Payment>>>
@@ -20,8 +20,16 @@ pub data Week is Json {
   difference: Money,
 }
 
-// The totals cover the whole record, but `weeks` has only those with a difference, oldest first.
-pub data Statement is Json { recalculated: Money, paid: Money, back_pay: Money, weeks: List<Week> }
+pub Week is Compared {
+  field = "weeks"
+
+  fn amounts(self) -> Amounts {
+    Amounts { recalculated: @recalculated, paid: @paid, difference: @difference }
+  }
+}
+
+pub data NoExtra is Json {}
+pub type Statement = replay.Statement<Week, NoExtra>
 
 // A payment that can't be set against any week's hours.
 pub type StrayPayment = not_a_week_start(WeekStart) | no_hours(WeekStart)
@@ -38,7 +46,7 @@ pub fn statement(record: Record) -> Statement fails NoRate | StrayPayment {
 
   // A week is listed if it has a difference, with the right amounts, and the list adds up.
   claim if succeeds {
-    every week in result.weeks {
+    every week in result.listed {
       worked.has(week.week) and is_replayed_in(record, week) and week.difference != 0
     }
   }
@@ -46,16 +54,16 @@ pub fn statement(record: Record) -> Statement fails NoRate | StrayPayment {
   claim if succeeds {
     every start in worked {
       cents_earned(record, start) == cents_paid(record, start)
-        or result.weeks.any(week => week.week == start)
+        or result.listed.any(week => week.week == start)
     }
   }
 
   claim if succeeds {
-    result.weeks.sum(week => week.difference.units) == result.back_pay.units
+    result.listed.sum(week => week.difference.units) == result.back_pay.units
   }
 
   // The weeks are oldest first and don't overlap, so each is listed once.
-  claim if succeeds { is_oldest_first(result.weeks) }
+  claim if succeeds { is_oldest_first(result.listed) }
 
   // A record is rejected only for a missing rate or a stray payment.
   claim succeeds
@@ -71,29 +79,7 @@ pub fn statement(record: Record) -> Statement fails NoRate | StrayPayment {
   prove every week in weeks { worked.has(week.week) }
   proof sorted_weeks_do_not_overlap(starts, record.week_starts, weeks)
   proof every_payment_counts_once(record, starts)
-  summarize(weeks)
-}
-
-fn summarize(weeks: [Week]) -> Statement {
-  proved require every week in weeks {
-    week.difference.units == week.recalculated.units - week.paid.units
-  }
-
-  claim result.recalculated.units == weeks.sum(week => week.recalculated.units)
-  claim result.paid.units == weeks.sum(week => week.paid.units)
-  claim result.back_pay.units == result.recalculated.units - result.paid.units
-  claim result.weeks == weeks.filter(week => week.difference != 0)
-  claim result.weeks.sum(week => week.difference.units) == result.back_pay.units
-  claim if is_oldest_first(weeks) { is_oldest_first(result.weeks) }
-
-  recalculated = weeks.sum(week => week.recalculated)
-  paid = weeks.sum(week => week.paid)
-  Statement {
-    recalculated,
-    paid,
-    back_pay: recalculated - paid,
-    weeks: weeks.filter(week => week.difference != 0),
-  }
+  replay.summarize(weeks, NoExtra {})
 }
 
 fn check_payments(record: Record, worked: Set<WeekStart>) fails StrayPayment {

@@ -15,11 +15,12 @@ fn ann() -> Record {
 }
 
 fn differences(record: Record) -> List<Text> {
-  statement(record).weeks.map(week => "{week.week} {week.difference}")
+  statement(record).listed.map(week => "{week.week} {week.difference}")
 }
 
 test "nothing is owed if nothing changed" {
-  expect statement(ann()) == Statement { recalculated: 960, paid: 960, back_pay: 0, weeks: [] }
+  expect json.encode(statement(ann()))
+    == `{"recalculated":960.00,"paid":960.00,"back_pay":0.00,"weeks":[]}`
 }
 
 test "a backdated raise is owed from its own day" {
@@ -32,9 +33,9 @@ test "a backdated raise is owed from its own day" {
 test "a week that ended before a raise comes back as it did, even with a difference" {
   var record = ann()
   record.hours[day("2026-03-08")] = 1.01  // The first week's last day
-  earlier = statement(record).weeks
+  earlier = statement(record).listed
   record.rates[day("2026-03-09")] = 21
-  expect statement(record).weeks[..1] == earlier
+  expect statement(record).listed[..1] == earlier
   expect differences(record) == ["2026-03-02 20.20", "2026-03-09 16.00", "2026-03-16 16.00"]
 }
 
@@ -50,8 +51,8 @@ test "back pay that has been paid isn't owed again" {
   var record = ann()
   record.rates[day("2026-03-10")] = 21.3337
   record.hours[day("2026-03-02")] = 7.33
-  for week in statement(record).weeks { record.payments[week.week].push(week.difference) }
-  expect statement(record).weeks.is_empty() and statement(record).back_pay == 0
+  for week in statement(record).listed { record.payments[week.week].push(week.difference) }
+  expect statement(record).listed.is_empty() and statement(record).back_pay == 0
 }
 
 test "hours that are corrected down give negative back pay" {

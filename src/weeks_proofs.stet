@@ -35,18 +35,18 @@ spec fn is_oldest_first(weeks: [Week]) -> Bool {
 // left.
 pub proof fn nothing_is_owed_twice(before: Record, paid: Map<WeekStart, List<Payment>>) {
   spec after = Record { ..before, payments: paid }
-  claim if statement(before) succeeds and adds_only(statement(before).weeks, before, after) {
+  claim if statement(before) succeeds and adds_only(statement(before).listed, before, after) {
     statement(after) succeeds
   }
 
   claim if statement(before) succeeds
       and statement(after) succeeds
-      and settles(statement(before).weeks, before, after) {
-    statement(after).weeks.is_empty() and statement(after).back_pay == 0
+      and settles(statement(before).listed, before, after) {
+    statement(after).listed.is_empty() and statement(after).back_pay == 0
   }
 
   prove every start: WeekStart { cents_earned(after, start) == cents_earned(before, start) }
-  prove if statement(before) succeeds and settles(statement(before).weeks, before, after) {
+  prove if statement(before) succeeds and settles(statement(before).listed, before, after) {
     every start in week_starts_worked(before) {
       cents_paid(after, start) == cents_earned(before, start)
     }
@@ -54,8 +54,8 @@ pub proof fn nothing_is_owed_twice(before: Record, paid: Map<WeekStart, List<Pay
 
   prove if statement(before) succeeds
       and statement(after) succeeds
-      and settles(statement(before).weeks, before, after) {
-    every week in statement(after).weeks { week.difference == 0 }
+      and settles(statement(before).listed, before, after) {
+    every week in statement(after).listed { week.difference == 0 }
   }
 }
 

@@ -14,8 +14,8 @@ pub proof fn raise_leaves_earlier_weeks_alone(
 
   spec after = Record { ..before, rates }
   claim if statement(before) succeeds and statement(after) succeeds {
-    ended_before(statement(after).weeks, effective)
-      == ended_before(statement(before).weeks, effective)
+    ended_before(statement(after).listed, effective)
+      == ended_before(statement(before).listed, effective)
   }
 
   prove every start: WeekStart {
@@ -25,8 +25,8 @@ pub proof fn raise_leaves_earlier_weeks_alone(
   }
 
   if statement(before) succeeds and statement(after) succeeds {
-    spec old_weeks = ended_before(statement(before).weeks, effective)
-    spec new_weeks = ended_before(statement(after).weeks, effective)
+    spec old_weeks = ended_before(statement(before).listed, effective)
+    spec new_weeks = ended_before(statement(after).listed, effective)
     prove every week in old_weeks { new_weeks.has(week) } by {
       same_week_is_listed(before, after, week)
     }
@@ -68,13 +68,13 @@ spec fn is_same_week(a: Record, b: Record, start: WeekStart) -> Bool {
 
 proof fn same_week_is_listed(a: Record, b: Record, week: Week) {
   require identical(a.hours, b.hours), a.week_starts == b.week_starts, is_same_week(a, b, week.week)
-  claim if statement(a) succeeds and statement(b) succeeds and statement(a).weeks.has(week) {
-    statement(b).weeks.has(week)
+  claim if statement(a) succeeds and statement(b) succeeds and statement(a).listed.has(week) {
+    statement(b).listed.has(week)
   }
 
-  if statement(a) succeeds and statement(b) succeeds and statement(a).weeks.has(week) {
+  if statement(a) succeeds and statement(b) succeeds and statement(a).listed.has(week) {
     prove week_starts_worked(b).has(week.week)
-    prove statement(b).weeks.any(other => other.week == week.week)
+    prove statement(b).listed.any(other => other.week == week.week)
   }
 }
 
