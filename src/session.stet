@@ -6,12 +6,11 @@ import tasks
 import server/listener { Connection, EndReason }
 import ./backlog { Backlog, Turn }
 import ./batch { Batch, Refusal }
+import ./line_finder { LineFinder, max_line_size }
 import ./reply { Accepted, CloseReason, Closing, Finished, Reply }
 
-const max_line_size = 16 << 20
 const max_lines_per_turn = 64  // Reading gives way to answering after this many.
 const blank = ascii_set(" \t\r")
-const never_woken = tasks.Notify.new()
 const hang_up_timeout = 10m
 const shutdown_timeout = 20s
 const shutdown_is_over = tasks.Notify.new()
@@ -33,7 +32,7 @@ pub fn serve(edit connection: Connection) fails EndReason {
   claim before Backlog.hand_back(_) { last listener.is_draining returned true }
   claim never uses Backlog.next except [work]
 
-  var backlog = Backlog(), finder = LineFinder {}
+  var backlog = Backlog(), finder = LineFinder()
   loop {
     read_batches(edit connection, edit finder, edit backlog) catch end {
       // However the input ended, what was accepted is still owed.
@@ -91,28 +90,6 @@ fn next_line(edit connection: Connection, edit finder: LineFinder, backlog: Back
 
   if not backlog.has_room() or not finder.has_line(edit connection) { return none }
   finder.read_line(edit connection)
-}
-
-// The connection's own `read_line_or` searches an unfinished line from its start on every call,
-// which can cost far more than the employee who is answered in between.
-type LineFinder { searched: Size = 0 }  // This much of the buffered input has no newline.
-
-// Takes in what has arrived, and returns whether a line can now be read without waiting.
-fn LineFinder.has_line(edit self, edit connection: Connection) -> Bool fails EndReason {
-  while connection.buffered()[@searched..].find('\n') is none {
-    @searched = connection.buffered_size()
-    if @searched >= max_line_size + "\r\n".size { return true }  // Reading it fails at once.
-    if connection.wait_for_more_input_or(never_woken, forever, () => true) is not :input {
-      return false
-    }
-  }
-
-  true
-}
-
-fn LineFinder.read_line(edit self, edit connection: Connection) -> List<u8> fails EndReason {
-  @searched = 0
-  connection.read_line(max_line_size)
 }
 
 fn accept(edit connection: Connection, edit backlog: Backlog, take received: Batch)
