@@ -717,7 +717,7 @@ test "a bureau that reads nothing for 10 minutes is reset, so nothing follows a 
 }
 
 fn with_room_for_one(scenario: fn()) {
-  serve_one = listener.Options { ..session.options, max_connections: 1 }
+  serve_one = listener.Options { ..listener_options, max_connections: 1 }
   scenarios.run(() => {
     _ = listener.serve(
       "127.0.0.1",
@@ -725,7 +725,7 @@ fn with_room_for_one(scenario: fn()) {
       serve_one,
       _ => {},
       connection => session.serve(edit connection),
-      session.send_goodbye,
+      ending.end_connection,
     )
     0
   }, scenario)

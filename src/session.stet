@@ -1,30 +1,16 @@
-// Serves one bureau's connection. It alternates between reading what has arrived and answering one
-// employee, so a new employer's batch joins in while the earlier ones are still in progress.
+// Accepts one bureau's batches and answers their employees. It alternates between reading what has
+// arrived and answering one employee, so a new employer's batch joins in while the earlier ones are
+// still in progress. When that's over, ending.stet takes the connection.
 import cores
-import net
-import tasks
 import server/listener { Connection, EndReason }
 import ./backlog { Backlog, Turn }
 import ./batch { Batch, Refusal }
 import ./line_finder { LineFinder, max_line_size }
-import ./reply { Accepted, CloseReason, Closing, Finished, Reply }
+import ./reply { Accepted, Finished, Reply }
+import ./time_limits
 
 const max_lines_per_turn = 64  // Reading gives way to answering after this many.
 const blank = ascii_set(" \t\r")
-const hang_up_timeout = 10m
-const shutdown_timeout = 20s
-const shutdown_is_over = tasks.Notify.new()
-
-pub const options: listener.Options = listener.Options {
-  shutdown_timeout,
-  write_timeout: 10m,  // TCP only shows reading in large steps, which take a slow bureau minutes.
-  // Otherwise a stray first line that looked like HTTP, TLS or STUN would end the connection. So a
-  // web page can send batches, but it can't read the replies, and nothing is kept for it to change.
-  http: true,
-  files_per_connection: 0,
-  memory_per_connection: 256 << 20,
-  limits: tasks.Limits { cpu: :per_slice(10s), memory: 1 << 30 },
-}
 
 pub fn serve(edit connection: Connection) fails EndReason {
   // Nobody is started once a shutdown has been seen, and nobody is handed back before then.
@@ -82,7 +68,7 @@ fn accept_or_refuse(edit connection: Connection, edit backlog: Backlog, line: [u
 fn next_line(edit connection: Connection, edit finder: LineFinder, backlog: Backlog) -> List<u8>?
     fails EndReason {
   // A bureau that's still owed results has good reason to be silent.
-  connection.idle_timeout = if backlog.is_empty() { options.idle_timeout } else { forever }
+  connection.idle_timeout = if backlog.is_empty() { time_limits.idle } else { forever }
   if backlog.is_empty() {
     connection.mark_idle()
     return finder.read_line(edit connection)
@@ -178,73 +164,4 @@ fn send(edit connection: Connection, take message: Reply) fails EndReason {
   claim if succeeds { Connection.send_while_reading returned _ }
 
   connection.send_while_reading(message.line(), max_line_size)
-}
-
-// The listener calls this when `serve` has failed, or if it has no room for the connection.
-pub fn send_goodbye(socket: net.Conn, end: EndReason) {
-  claim if end is :stopped(_) | :aborted { Net.write never called }
-
-  reason: CloseReason = match end {
-    :draining => :shutdown
-    :full => :full
-    :idle => :idle
-    :too_long => :too_long
-    :closed => return tasks.uncanceled(forever, () => finish_delivering(socket))
-    :stopped(_) | :aborted => return  // A line may be half sent.
-  }
-
-  goodbye = Reply.closing(Closing { reason }).line()
-  is_turned_away = end is :full and Net.bytes_written(socket) == 0
-  if not is_turned_away or listener.is_draining() { return see_off(socket, goodbye) }
-  _ = Net.write(socket, goodbye)
-}
-
-// Sends a last line, and then discards input until the bureau hangs up. A bureau that's behind with
-// its reading may still be sending. Once the socket has closed, that would reset the connection and
-// lose the last replies. The listener's own wait is too short, and a shutdown cuts it shorter.
-fn see_off(socket: net.Conn, goodbye: Str) {
-  tasks.uncanceled(forever, () => tasks.cancel_on_wake(shutdown_is_over, () => {
-    _ = tasks.cancel_when(
-      () => tasks.idle_write_timeout(options.write_timeout, () => Net.write(socket, goodbye)),
-      () => {
-        discard_input(socket)
-        _ = tasks.sleep(forever)  // A bureau that has stopped sending may still be reading.
-      },
-    )
-
-    Net.shutdown(socket)
-    tasks.limit_waits(hang_up_timeout, () => {
-      discard_input(socket)
-      finish_delivering(socket)
-    })
-  }))
-
-  Net.close(socket)
-}
-
-fn discard_input(socket: net.Conn) {
-  var input = List<u8>()
-  while Net.read(socket, edit input, 64 << 10) is :ok(_) { input.clear() }
-}
-
-// A bureau that has closed its sending side may still be reading. The system would only go on
-// delivering for a few minutes once the socket had closed. A shutdown has to make do with that.
-fn finish_delivering(socket: net.Conn) {
-  Net.shutdown(socket)
-  var left = Net.unacked_bytes(socket), last_read = Clock.monotonic(), pause = 1ms
-  while left > 0 and Clock.monotonic() - last_read < options.write_timeout {
-    if listener.is_draining() or Net.peek(socket) is :broken { return }
-    if tasks.sleep(pause) is not :woke { return }
-    pause = min(pause * 2, 250ms)
-    before = replace(edit left, Net.unacked_bytes(socket))
-    if left < before { last_read = Clock.monotonic() }
-  }
-}
-
-// Ends every wait in `see_off` just before a shutdown's time is up. The listener cancels this once
-// no connection is left.
-pub fn time_shutdown() {
-  _ = Signal.wait_for_term()
-  _ = tasks.sleep(shutdown_timeout - 300ms)
-  while tasks.sleep(100ms) is :woke { shutdown_is_over.wake_all() }
 }
