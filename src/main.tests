@@ -299,7 +299,7 @@ test "a shutdown ends as soon as the last bureau has hung up" {
 // Returns a batch of employees whose ids are "0", "1" and so on. A few hundred of them have more
 // results than a connection holds, so the server has to wait for the test to read.
 fn staff(employer: Str, name: Str, count: Int) -> Text {
-  batch_line(employer, name, List.filled_by(count, i => underpaid("{i}")))
+  batch_line(employer, name, ids(count).map(underpaid))
 }
 
 // Opens a connection that reads nothing until it's passed to `read_to_end`.
@@ -522,9 +522,19 @@ test "a bureau that sends again after a shutdown keeps the replies that it hasn'
   })
 }
 
-// What a bureau has sent after its batch, and what it does once it has read to the end.
-type Sequel = nothing | bad_line | half_a_line | overlong_line
+// What a bureau does once it has read to the end.
 type Parting = hangs_up | stops_sending | stays
+
+fn Parting.carry_out(self, socket: net.Conn) {
+  match self {
+    :hangs_up => Net.close(socket)
+    :stops_sending => Net.shutdown(socket)
+    :stays => {}
+  }
+}
+
+// What a bureau has sent after its batch.
+type Sequel = nothing | bad_line | half_a_line | overlong_line
 
 fn Sequel.text(self) -> Text {
   match self {
@@ -554,11 +564,7 @@ test "whatever state a shutdown finds it in, a connection is kept until the bure
       expect checkpoint().at - since.at < 3 * pause.ms() + 100
       _ = tasks.sleep(500ms)
       expect since.exit_codes().is_empty()
-      match parting {
-        :hangs_up => Net.close(socket)
-        :stops_sending => Net.shutdown(socket)
-        :stays => {}
-      }
+      parting.carry_out(socket)
     }, send_sigterm)
 
     expect since.exit_codes() == [0]
@@ -608,12 +614,7 @@ test "a shutdown waits for a bureau that was told it's idle, until it leaves or 
     socket = start_sending(bolt())
     expect read_text(socket).ends_with(closing_as_idle)
     wait(2m)
-    match parting {
-      :hangs_up => Net.close(socket)
-      :stops_sending => Net.shutdown(socket)
-      :stays => {}
-    }
-
+    parting.carry_out(socket)
     since = checkpoint()
     send_sigterm()
     expect since.exit_codes() == [0]
@@ -634,15 +635,20 @@ test "a bureau that never reads can't stop a shutdown" {
   })
 }
 
-// Takes minutes over a few hundred results, and stops at the line that finishes a batch.
-fn read_slowly(socket: net.Conn) -> List<Text> {
+// Reads at most `step` bytes at a time, after a pause, until some text has come.
+fn read_until(socket: net.Conn, text: Str, step: Size, pause: Duration = 0s) -> Text {
   var received = List<u8>()
-  while not received.contains(`"finished"`) {
-    wait(20s)
-    expect Net.read(socket, edit received, 32 << 10) is :ok(_)
+  while not received.contains(text) {
+    if pause > 0s { wait(pause) }
+    expect Net.read(socket, edit received, step) is :ok(_)
   }
 
-  received.utf8_lossy().lines().map(summary)
+  received.utf8_lossy()
+}
+
+// Takes minutes over a few hundred results, and stops at the line that finishes a batch.
+fn read_slowly(socket: net.Conn) -> List<Text> {
+  read_until(socket, `"finished"`, 32 << 10, pause: 20s).lines().map(summary)
 }
 
 test "a bureau that's waiting for its results doesn't count as silent" {
@@ -754,7 +760,7 @@ test "a connection that was never used gives way to a bureau at once" {
 
 test "a bureau with replies to read isn't put out of a full server, however slow its next line is" {
   with_room_for_one(() => {
-    socket = start_sending(copies(100))
+    socket = start_sending(copies("month", 100))
     for _ in 0..8 {
       socket.add(" ")
       wait(30s)
@@ -763,7 +769,7 @@ test "a bureau with replies to read isn't put out of a full server, however slow
     expect send("newcomer", bolt()) == [`{"type":"closing","reason":"full"}`]
     wait(9m)
     expect not is_reset_by_sending(socket)
-    expect read_to_end(socket) == month_replies(100) + ["closing"]
+    expect read_to_end(socket) == replies_to_copies("month", 100) + ["closing"]
   })
 }
 
@@ -801,7 +807,7 @@ data Move { pause: Seconds, staff_size: StaffSize? }
 test "whatever a bureau sends before it reads, each accepted employee is answered once" (
   drawn: List<Move>,
 ) {
-  moves = drawn.first_items(6)  // These take less than the minute that it has to start reading.
+  moves = drawn.first_items(6)  // These take under a minute, so no time limit comes into it.
   with_server(() => {
     socket = start_sending("")
     for number, move in moves {
@@ -1018,10 +1024,6 @@ test "a batch whose urgent isn't true or false is refused, and the next one is r
 // Its results don't fit in a connection. test/urgent.py has the same cases with 20,000.
 const month_size = 600
 
-fn month_end(name: Str) -> Text {
-  batch_line("acme", name, List.filled_by(month_size, i => like_ann("{i}")))
-}
-
 fn late() -> Text { batch_line("acme", "late", [like_ann("bob")]) }
 
 // Sends more lines once a month end is partly answered. Returns the replies that it was still owed,
@@ -1032,8 +1034,7 @@ fn interrupt(line: Str, name: Str, more: Str) -> (List<Text>, List<Text>) {
   Net.shutdown(socket)
   replies = read_to_end(socket)
 
-  alone =
-    ["accepted {name}"] + ids(month_size).map(id => "result {name} {id}") + ["finished {name}"]
+  alone = replies_to_copies(name, month_size)
   done =
     1 + (replies[1..].find_where(reply => is_verdict(reply)) else panic("nothing more was read"))
   expect 1 < done < month_size and replies[..done] == alone[..done]
@@ -1044,7 +1045,7 @@ test "a leaver goes ahead of the rest of a month end only if her batch is urgent
   is_urgent = each(true, false)
   with_server(() => {
     (rest, replies) =
-      interrupt(month_end("month"), "month", urgent(only_ann("leaver"), "{is_urgent}"))
+      interrupt(copies("month", month_size), "month", urgent(only_ann("leaver"), "{is_urgent}"))
     hers: List<Text> = ["result leaver ann", "finished leaver"]
     expect replies == ["accepted leaver"] + if is_urgent { hers + rest } else { rest + hers }
   })
@@ -1054,7 +1055,7 @@ test "an urgent batch's rejections go first too, and ordinary batches keep their
   dee = like_ann("dee").replace(`"rates":{"2026-01-01":20,"2026-03-03":21.5},`, "")
   leavers = urgent(batch_line("acme", "leavers", [like_ann("cy"), "7", dee]))
   with_server(() => {
-    (rest, replies) = interrupt(month_end("month"), "month", late() + leavers)
+    (rest, replies) = interrupt(copies("month", month_size), "month", late() + leavers)
     expect replies
       == [
         "accepted late",
@@ -1072,7 +1073,7 @@ test "an urgent batch's rejections go first too, and ordinary batches keep their
 test "an urgent batch waits for its employer's earlier urgent one" {
   with_server(() => {
     (rest, replies) =
-      interrupt(urgent(month_end("first")), "first", late() + urgent(only_ann("leaver")))
+      interrupt(urgent(copies("first", month_size)), "first", late() + urgent(only_ann("leaver")))
     expect replies
       == ["accepted late", "accepted leaver"]
         + rest
@@ -1082,18 +1083,14 @@ test "an urgent batch waits for its employer's earlier urgent one" {
 
 test "a shutdown lists an overtaken batch first, and marks only the urgent one" {
   with_server(() => {
-    socket = start_sending(month_end("month") + urgent(month_end("first")))
-    var early = List<u8>()
-    while not early.contains(`"batch":"first","employee":`) {
-      expect Net.read(socket, edit early, 4096) is :ok(_)
-    }
-
+    socket = start_sending(copies("month", month_size) + urgent(copies("first", month_size)))
+    early = read_until(socket, `"batch":"first","employee":`, 4096)
     (later, _) = tasks.all(() => {
       _ = tasks.sleep(1s)
       read_text(socket)
     }, send_sigterm)
 
-    text = early.utf8_lossy() + later
+    text = early + later
     lines = text.lines()
     replies = lines.map(summary)
     expect accounted_for(replies, "month") == ids(month_size)
@@ -1137,12 +1134,12 @@ fn told(lines: [Text], batch: Str) -> List<Text> {
   lines.filter(line => line.contains(`"batch":"` + batch + `"`) and not is_verdict(summary(line)))
 }
 
-fn copies(count: Int) -> Text {
-  batch_line("acme", "month", List.filled_by(count, i => like_ann("{i}")))
-}
+// Returns a batch of copies of Ann, whose ids are "0", "1" and so on.
+fn copies(name: Str, count: Int) -> Text { batch_line("acme", name, ids(count).map(like_ann)) }
 
-fn month_replies(count: Int) -> List<Text> {
-  ["accepted month"] + ids(count).map(id => "result month {id}") + ["finished month"]
+// The summaries of all the replies to `copies`.
+fn replies_to_copies(name: Str, count: Int) -> List<Text> {
+  ["accepted {name}"] + ids(count).map(id => "result {name} {id}") + ["finished {name}"]
 }
 
 // Reads about `per_second` of the results for `copies` each second.
@@ -1162,14 +1159,14 @@ const closing_as_idle = `{"type":"closing","reason":"idle"}` + "\n"
 test "a slow bureau that sends a leaver after a minute still gets all of its results" {
   (count, per_second, is_idle) = each((240, 2, true), (1000, 4, false))
   with_server(() => {
-    socket = start_sending(copies(count))
+    socket = start_sending(copies("month", count))
     var text = read_steadily(socket, per_second, 65)
     socket.add(urgent(only_ann("leaver")))
     text += read_steadily(socket, per_second, count / per_second) + read_text(socket)
 
     replies = text.lines().map(summary)
     expect replies.filter(reply => not reply.contains("leaver"))
-      == month_replies(count) + ["closing"]
+      == replies_to_copies("month", count) + ["closing"]
     expect replies.count(reply => reply.contains("leaver")) == if is_idle { 0 } else { 3 }
     expect text.ends_with(closing_as_idle)
   })
@@ -1189,7 +1186,7 @@ test "however a bureau dawdles for 10 minutes, and whatever it sends, it gets ev
 ) {
   set_time_limit(120s)
   with_server(() => {
-    socket = start_sending(copies(count) + sequel.text())
+    socket = start_sending(copies("month", count) + sequel.text())
     var received = List<u8>()
     for dawdle in dawdles.first_items(6) {
       wait(Duration.from_seconds(dawdle.pause))
@@ -1202,7 +1199,7 @@ test "however a bureau dawdles for 10 minutes, and whatever it sends, it gets ev
     }
 
     replies = (received.utf8_lossy() + read_text(socket)).lines().map(summary)
-    expect replies.filter(reply => reply.contains("month")) == month_replies(count)
+    expect replies.filter(reply => reply.contains("month")) == replies_to_copies("month", count)
     expect accounted_for(replies, "leaver").size
       == replies.count(reply => reply == "accepted leaver")
     expect replies.last() == "closing"
@@ -1213,30 +1210,26 @@ test "however a bureau dawdles for 10 minutes, and whatever it sends, it gets ev
 // results a second is one that pauses for minutes. slow/patience.py has that case.
 test "a bureau that isn't seen to read for three minutes still gets all of its results" {
   with_server(() => {
-    socket = start_sending(copies(8000))
+    socket = start_sending(copies("month", 8000))
     var text = read_steadily(socket, 5, 180)
     wait(3m)
     text += read_text(socket)
-    expect text.lines().map(summary) == month_replies(8000) + ["closing"]
+    expect text.lines().map(summary) == replies_to_copies("month", 8000) + ["closing"]
   })
 }
 
 test "an unfinished line at the size limit holds up no answer, and is judged as it would be alone" {
   (extra, is_too_long) = each(("", false), ("\r", false), (" ", true), ("\r ", true))
   with_server(() => {
-    socket = start_sending(copies(600) + bolt().trim_end().pad_start(16 << 20) + extra)
+    socket = start_sending(copies("month", 600) + bolt().trim_end().pad_start(16 << 20) + extra)
     since = checkpoint()
-    var received = List<u8>()
-    while not received.contains(`"finished"`) {
-      expect Net.read(socket, edit received, 64 << 10) is :ok(_)
-    }
-
+    month = read_until(socket, `"finished"`, 64 << 10)
     expect checkpoint().at - since.at < 100
     socket.add("\n")
     Net.shutdown(socket)
-    replies = (received.utf8_lossy() + read_text(socket)).lines().map(summary)
+    replies = (month + read_text(socket)).lines().map(summary)
     expect replies
-      == month_replies(600)
+      == replies_to_copies("month", 600)
         + if is_too_long { ["closing"] } else { ["accepted feb", "result feb bob", "finished feb"] }
   })
 }
