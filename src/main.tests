@@ -3,6 +3,10 @@ import json
 import net
 import tasks
 import server/scenarios { checkpoint, send_sigterm, wait, write_bytes }
+import ./scenes/samples {
+  BadId, Entry, Sequel, answers_to, batch_line, bolt, copies, ids, labels_of, like_ann, only_ann,
+  replies_to_copies, staff, underpaid, urgent,
+}
 
 with scenarios
 
@@ -13,24 +17,6 @@ fn with_server(scenario: fn()) {
 // Sends text on the named connection, which stays open, and returns the lines that come back.
 fn send(connection: Str, text: Str) -> List<Text> {
   write_bytes(connection, text, 1s).bytes().utf8_lossy().lines().map(line => Text(line))
-}
-
-fn batch_line(employer: Str, name: Str, employees: [Text]) -> Text {
-  `{"employer":"`
-    + employer
-    + `","batch":"`
-    + name
-    + `","employees":[`
-    + employees.join(",")
-    + "]}\n"
-}
-
-// An employee who worked 8 hours at 20, and was paid 150.
-fn underpaid(id: Str) -> Text {
-  `{"id":"`
-    + id
-    + `","week_starts":"monday","rates":{"2026-01-01":20},"overtime":{},`
-    + `"hours":{"2026-03-02":8},"paid":{"2026-03-02":[150]}}`
 }
 
 // Shortens a reply to its type, its batch and its employees, as in "result jan ann". A position is
@@ -176,8 +162,6 @@ test "a line that isn't a batch is refused, and the next one is read" {
   })
 }
 
-fn bolt() -> Text { batch_line("bolt", "feb", [underpaid("bob")]) }
-
 test "blank lines are skipped" {
   with_server(() => {
     acme = batch_line("acme", "jan", [underpaid("ann")])
@@ -294,12 +278,6 @@ test "a shutdown ends as soon as the last bureau has hung up" {
     expect since.exit_codes() == [0]
     expect 1000 * count <= checkpoint().at - since.at < 1000 * count + 500
   })
-}
-
-// Returns a batch of employees whose ids are "0", "1" and so on. A few hundred of them have more
-// results than a connection holds, so the server has to wait for the test to read.
-fn staff(employer: Str, name: Str, count: Int) -> Text {
-  batch_line(employer, name, ids(count).map(underpaid))
 }
 
 // Opens a connection that reads nothing until it's passed to `read_to_end`.
@@ -467,8 +445,6 @@ fn accounted_for(replies: [Text], batch: Str) -> List<Text> {
   mentioned
 }
 
-fn ids(count: Int) -> List<Text> { List.filled_by(count, i => "{i}") }
-
 test "a shutdown answers or names each employee exactly once" {
   with_server(() => {
     socket = start_sending(
@@ -530,18 +506,6 @@ fn Parting.carry_out(self, socket: net.Conn) {
     :hangs_up => Net.close(socket)
     :stops_sending => Net.shutdown(socket)
     :stays => {}
-  }
-}
-
-// What a bureau has sent after its batch.
-type Sequel = nothing | bad_line | half_a_line | overlong_line
-
-fn Sequel.text(self) -> Text {
-  match self {
-    :nothing => ""
-    :bad_line => "hello\n"
-    :half_a_line => `{"employer":`
-    :overlong_line => " ".repeat((16 << 20) + 2)
   }
 }
 
@@ -825,67 +789,6 @@ test "whatever a bureau sends before it reads, each accepted employee is answere
   })
 }
 
-// There are few people, so that records often share an id.
-type Person = ann | bob | cy
-type BadId = null | number | list | empty | too_long | half_a_pair
-
-type Entry =
-  | complete(Person)
-  | incomplete(Person)
-  | id_twice(Person)
-  | bad_id(BadId)
-  | no_id
-  | not_an_object(BadId)
-  | colleague(u16)  // A complete record, with a number for its id.
-
-fn BadId.json(self) -> Text {
-  match self {
-    :null => "null"
-    :number => "1042"
-    :list => `["ann"]`
-    :empty => `""`
-    :too_long => json.quote("x".repeat(201))
-    :half_a_pair => `"ann\ud83d"`
-  }
-}
-
-fn Entry.json(self) -> Text {
-  match self {
-    :complete(person) => underpaid(person.name)
-    :incomplete(person) => `{"id":"` + person.name + `"}`
-    :id_twice(person) => underpaid(person.name + `","id":"` + person.name)
-    :bad_id(id) => underpaid("?").replace(`"?"`, id.json())
-    :no_id => underpaid("?").replace(`"id":"?",`, "")
-    :not_an_object(value) => value.json()
-    :colleague(number) => underpaid("{number}")
-  }
-}
-
-fn Entry.id(self) -> Text? {
-  match self {
-    :complete(person) | :incomplete(person) => Text(person.name)
-    :colleague(number) => "{number}"
-    else => none
-  }
-}
-
-// Returns what replies should call each record: its id if no other has that, or else its position.
-fn labels_of(entries: [Entry]) -> List<Text> {
-  given = entries.map(entry => entry.id())
-  List.filled_by(entries.size, at => match given[at] {
-    some(id) if given.count(other => other == id) == 1 => Text(id)
-    else => "#{at}"
-  })
-}
-
-fn answers_to(entries: [Entry]) -> List<Text> {
-  labels = labels_of(entries)
-  List.filled_by(entries.size, at => {
-    is_good = entries[at] is :complete(_) | :colleague(_) and not labels[at].starts_with("#")
-    if is_good { "result jan {labels[at]}" } else { "rejected jan {labels[at]}" }
-  })
-}
-
 test "whatever else is in its batch, each record gets its own answer, in order" (
   entries: List<Entry>,
 ) {
@@ -973,22 +876,6 @@ test "whatever lines come first, every batch is answered, and every other line i
 fn is_verdict(reply: Str) -> Bool {
   reply.starts_with("accepted") or reply.starts_with("refused")
 }
-
-// Gives a batch's line an `urgent` field.
-fn urgent(line: Str, value: Str = "true") -> Text {
-  line.replace(`"employees":`, `"urgent":` + value + `,"employees":`)
-}
-
-// README.md's first example, who is owed 11.25.
-fn like_ann(id: Str) -> Text {
-  `{"id":"`
-    + id
-    + `","week_starts":"monday","rates":{"2026-01-01":20,"2026-03-03":21.5},`
-    + `"overtime":{"2026-01-01":{"daily_after":8,"weekly_after":40,"multiplier":1.5}},`
-    + `"hours":{"2026-03-02":8,"2026-03-03":10},"paid":{"2026-03-02":[380,5.25]}}`
-}
-
-fn only_ann(name: Str) -> Text { batch_line("acme", name, [like_ann("ann")]) }
 
 test "an urgent batch is accepted as urgent, and its other replies are the same" {
   with_server(() => {
@@ -1132,14 +1019,6 @@ test "whichever batches are urgent, each is told just what it would have been" (
 // Returns a batch's replies after its `accepted`, word for word.
 fn told(lines: [Text], batch: Str) -> List<Text> {
   lines.filter(line => line.contains(`"batch":"` + batch + `"`) and not is_verdict(summary(line)))
-}
-
-// Returns a batch of copies of Ann, whose ids are "0", "1" and so on.
-fn copies(name: Str, count: Int) -> Text { batch_line("acme", name, ids(count).map(like_ann)) }
-
-// The summaries of all the replies to `copies`.
-fn replies_to_copies(name: Str, count: Int) -> List<Text> {
-  ["accepted {name}"] + ids(count).map(id => "result {name} {id}") + ["finished {name}"]
 }
 
 // Reads about `per_second` of the results for `copies` each second.
