@@ -3,6 +3,10 @@ import json
 import net
 import tasks
 import server/scenarios { checkpoint, send_sigterm, wait, write_bytes }
+import ./scenes/bureau {
+  Parting, accounted_for, closing_as_idle, is_reset_by_sending, is_verdict, read_text,
+  read_through_shutdown, read_to_end, read_until, send, start_sending, summary,
+}
 import ./scenes/samples {
   BadId, Entry, Sequel, answers_to, batch_line, bolt, copies, ids, labels_of, like_ann, only_ann,
   replies_to_copies, staff, underpaid, urgent,
@@ -12,27 +16,6 @@ with scenarios
 
 fn with_server(scenario: fn()) {
   scenarios.run(main, settings: ["--listen", "127.0.0.1:8090"], scenario)
-}
-
-// Sends text on the named connection, which stays open, and returns the lines that come back.
-fn send(connection: Str, text: Str) -> List<Text> {
-  write_bytes(connection, text, 1s).bytes().utf8_lossy().lines().map(line => Text(line))
-}
-
-// Shortens a reply to its type, its batch and its employees, as in "result jan ann". A position is
-// written as "#1".
-fn summary(line: Str) -> Text {
-  reply = json.parse(line) catch _ { panic("a reply isn't JSON") }
-  var words = ["type", "batch", "employee"].filter_map(
-    name => reply.at(name).as_text().map(word => Text(word))
-  )
-  words.append(reply.at("employees").decode<List<Text>>() catch _ { [] })
-  if reply.at("position").as_int() is some(position) { words.push("#{position}") }
-  for position in (reply.at("positions").decode<List<Int>>() catch _ { [] }) {
-    words.push("#{position}")
-  }
-
-  words.join(" ")
 }
 
 test "each employee is answered, and a bad record spoils no other" {
@@ -280,23 +263,6 @@ test "a shutdown ends as soon as the last bureau has hung up" {
   })
 }
 
-// Opens a connection that reads nothing until it's passed to `read_to_end`.
-fn start_sending(text: Str) -> net.Conn {
-  socket = net.connect("127.0.0.1", 8090)
-  socket.add(text)
-  wait(1s)
-  socket
-}
-
-// Fails unless the server closes the connection cleanly.
-fn read_to_end(socket: net.Conn) -> List<Text> { read_text(socket).lines().map(summary) }
-
-fn read_text(socket: net.Conn) -> Text {
-  var received = List<u8>()
-  while socket.next() is some(bytes) { received.extend(bytes) }
-  received.utf8_lossy()
-}
-
 test "a small employer's batch overtakes a large one that was sent before it" {
   with_server(() => {
     replies = send("bureau", staff("acme", "big", 200) + staff("cafe", "small", 2)).map(summary)
@@ -420,31 +386,6 @@ test "bureaus that send at once each get only their own replies" {
   })
 }
 
-// Sends SIGTERM, runs `meanwhile`, and returns what the socket receives after that.
-fn read_through_shutdown(socket: net.Conn, meanwhile: fn()) -> List<Text> {
-  since = checkpoint()
-  (replies, _) = tasks.all(() => {
-    _ = tasks.sleep(1s)
-    meanwhile()
-    read_to_end(socket)
-  }, send_sigterm)
-
-  expect since.exit_codes() == [0]
-  replies
-}
-
-// Lists a batch's employees as they're mentioned: those that were answered, and then those to
-// resend.
-fn accounted_for(replies: [Text], batch: Str) -> List<Text> {
-  var mentioned = List<Text>()
-  for reply in replies {
-    words = reply.words().map(word => Text(word))
-    if words is ["result" | "resend", name, ..] and name == batch { mentioned.extend(words[2..]) }
-  }
-
-  mentioned
-}
-
 test "a shutdown answers or names each employee exactly once" {
   with_server(() => {
     socket = start_sending(
@@ -496,17 +437,6 @@ test "a bureau that sends again after a shutdown keeps the replies that it hasn'
     expect since.exit_codes() == [0]
     expect 5000 <= checkpoint().at - since.at < 5500
   })
-}
-
-// What a bureau does once it has read to the end.
-type Parting = hangs_up | stops_sending | stays
-
-fn Parting.carry_out(self, socket: net.Conn) {
-  match self {
-    :hangs_up => Net.close(socket)
-    :stops_sending => Net.shutdown(socket)
-    :stays => {}
-  }
 }
 
 // The results for 100 fit in the connection, and those for 300 don't.
@@ -565,13 +495,6 @@ test "a bureau that never hangs up is let go 10 minutes after its closing, even 
   })
 }
 
-// This takes a second.
-fn is_reset_by_sending(socket: net.Conn) -> Bool {
-  _ = Net.write(socket, "\n")
-  wait(1s)
-  Net.write(socket, "\n") is not :sent
-}
-
 test "a shutdown waits for a bureau that was told it's idle, until it leaves or time's up" {
   parting = each(Parting.all)
   with_server(() => {
@@ -597,17 +520,6 @@ test "a bureau that never reads can't stop a shutdown" {
     expect since.exit_codes() == [0]
     expect checkpoint().at - since.at <= 20_000
   })
-}
-
-// Reads at most `step` bytes at a time, after a pause, until some text has come.
-fn read_until(socket: net.Conn, text: Str, step: Size, pause: Duration = 0s) -> Text {
-  var received = List<u8>()
-  while not received.contains(text) {
-    if pause > 0s { wait(pause) }
-    expect Net.read(socket, edit received, step) is :ok(_)
-  }
-
-  received.utf8_lossy()
 }
 
 // Takes minutes over a few hundred results, and stops at the line that finishes a batch.
@@ -873,10 +785,6 @@ test "whatever lines come first, every batch is answered, and every other line i
   })
 }
 
-fn is_verdict(reply: Str) -> Bool {
-  reply.starts_with("accepted") or reply.starts_with("refused")
-}
-
 test "an urgent batch is accepted as urgent, and its other replies are the same" {
   with_server(() => {
     ordinary = send("bureau", only_ann("leaver"))
@@ -1031,8 +939,6 @@ fn read_steadily(socket: net.Conn, per_second: Int, seconds: Int) -> Text {
 
   received.utf8_lossy()
 }
-
-const closing_as_idle = `{"type":"closing","reason":"idle"}` + "\n"
 
 // The results for 240 fit in the connection, so it's idle by the time that the leaver is sent.
 test "a slow bureau that sends a leaver after a minute still gets all of its results" {
