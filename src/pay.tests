@@ -1,16 +1,23 @@
 // In these tests, the week begins on day 0.
 
-const after_forty = Overtime { weekly_after: 40, multiplier: 1.5 }
+pub const after_forty = Overtime { weekly_after: 40, multiplier: 1.5 }
 
-fn pay(rates: [(Int, Rate)], rules: [(Int, Overtime)], hours: [DayHours]) -> WeekPay {
-  terms = Terms {
+// Each rate and rule comes with the number of the day that it begins on.
+pub fn terms_of(rates: [(Int, Rate)], rules: [(Int, Overtime)]) -> Terms {
+  Terms {
     rates: Timeline.of(Map.of(rates, ((from, rate)) => (Day(from), rate))),
     overtime: Timeline.of(Map.of(rules, ((from, rule)) => (Day(from), rule))),
   }
+}
 
+pub fn from_day_zero(hours: [DayHours]) -> Map<Day, DayHours> {
   var by_day = Map<Day, DayHours>()
   for offset, worked in hours { by_day[Day(offset)] = worked }
-  for_week(terms, by_day, Day(0))
+  by_day
+}
+
+fn pay(rates: [(Int, Rate)], rules: [(Int, Overtime)], hours: [DayHours]) -> WeekPay {
+  for_week(terms_of(rates, rules), from_day_zero(hours), Day(0))
 }
 
 fn week(regular_hours: Hours, overtime_hours: Hours, amount: Money) -> WeekPay {

@@ -1,8 +1,5 @@
 // In these tests, the week begins on day 0, which was a Thursday.
-import ./pay { Overtime, Rate }
-import ./timeline { Timeline }
-
-const after_forty = Overtime { weekly_after: 40, multiplier: 1.5 }
+import ./pay { Overtime, Rate, after_forty, from_day_zero, terms_of }
 
 fn earned(
   rates: [(Int, Rate)],
@@ -11,14 +8,7 @@ fn earned(
   from: Int,
   to: Int,
 ) -> PeriodPay {
-  terms = Terms {
-    rates: Timeline.of(Map.of(rates, ((since, rate)) => (Day(since), rate))),
-    overtime: Timeline.of(Map.of_pairs([(Day(0), rule)])),
-  }
-
-  var by_day = Map<Day, DayHours>()
-  for offset, worked in hours { by_day[Day(offset)] = worked }
-  replay(terms, by_day, :thursday, Day(from), Day(to))
+  replay(terms_of(rates, [(0, rule)]), from_day_zero(hours), :thursday, Day(from), Day(to))
 }
 
 fn PeriodPay.totals(self) -> Text { "{@regular_hours} + {@overtime_hours} = {@amount}" }
