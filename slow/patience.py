@@ -9,15 +9,15 @@ import json
 import socket
 import time
 
-from bureau import MAX_LINE_SIZE, PORT, copies, open_files, run, server, urgent
+from bureau import MAX_LINE_SIZE, PORT, copies, numbered, open_files, run, server, urgent
 
-LEAVER = urgent(copies("leaver", 1)).encode() + b"\n"
+LEAVER = urgent(copies("leaver", numbered(1))).encode() + b"\n"
 ENDINGS = [b"", b" " * (MAX_LINE_SIZE + 2)]
 
 
 def start_sending(count, ending=b""):
     connection = socket.create_connection(("127.0.0.1", PORT), timeout=120)
-    connection.sendall(copies("month", count).encode() + b"\n" + ending)
+    connection.sendall(copies("month", numbered(count)).encode() + b"\n" + ending)
     return connection, map(json.loads, connection.makefile("rb"))
 
 
@@ -27,7 +27,7 @@ def read_steadily(replies, per_second, seconds):
 
 def check_month(replies, count):
     month = [reply.get("employee", reply["type"]) for reply in replies if reply.get("batch") == "month"]
-    assert month == ["accepted", *(f"e{n}" for n in range(count)), "finished"]
+    assert month == ["accepted", *numbered(count), "finished"]
 
 
 def is_reset_by_sending(connection):

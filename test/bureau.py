@@ -31,38 +31,58 @@ def open_files(process):
     return len(os.listdir(f"/proc/{process.pid}/fd"))
 
 
-def exchange(lines):
-    """Sends lines on one connection, and yields the replies as they arrive."""
+@contextlib.contextmanager
+def sending(pieces, then_stop=False):
+    """Sends bytes from a thread, and gives the connection, its lines of reply and that thread."""
     with socket.create_connection(("127.0.0.1", PORT), timeout=120) as connection:
+        connection.setsockopt(socket.IPPROTO_TCP, socket.TCP_NODELAY, 1)
+
         def send():
-            with contextlib.suppress(OSError):  # A server that's closing needn't read everything.
-                for line in lines:
-                    connection.sendall(line.encode() + b"\n")
-                connection.shutdown(socket.SHUT_WR)
+            with contextlib.suppress(OSError):  # Either side may be done before it's all sent.
+                for piece in pieces:
+                    connection.sendall(piece)
+                if then_stop:
+                    connection.shutdown(socket.SHUT_WR)
 
         sender = threading.Thread(target=send, daemon=True)
         sender.start()
-        for line in connection.makefile("rb"):
-            assert line.endswith(b"\n")
-            yield json.loads(line, parse_float=decimal.Decimal)
-        sender.join()
+        try:
+            with connection.makefile("rb") as replies:
+                yield connection, replies, sender
+        finally:
+            with contextlib.suppress(OSError):  # It may have ended already.
+                connection.shutdown(socket.SHUT_RDWR)
+            sender.join()
+
+
+def exchange(lines):
+    """Sends lines and then stops sending, and yields the decoded replies as they arrive."""
+    with sending((line.encode() + b"\n" for line in lines), then_stop=True) as (_, replies, _):
+        for reply in replies:
+            assert reply.endswith(b"\n")
+            yield json.loads(reply, parse_float=decimal.Decimal)
 
 
 def compact(value):
     return json.dumps(value, separators=(",", ":"))
 
 
+def batch_of(employer, name, records):
+    return f'{{"employer":"{employer}","batch":"{name}","employees":[{",".join(records)}]}}'
+
+
 def batch(employer, name, history, ids):
-    records = ",".join(f'{{"id":"{each}",{history[1:]}' for each in ids)
-    return f'{{"employer":"{employer}","batch":"{name}","employees":[{records}]}}'
+    """Gives each id the same history, which is a record's JSON without an id."""
+    return batch_of(employer, name, (f'{{"id":"{each}",{history[1:]}' for each in ids))
 
 
 def urgent(line, value="true"):
     return f'{{"urgent":{value},{line[1:]}'
 
 
-def zeros(count):
-    return f'{{"employer":"acme","batch":"zeros","employees":[{",".join("0" * count)}]}}'
+def bad_records(count, record="0"):
+    """Returns acme's batch "large", whose records are all rejected by position."""
+    return batch_of("acme", "large", [record] * count)
 
 
 def days(first, count, step=1):
@@ -90,8 +110,13 @@ ANN = {
 }
 
 
-def copies(name, count, history=ANN):
-    return batch("acme", name, compact(history), (f"e{n}" for n in range(count)))
+def numbered(count):
+    return [f"e{n}" for n in range(count)]
+
+
+def copies(name, ids, history=ANN):
+    """Returns a batch for acme, with a copy of Ann for each id."""
+    return batch("acme", name, compact(history), ids)
 
 
 def run(check):

@@ -5,7 +5,7 @@ import signal
 import socket
 import subprocess
 
-from bureau import ANN, PORT, batch, compact, run, server
+from bureau import PORT, copies, run, server
 
 
 def bad_options():
@@ -20,7 +20,7 @@ def ctrl_c():
     """A bureau that has had all its replies is told of the shutdown, and nothing more."""
     with server() as process:
         with socket.create_connection(("127.0.0.1", PORT), timeout=120) as connection:
-            connection.sendall(batch("acme", "march", compact(ANN), ["ann"]).encode() + b"\n")
+            connection.sendall(copies("march", ["ann"]).encode() + b"\n")
             with connection.makefile("rb") as replies:
                 assert b'"finished"' in [next(replies) for _ in range(3)][-1]
                 process.send_signal(signal.SIGINT)

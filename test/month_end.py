@@ -4,8 +4,8 @@ import datetime
 import os
 import subprocess
 
-from bureau import (MAX_LINE_SIZE, MAX_RECORDS, PORT, YEAR, YEAR_BACK_PAY, batch, compact, days,
-                    exchange, run, server, zeros)
+from bureau import (MAX_LINE_SIZE, MAX_RECORDS, PORT, YEAR, YEAR_BACK_PAY, bad_records, batch, compact,
+                    days, exchange, run, server)
 
 
 def month_end():
@@ -45,7 +45,7 @@ def most_payments():
 
 def most_records():
     """Each record of the largest batch is rejected in turn, and a small employer goes first."""
-    replies = list(exchange([zeros(MAX_RECORDS), batch("bolt", "jan", YEAR, ["bob"])]))
+    replies = list(exchange([bad_records(MAX_RECORDS), batch("bolt", "jan", YEAR, ["bob"])]))
     accepted, *rejected, finished = [reply for reply in replies if reply["employer"] == "acme"]
     assert accepted["employees"] == MAX_RECORDS and finished["type"] == "finished"
     assert [reply["position"] for reply in rejected] == list(range(MAX_RECORDS))
@@ -54,8 +54,8 @@ def most_records():
 
 def too_many_records():
     for count in [MAX_RECORDS + 1, MAX_LINE_SIZE // 2 - 50]:
-        refused, _, result, _ = exchange([zeros(count), batch("bolt", "jan", YEAR, ["bob"])])
-        assert (refused["type"], refused["employer"], refused["batch"]) == ("refused", "acme", "zeros")
+        refused, _, result, _ = exchange([bad_records(count), batch("bolt", "jan", YEAR, ["bob"])])
+        assert (refused["type"], refused["employer"], refused["batch"]) == ("refused", "acme", "large")
         assert result["back_pay"] == YEAR_BACK_PAY
 
 

@@ -1,33 +1,11 @@
 #!/usr/bin/env python3
 """Checks that a line that has only partly arrived doesn't slow the batches before it."""
-import contextlib
-import socket
-import threading
 import time
 
-from bureau import MAX_LINE_SIZE, PORT, copies, run, server
+from bureau import MAX_LINE_SIZE, copies, numbered, run, sending, server
 
 STAFF = 68_000
-MONTH = copies("month", STAFF).encode() + b"\n"  # 15.3 MiB
-
-
-@contextlib.contextmanager
-def sending(pieces):
-    """Yields a connection and its replies, while a thread sends the pieces."""
-    with socket.create_connection(("127.0.0.1", PORT), timeout=120) as connection:
-        connection.setsockopt(socket.IPPROTO_TCP, socket.TCP_NODELAY, 1)
-
-        def send():
-            with contextlib.suppress(OSError):  # The check may be over first.
-                for piece in pieces:
-                    connection.sendall(piece)
-
-        sender = threading.Thread(target=send, daemon=True)
-        sender.start()
-        with connection.makefile("rb") as replies:
-            yield connection, replies, sender
-        connection.shutdown(socket.SHUT_RDWR)
-        sender.join()
+MONTH = copies("month", numbered(STAFF)).encode() + b"\n"  # 15.3 MiB
 
 
 def seconds_to_finish(replies, batches):

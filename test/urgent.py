@@ -1,12 +1,9 @@
 #!/usr/bin/env python3
 """Runs urgent batches through the built server, behind a month end and at the largest sizes."""
-from bureau import ANN, MAX_LINE_SIZE, MAX_RECORDS, batch, compact, exchange, run, server, urgent, zeros
+from bureau import (ANN, MAX_LINE_SIZE, MAX_RECORDS, bad_records, batch, compact, copies, exchange,
+                    numbered, run, server, urgent)
 
-STAFF = [f"e{n}" for n in range(20_000)]
-
-
-def acme(name, ids):
-    return batch("acme", name, compact(ANN), ids)
+STAFF = numbered(20_000)
 
 
 def summary(reply):
@@ -28,7 +25,7 @@ def after_reading(lines, name):
 
 
 def leaver():
-    month, line = acme("month", STAFF), acme("leaver", ["ann"])
+    month, line = copies("month", STAFF), copies("leaver", ["ann"])
     rest, replies = after_reading([month, urgent(line)], "month")
     assert replies == answers("leaver", ["ann"]) + rest
     rest, replies = after_reading([month, urgent(line, "false")], "month")
@@ -39,29 +36,29 @@ def leavers_with_mistakes():
     dee = {"id": "dee", **ANN}
     del dee["rates"]
     leavers = compact({"employer": "acme", "batch": "leavers", "employees": [{"id": "cy", **ANN}, 7, dee]})
-    rest, replies = after_reading([acme("month", STAFF), acme("late", ["bob"]), urgent(leavers)], "month")
+    rest, replies = after_reading([copies("month", STAFF), copies("late", ["bob"]), urgent(leavers)], "month")
     theirs = ["result leavers cy", "rejected leavers 1", "rejected leavers dee", "finished leavers"]
     assert replies == theirs + rest + answers("late", ["bob"])
 
 
 def two_urgent_batches():
-    lines = [urgent(acme("first", STAFF)), acme("late", ["bob"]), urgent(acme("leaver", ["ann"]))]
+    lines = [urgent(copies("first", STAFF)), copies("late", ["bob"]), urgent(copies("leaver", ["ann"]))]
     rest, replies = after_reading(lines, "first")
     assert replies == rest + answers("leaver", ["ann"]) + answers("late", ["bob"])
 
 
 def most_records():
     """The largest urgent batch doesn't hold up a small employer."""
-    lines = [urgent(zeros(MAX_RECORDS)).ljust(MAX_LINE_SIZE), batch("bolt", "jan", compact(ANN), ["bob"])]
+    lines = [urgent(bad_records(MAX_RECORDS)).ljust(MAX_LINE_SIZE), batch("bolt", "jan", compact(ANN), ["bob"])]
     replies = [summary(reply) for reply in exchange(lines)]
-    rejected = [f"rejected zeros {at}" for at in range(MAX_RECORDS)]
-    assert [reply for reply in replies if "zeros" in reply] == ["accepted zeros", *rejected, "finished zeros"]
+    rejected = [f"rejected large {at}" for at in range(MAX_RECORDS)]
+    assert [reply for reply in replies if "large" in reply] == ["accepted large", *rejected, "finished large"]
     assert replies.index("result jan bob") - replies.index("accepted jan") == 2  # He's worth under two.
 
 
 def many_batches():
     """Each of many urgent batches overtakes as many ordinary ones."""
-    lines = [acme("month", [each]) for each in STAFF] + [urgent(acme("first", [each])) for each in STAFF]
+    lines = [copies("month", [each]) for each in STAFF] + [urgent(copies("first", [each])) for each in STAFF]
     answered, urgent_waiting = {"month": [], "first": []}, 0
     for reply in exchange(["\n".join(lines)]):
         if reply["type"] == "accepted":
@@ -75,7 +72,7 @@ def many_batches():
 
 def longest_value():
     depth = MAX_LINE_SIZE // 2 - 50
-    refused, *rest = exchange([urgent(acme("deep", []), "[" * depth + "]" * depth), acme("late", ["bob"])])
+    refused, *rest = exchange([urgent(copies("deep", []), "[" * depth + "]" * depth), copies("late", ["bob"])])
     assert summary(refused) == "refused deep" and "urgent" in refused["reason"]
     assert [summary(reply) for reply in rest] == ["accepted late"] + answers("late", ["bob"])
 
@@ -83,7 +80,7 @@ def longest_value():
 def shutdown():
     mentioned, last_fields = {"month": [], "first": []}, []
     with server() as process:
-        for reply in exchange([acme("month", STAFF), urgent(acme("first", STAFF))]):
+        for reply in exchange([copies("month", STAFF), urgent(copies("first", STAFF))]):
             if reply["type"] == "result":
                 mentioned[reply["batch"]].append(reply["employee"])
                 if summary(reply) == "result first e0":
