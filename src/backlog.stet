@@ -7,19 +7,17 @@
 //
 // An urgent batch takes its employer's next turns, but gets it no more of them. Otherwise a large
 // employer could hold up a small one by marking its batches.
+//
+// The backlog also tells read_ahead.stet what comes and goes, and that decides when reading pauses.
 part backlog_proofs
 
 import json { Json }
 import sorted { SortedMap }
 import ./batch { Batch, Employee, Name }
+import ./read_ahead { ReadAhead }
 
 // What even the smallest record costs, in the same units as a byte of one.
 const effort_per_employee = 256
-
-// Reading pauses at any of these.
-const max_records_waiting = 500_000
-const max_bytes_kept = 64 << 20
-const max_reading_lead = 64 << 20
 
 // Reading the record is most of the work, and the rest grows in step with it.
 fn effort(employee: Employee) -> Int { effort_per_employee + employee.record.size }
@@ -54,9 +52,7 @@ pub type Backlog {
   schedule: SortedMap<Place, Name> = SortedMap(),  // each queue's employer, under its place
   batches_added: Int = 0,
   clock: Int = 0,
-  records_waiting: Int = 0,
-  bytes_kept: Int = 0,    // in those records, and in their batches' names
-  reading_lead: Int = 0,  // bytes that were read and not kept, less the effort of the turns since
+  pub readonly read_ahead: ReadAhead = ReadAhead(),
 }
   // So a backlog is empty as soon as nobody is waiting.
   claim every _, queue in @queues { not queue.batches.is_empty() }
@@ -82,21 +78,11 @@ pub fn Backlog.is_empty(self) -> Bool {
   @queues.is_empty()
 }
 
-// Whether another line may be read. What's kept takes memory, and reading the rest takes time from
-// those who are waiting. The two are limited apart, so that neither uses up the other's room.
-pub fn Backlog.has_room(self) -> Bool {
-  @records_waiting < max_records_waiting
-    and @bytes_kept < max_bytes_kept
-    and @reading_lead < max_reading_lead
-}
-
-// Counts a line as not kept. If it's a batch, `add` then takes off the part that is.
-pub fn Backlog.count_line(edit self, size: Size) {
-  @reading_lead = size + if @is_empty() { 0 } else { @reading_lead }
-}
+// Counts a line that was blank or refused.
+pub fn Backlog.discard_line(edit self, size: Size) { @read_ahead.discard(size) }
 
 // Queues a batch behind its employer's others, or just the urgent ones if it's urgent too.
-pub fn Backlog.add(edit self, take batch: Batch) {
+pub fn Backlog.add(edit self, take batch: Batch, line_size: Size) {
   claim every who: Ticket {
     @count(who)
       == (old self).count(who)
@@ -113,12 +99,9 @@ pub fn Backlog.add(edit self, take batch: Batch) {
       )
   }
 
+  if batch.employees.is_empty() { return @read_ahead.discard(line_size) }
+  @read_ahead.keep(batch, line_size)
   Batch { employer, name, employees, is_urgent } = take batch
-  if employees.is_empty() { return }
-  kept = employer.size + name.size + employees.sum(employee => employee.record.size)
-  @records_waiting += employees.size
-  @bytes_kept += kept
-  @reading_lead -= kept
   @batches_added += 1
 
   open = OpenBatch {
@@ -175,10 +158,8 @@ pub fn Backlog.next(edit self) -> Turn? {
     @queues.swap_remove(employer)
   }
 
-  @records_waiting -= 1
-  @bytes_kept -= turn.employee.record.size
-  if turn.ends_batch { @bytes_kept -= turn.employer.size + turn.batch.size }
-  @reading_lead = max(@reading_lead - effort(turn.employee), 0)
+  names_freed = if turn.ends_batch { turn.employer.size + turn.batch.size } else { 0 }
+  @read_ahead.release(turn.employee.record.size + names_freed, effort(turn.employee))
   turn
 }
 

@@ -46,22 +46,9 @@ fn read_batches(edit connection: Connection, edit finder: LineFinder, edit backl
 
     line = arrived else return
     connection.evict_when_full = :never  // Making way for a newcomer could lose its replies.
-    backlog.count_line(line.size)
-    if not line.all(byte => blank.has(byte)) {
-      accept_or_refuse(edit connection, edit backlog, line)
-    }
-
+    take_line(edit connection, edit backlog, line)
     if listener.is_draining() { return }  // The lists to resend shouldn't wait for more reading.
   }
-}
-
-fn accept_or_refuse(edit connection: Connection, edit backlog: Backlog, line: [u8])
-    fails EndReason {
-  parsed = compute(() => batch.parse(line)) catch Refusal(refusal) {
-    return send(edit connection, :refused(refusal))
-  }
-
-  accept(edit connection, edit backlog, parsed)
 }
 
 // Waits for a line only if there's nothing else to do.
@@ -74,12 +61,18 @@ fn next_line(edit connection: Connection, edit finder: LineFinder, backlog: Back
     return finder.read_line(edit connection)
   }
 
-  if not backlog.has_room() or not finder.has_line(edit connection) { return none }
+  if not backlog.read_ahead.has_room() or not finder.has_line(edit connection) { return none }
   finder.read_line(edit connection)
 }
 
-fn accept(edit connection: Connection, edit backlog: Backlog, take received: Batch)
-    fails EndReason {
+// Skips, refuses or accepts a line.
+fn take_line(edit connection: Connection, edit backlog: Backlog, line: [u8]) fails EndReason {
+  if line.all(byte => blank.has(byte)) { return backlog.discard_line(line.size) }
+  received = compute(() => batch.parse(line)) catch Refusal(refusal) {
+    backlog.discard_line(line.size)
+    return send(edit connection, :refused(refusal))
+  }
+
   (employer, name) = (received.employer, received.name)
   send(edit connection, :accepted(Accepted {
     employer,
@@ -92,7 +85,7 @@ fn accept(edit connection: Connection, edit backlog: Backlog, take received: Bat
     send(edit connection, :finished(Finished { employer, batch: name }))
   }
 
-  backlog.add(received)
+  backlog.add(received, line.size)
 }
 
 // Answers one employee. Once a shutdown has begun, it names all who are waiting instead, and that
