@@ -43,9 +43,15 @@ type Queue {
   claim every open in @batches.items() { not open.waiting.is_empty() }
   claim is_heap(@batches.items(), goes_before)
 
-// Where a queue stands among the others: when its first employee is due, and for a tie, whether
-// their batch is ordinary, and its number.
-type Place = (Int, Bool, Int)
+// Where a queue stands among the others. Places are compared field by field, and the least goes
+// first.
+data Place {
+  due: Int,   // when its first employee is, on the clock of effort
+  rank: Int,  // 0 for an urgent batch and 1 for an ordinary one, so that urgent wins a tie
+  batch_number: Int,
+}
+
+Place is Ordered
 
 pub type Backlog {
   queues: Map<Name, Queue> = Map(),
@@ -147,7 +153,7 @@ pub fn Backlog.next(edit self) -> Turn? {
   if @is_empty() { return none }
   first = @schedule.pop_first() else panic("every queue has a place")
   employer = first.value
-  @clock = first.key.0
+  @clock = first.key.due
 
   edit queue = @queues[employer]
   turn = queue.next(@clock)
@@ -222,7 +228,11 @@ fn Queue.next(edit self, now: Int) -> Turn {
 fn Queue.place(self) -> Place? {
   open = try @batches.peek()
   start = if open.is_urgent { @since } else { @since - @credit }
-  (start + effort(open.waiting[0]), not open.is_urgent, open.number)
+  Place {
+    due: start + effort(open.waiting[0]),
+    rank: if open.is_urgent { 0 } else { 1 },
+    batch_number: open.number,
+  }
 }
 
 // `positions` has the records with no usable id.
