@@ -73,13 +73,7 @@ pub fn Backlog.new() -> Backlog {
 }
 
 pub fn Backlog.is_empty(self) -> Bool {
-  claim if result {
-    every who: Ticket { @count(who) == 0 }
-  }
-
-  claim if result {
-    every turn: Turn { @turns_owed(turn) == 0 }
-  }
+  claim if result { @turns_owed().is_empty() }
 
   @queues.is_empty()
 }
@@ -89,20 +83,10 @@ pub fn Backlog.discard_line(edit self, size: Size) { @read_ahead.discard(size) }
 
 // Queues a batch behind its employer's others, or just the urgent ones if it's urgent too.
 pub fn Backlog.add(edit self, take batch: Batch, line_size: Size) {
-  claim every who: Ticket {
-    @count(who)
-      == (old self).count(who)
-        + who.count_in((old batch).employer, (old batch).name, (old batch).employees)
-  }
-
+  spec given = old batch
+  spec added = turns_for(given.employer, given.name, given.is_urgent, given.employees)
   claim every turn: Turn {
-    @turns_owed(turn)
-      == (old self).turns_owed(turn) + turn.count_in(
-        (old batch).employer,
-        (old batch).name,
-        (old batch).is_urgent,
-        (old batch).employees,
-      )
+    @turns_owed().count_of(turn) == (old self).turns_owed().count_of(turn) + added.count_of(turn)
   }
 
   if batch.employees.is_empty() { return @read_ahead.discard(line_size) }
@@ -118,6 +102,7 @@ pub fn Backlog.add(edit self, take batch: Batch, line_size: Size) {
     waiting: Deque.of(employees),
   }
 
+  prove open.turns() == added
   edit queue = @queues.get_or_insert(employer, Queue { since: @clock })
   if queue.place() is some(place) { _ = @schedule.remove(place) }
   queue.add(open, @clock)
@@ -127,26 +112,18 @@ pub fn Backlog.add(edit self, take batch: Batch, line_size: Size) {
 // Removes the employee whose turn it is.
 pub fn Backlog.next(edit self) -> Turn? {
   claim (result is none) == (old self).is_empty()
-  claim every who: Ticket {
-    (old self).count(who)
-      == @count(who)
-        + if result is some(turn) {
-          who.count_in(turn.employer, turn.batch, [turn.employee])
-        } else {
-          0
-        }
-  }
 
   // The turn is one that was owed, with that record and that `ends_batch`, and the rest still are.
-  claim if result is some(turn) { (old self).turns_owed(turn) > 0 }
+  claim if result is some(turn) { (old self).turns_owed().has(turn) }
   claim every turn: Turn {
-    (old self).turns_owed(turn) == @turns_owed(turn) + if result == turn { 1 } else { 0 }
+    (old self).turns_owed().count_of(turn)
+      == @turns_owed().count_of(turn) + if result == turn { 1 } else { 0 }
   }
 
   // Nobody in an ordinary batch has a turn while their employer has someone urgent waiting.
   claim if result is some(turn) and not turn.is_urgent {
-    every other: Turn {
-      if other.is_urgent and other.employer == turn.employer { (old self).turns_owed(other) == 0 }
+    every other in (old self).turns_owed() {
+      not (other.is_urgent and other.employer == turn.employer)
     }
   }
 
@@ -172,6 +149,10 @@ pub fn Backlog.next(edit self) -> Turn? {
 fn Queue.add(edit self, take open: OpenBatch, now: Int) {
   proved require not open.waiting.is_empty()
   claim is_permutation(@batches.items(), (old @batches).items() + [old open])
+  claim every turn: Turn {
+    turns_in(@batches.items()).count_of(turn)
+      == turns_in((old @batches).items()).count_of(turn) + (old open).turns().count_of(turn)
+  }
 
   if @batches.peek() is some(first) and goes_before(open, first) {
     @credit += now - @since
@@ -182,15 +163,9 @@ fn Queue.add(edit self, take open: OpenBatch, now: Int) {
 }
 
 fn Queue.next(edit self, now: Int) -> Turn {
-  claim every who: Ticket {
-    who.count_in_all((old @batches).items())
-      == who.count_in_all(@batches.items())
-        + who.count_in(result.employer, result.batch, [result.employee])
-  }
-
   claim every turn: Turn {
-    turn.count_in_all((old @batches).items())
-      == turn.count_in_all(@batches.items()) + if result == turn { 1 } else { 0 }
+    turns_in((old @batches).items()).count_of(turn)
+      == turns_in(@batches.items()).count_of(turn) + if result == turn { 1 } else { 0 }
   }
 
   claim result.is_urgent or (old self).is_all_ordinary()
@@ -201,7 +176,7 @@ fn Queue.next(edit self, now: Int) -> Turn {
   var open = @batches.pop(goes_before) else panic("a queue has a batch")
   spec whole = open
   spec others = @batches.items()
-  proof counts_include((old @batches).items(), others, whole)
+  proof turns_include((old @batches).items(), others, whole)
   employee = open.waiting.pop_front() else panic("an open batch has someone waiting")
   @since = now
   if not open.is_urgent { @credit = 0 }
@@ -218,7 +193,7 @@ fn Queue.next(edit self, now: Int) -> Turn {
   if not turn.ends_batch {
     spec rest = open
     @batches.push(open, goes_before)
-    proof counts_include(@batches.items(), others, rest)
+    proof turns_include(@batches.items(), others, rest)
   }
 
   turn
@@ -249,16 +224,18 @@ pub Unstarted is Json { omits_defaults = true }
 // Empties the backlog, and names everyone who was waiting, in the order that they were sent.
 pub fn Backlog.hand_back(edit self) -> List<Unstarted> {
   claim @is_empty()
-  claim every who: Ticket {
-    result.sum(unstarted => who.count_named(unstarted)) == (old self).count(who)
+  claim every label: Label {
+    result.sum(unstarted => label.count_named(unstarted)) == label.count_in((old self).turns_owed())
+  } by {
+    labels_by_batch((old @queues).values(), label)
   }
 
   var batches = List<OpenBatch>()
   queues = replace(edit self, Backlog()).queues.into_list()
   for at, (_, queue) in take queues {
-    invariant every who: Ticket {
-      who.count_in_all(batches)
-        == (old @queues).values()[..at].sum(each => who.count_in_all(each.batches.items()))
+    invariant every label: Label {
+      batches.sum(open => label.count_in(open.turns())) == (old @queues).values()[..at]
+        .sum(each => each.batches.items().sum(open => label.count_in(open.turns())))
     }
 
     batches.append(queue.batches.into_list())
@@ -269,20 +246,18 @@ pub fn Backlog.hand_back(edit self) -> List<Unstarted> {
 }
 
 fn OpenBatch.unstarted(self) -> Unstarted {
-  claim every who: Ticket {
-    who.count_named(result) == who.count_in(@employer, @name, @waiting.items())
-  }
+  claim every label: Label { label.count_named(result) == label.count_in(@turns()) }
 
   var employees = List<Name>(), positions = List<Int>()
   for at, employee in @waiting {
     invariant every name: Name {
       employees.count(each => each == name)
-        == @waiting.items()[..at].count(each => label_of(each) == :id(name))
+        == @waiting.items()[..at].count(each => who_is(each) == :id(name))
     }
 
     invariant every position: Int {
       positions.count(each => each == position)
-        == @waiting.items()[..at].count(each => label_of(each) == :position(position))
+        == @waiting.items()[..at].count(each => who_is(each) == :position(position))
     }
 
     match employee.id {
