@@ -16,51 +16,66 @@ pub data Batch { employer: Name, name: Name, employees: List<Employee>, is_urgen
 // It has no names if the line doesn't have a batch's shape.
 pub data Refusal { employer: Name? = none, batch: Name? = none, reason: Text }
 
-// `decode_strict` would refuse the whole batch for a repeated date in one record, but `decode`
-// would alter a name that has half of a surrogate pair. So these leave the names to `read_name`.
-// `employees` may be missing or null here, since json's reason for a null is meant for a
-// programmer.
+// This is read with `decode`, since `decode_strict` would refuse the whole batch for a repeated
+// date in one record.
 data Envelope is Json {
+  // The names are left to `read_name`, since `decode` would alter half of a surrogate pair.
   employer: RawJson,
   batch: RawJson,
+
+  // A missing or null list is left to `read_records`, since json's reason is for a programmer.
   employees: List<RawJson>?? = none,
-  urgent: RawJson? = none,  // It's read later, so that its refusal can have the names.
+
+  // This is left to `read_urgent`, so that its refusal can have the names.
+  urgent: RawJson? = none,
 }
 
 data Identity is Json { id: RawJson }
 
+// A line with several faults is refused for the first that's found here.
 pub fn parse(line: [u8]) -> Batch fails Refusal {
-  (employer, name, list, urgent) = {
-    envelope = json.decode<Envelope>(line)
-    (
-      read_name("employer", envelope.employer),
-      read_name("batch", envelope.batch),
-      envelope.employees,
-      envelope.urgent,
-    )
-  } catch e {
-    fail Refusal { reason: e.public_message() }
-  }
+  envelope = json.decode<Envelope>(line) catch e { fail not_a_batch(e) }
+  employer = read_name("employer", envelope.employer) catch e { fail not_a_batch(e) }
+  name = read_name("batch", envelope.batch) catch e { fail not_a_batch(e) }
+  records = read_records(envelope.employees)
 
-  given = list else fail Refusal { reason: `"employees": is needed` }
-  records = given else fail Refusal { reason: `"employees": must be a list` }
-  is_urgent = match urgent?.text() {
-    some("true") => true
-    some("false") | none => false
-    else => fail Refusal { employer, batch: name, reason: `"urgent": must be true or false` }
-  }
-
+  // It's a batch, so from here on a refusal has its names.
+  is_urgent = read_urgent(envelope.urgent)
+    else fail Refusal { employer, batch: name, reason: `"urgent": must be true or false` }
   if records.size > max_records {
     fail Refusal { employer, batch: name, reason: "a batch may have at most {max_records} records" }
   }
 
+  Batch { employer, name, employees: read_employees(records), is_urgent }
+}
+
+fn not_a_batch(error: json.Error) -> Refusal { Refusal { reason: error.public_message() } }
+
+fn read_records(field: List<RawJson>??) -> [RawJson] fails Refusal {
+  match field {
+    none => fail Refusal { reason: `"employees": is needed` }
+    some(none) => fail Refusal { reason: `"employees": must be a list` }  // It's null.
+    some(some(records)) => records
+  }
+}
+
+// Returns none if the field is given, and is neither true nor false.
+fn read_urgent(field: RawJson?) -> Bool? {
+  match field?.text() {
+    some("true") => true
+    some("false") | none => false
+    else => none
+  }
+}
+
+fn read_employees(records: [RawJson]) -> List<Employee> {
   var employees = List.filled_by(records.size, at => Employee {
     id: read_id(at, records[at]),
     record: records[at].text(),
   })
 
   reject_shared_ids(edit employees)
-  Batch { employer, name, employees, is_urgent }
+  employees
 }
 
 // There's no knowing which of the records that share an id is right.

@@ -140,6 +140,25 @@ test "a refusal says if there are no employees" {
   }
 }
 
+test "a line with several faults is refused for the first, in a fixed order" {
+  too_many = "[" + "0,".repeat(250_000) + "0]"
+  (employer, name, employees, urgent, reason) = each(
+    ("", "", "null", "1", `"employer": must have 1 to 200 bytes`),
+    ("acme", "", "null", "1", `"batch": must have 1 to 200 bytes`),
+    ("acme", "jan", "null", "1", `"employees": must be a list`),
+    ("acme", "jan", "MANY", "1", `"urgent": must be true or false`),
+    ("acme", "jan", "MANY", "true", "a batch may have at most 250000 records"),
+  )
+  line = "\{\"urgent\":{urgent},\"employees\":{employees.replace("MANY", too_many)},"
+    + "\"batch\":\"{name}\",\"employer\":\"{employer}\"}"
+  _ = parse(line) catch refusal {
+    expect refusal.reason == reason
+    return
+  }
+
+  panic("it wasn't refused")
+}
+
 test "any names are read as they were sent, each with its own record" (
   employer: Name,
   name: Name,
