@@ -13,19 +13,16 @@
 10. What I've only begun to send doesn't hold up what has been accepted.
 
 ## Other rules
-- An overpayment is reported as negative back pay. Whether to recover it is left to the bureau.
-- Payments for a week with no hours reject the employee. Sending 0 hours for a day of that week says that it was meant.
-- Each week is rounded once, on its own, and half a cent goes to the employee. A fraction of a cent never carries into the next week.
 - A record with neither `paid` nor `payslips` is told that `paid` is needed. A null counts as giving the field, so it can't stand for the one that's left out.
 - When two payslips share a day, the reason names the `from` of both.
 - A record with several faults is told of one. A faulty payslip comes first, then an entry in `hours` that's in no payslip's weeks, then a missing rate, and then a payslip's empty week, each the earliest of its kind.
-- An employee who is sent in two batches is answered twice, and batch names needn't be unique. It's for the bureau to pay only one answer.
+- Batch names needn't be unique.
 - Bureaus don't share employers: the same name on two connections is two employers.
 - A name or an id with half of a surrogate pair, such as `\ud83d` alone, is no more valid than an empty one.
-- A record that gives its id twice has none, so it doesn't spoil another record that has that id.
+- A record that gives its id twice doesn't spoil another record that has that id.
 - A first line of HTTP, TLS or STUN is refused like any other, and the server reads on. So a web page in a browser that can reach the server can send it batches, though it can't read the replies.
 - A day of 0 hours needs no rate, even if it's an outside day.
-- An unknown field rejects an employee, since it may be a misspelled rule. Beside `employer`, `batch`, `urgent` and `employees`, it's ignored.
+- An unknown field rejects an employee, since it may be a misspelled rule. Beside `employer`, `batch`, `urgent` and `employees`, it's ignored, so `Urgent` with a capital marks nothing.
 - A line that gives `urgent` twice isn't a batch, like one that repeats any of the other three, so its refusal has no names. A batch with a bad `urgent` and too many records is told of `urgent`.
 - When two employers are equally due for a turn, an urgent batch goes before an ordinary one.
 - Dates run from the year 1 to 9999. The first week may begin in the last days of the year 0, and is listed and paid under that date.
